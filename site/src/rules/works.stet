@@ -1,0 +1,167 @@
+// Where every block is: in the ground, in a kiln or in a wall. Only this file can move one.
+import ./clay { Color, Firing, Layer, fired_color }
+import ./valley { Column, Spot, Valley, column_count }
+
+pub const kiln_capacity = 12
+pub const tallest_wall = 5
+
+// A block that has been dug. It has no color of its own to store, so none can go wrong.
+pub data Block { origin: Spot, layer: Layer, firing: Firing }
+
+pub fn Block.color(self) -> Color { fired_color(@layer, @firing) }
+
+pub proof fn color_depends_only_on_layer_and_firing(a: Block, b: Block) {
+  claim if a.layer == b.layer and a.firing == b.firing { a.color() == b.color() }
+}
+
+pub type Refusal =
+  | no_clay
+  | buried
+  | holds_a_wall
+  | kiln_full(Firing)
+  | already_fired
+  | nothing_fired
+  | no_footing
+  | too_tall
+  | no_wall
+
+// A block that's `raw` or `fired` is in the kiln that its firing names. `walls` has a stack for
+// each column, from the grass up.
+pub type Works {
+  pub readonly valley: Valley,
+  pub readonly ground: Map<Spot, Layer>,
+  pub readonly raw: List<Block>,
+  pub readonly fired: List<Block>,
+  pub readonly walls: List<List<Block>>,
+}
+  // The blocks in the ground, in the kilns and in walls add up to the starting number.
+  claim @ground.size + @raw.size + @fired.size + @walls.sum(stack => stack.size)
+    == @valley.ground().size
+  // No block is lost, copied or turned into another clay.
+  claim every spot, layer in @valley.ground() {
+    Int(@ground.get(spot) == layer)
+        + copies(@raw, spot, layer)
+        + copies(@fired, spot, layer)
+        + @walls.sum(stack => copies(stack, spot, layer))
+      == 1
+  }
+  claim every kiln: Firing {
+    count_in(@raw, kiln) + count_in(@fired, kiln) <= kiln_capacity
+  }
+  claim @walls.size == column_count
+  claim every stack in @walls { stack.size <= tallest_wall }
+  // No wall hangs over a hole.
+  claim every column, stack in @walls { stack.is_empty() or @ground.has(@valley.turf(column)) }
+
+fn copies(blocks: [Block], origin: Spot, layer: Layer) -> Int {
+  blocks.count(block => block.origin == origin and block.layer == layer)
+}
+
+fn count_in(blocks: [Block], kiln: Firing) -> Int { blocks.count(block => block.firing == kiln) }
+
+pub fn Works.new(valley: Valley) -> Works {
+  claim result.valley == valley and result.ground == valley.ground()
+
+  walls = List.filled(column_count, List<Block>())
+  Works { valley, ground: valley.ground(), raw: [], fired: [], walls }
+}
+
+pub data Tally { ground: Int, kilns: Int, walls: Int }
+
+pub fn Works.tally(self) -> Tally {
+  claim result.ground + result.kilns + result.walls == @valley.ground().size
+
+  Tally {
+    ground: @ground.size,
+    kilns: @raw.size + @fired.size,
+    walls: @walls.sum(stack => stack.size),
+  }
+}
+
+pub fn Works.load(self, kiln: Firing) -> Int { count_in(@raw, kiln) + count_in(@fired, kiln) }
+
+pub fn Works.has_turf(self, column: Int) -> Bool { @ground.has(@valley.turf(column)) }
+
+// A spade reaches a block from the air, from a hole beside it, or by a hatch under a wall.
+fn Works.can_reach(self, spot: Spot) -> Bool {
+  sides = [spot.moved(-1, 0), spot.moved(1, 0), spot.moved(0, -1)]
+  above = spot.moved(0, 1)
+  not @ground.has(above) or @holds_a_wall(above) or sides.any(side => @is_hole(side))
+}
+
+pub fn Works.is_hole(self, spot: Spot) -> Bool {
+  @valley.ground().has(spot) and not @ground.has(spot)
+}
+
+fn Works.holds_a_wall(self, spot: Spot) -> Bool {
+  stack = @walls.get(spot.column) else return false
+  not stack.is_empty() and spot == @valley.turf(spot.column)
+}
+
+// Moves a block from the ground to a kiln.
+pub fn Works.dig(edit self, spot: Spot, kiln: Firing) {
+  claim if fails { identical(self, old self) }
+  claim identical(self, Works { ..old self, ground: @ground, raw: @raw })
+  claim if succeeds {
+    (old @ground).get(spot) is some(layer)
+      and not @ground.has(spot)
+      and @raw == old @raw + [Block { origin: spot, layer, firing: kiln }]
+  }
+
+  layer = @ground.get(spot) else fail Refusal.no_clay
+  if @holds_a_wall(spot) { fail Refusal.holds_a_wall }
+  if not @can_reach(spot) { fail Refusal.buried }
+  if @load(kiln) >= kiln_capacity { fail Refusal.kiln_full(kiln) }
+  @raw.push(Block { origin: spot, layer, firing: kiln })
+  @ground.swap_remove(spot)
+}
+
+// Returns a block to the hole that it left, as long as it hasn't been fired.
+pub fn Works.put_back(edit self, spot: Spot) {
+  claim if fails { identical(self, old self) }
+  claim identical(self, Works { ..old self, ground: @ground, raw: @raw })
+
+  if not @is_hole(spot) { fail Refusal.no_clay }
+  at = @raw.find_where(block => block.origin == spot) else fail Refusal.already_fired
+  @ground[spot] = @raw.remove(at).layer
+}
+
+pub fn Works.fire(edit self) {
+  claim identical(self, Works { ..old self, raw: @raw, fired: @fired })
+  claim @raw.is_empty() and @fired == old @fired + old @raw
+
+  @fired.extend(@raw)
+  @raw.clear()
+}
+
+// Moves a fired block of this color from its kiln to the top of a stack.
+pub fn Works.lay(edit self, column: Column, color: Color) {
+  claim if fails { identical(self, old self) }
+  claim identical(self, Works { ..old self, fired: @fired, walls: @walls })
+  claim every other in 0..column_count { other == column or @walls[other] == (old @walls)[other] }
+  claim if succeeds {
+    any block in old @fired {
+      block.color() == color and @walls[column] == (old @walls)[column] + [block]
+    }
+  }
+
+  at = @fired.find_where(block => block.color() == color) else fail Refusal.nothing_fired
+  if not @has_turf(column) { fail Refusal.no_footing }
+  if @walls[column].size >= tallest_wall { fail Refusal.too_tall }
+  @walls[column].push(@fired.remove(at))
+}
+
+// Moves a block from a stack back to the kiln that fired it. Any blocks above it drop down.
+pub fn Works.take_down(edit self, column: Column, height: Int) {
+  claim if fails { identical(self, old self) }
+  claim identical(self, Works { ..old self, fired: @fired, walls: @walls })
+  claim every other in 0..column_count { other == column or @walls[other] == (old @walls)[other] }
+  claim if succeeds {
+    @walls[column] == (old @walls)[column].without(height)
+      and @fired == old @fired + [(old @walls)[column][height]]
+  }
+
+  block = @walls[column].get(height) else fail Refusal.no_wall
+  if @load(block.firing) >= kiln_capacity { fail Refusal.kiln_full(block.firing) }
+  @fired.push(@walls[column].remove(height))
+}
