@@ -41,7 +41,7 @@ pub fn is_standing(works: Works, plot: Span) -> Bool {
 pub fn vacant_plots(works: Works, taken: [Span]) -> List<Span> {
   claim every plot in result { is_standing(works, plot) }
   claim every plot in result {
-    every column in plot.from..plot.to { not taken.any(other => other.has(column)) }
+    every other in taken { not other.overlaps(plot) }
   }
 
   footings = List.filled_by(column_count, column => {
@@ -49,7 +49,19 @@ pub fn vacant_plots(works: Works, taken: [Span]) -> List<Span> {
     if is_vacant { some(works.valley.surface(column)) } else { none }
   })
 
-  runs(footings).filter(plot => plot.width() >= narrowest_house)
+  prove every other in taken {
+    every column in 0..column_count { not other.has(column) or footings[column] is none }
+  }
+
+  spans = runs(footings)
+  prove every span in spans {
+    every other in taken { not other.overlaps(span) }
+  } by {
+    prove not span.has(max(other.from, span.from))
+      or footings[max(other.from, span.from)] is not none
+  }
+
+  spans.filter(plot => plot.width() >= narrowest_house)
 }
 
 pub fn survey(works: Works, plot: Span) -> House {

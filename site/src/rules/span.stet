@@ -5,7 +5,11 @@ pub data Span { from: Int, to: Int }
 
 pub fn Span.width(self) -> Int { @to - @from }
 pub fn Span.has(self, column: Int) -> Bool { @from <= column < @to }
-pub fn Span.overlaps(self, other: Span) -> Bool { @from < other.to and other.from < @to }
+
+pub fn Span.overlaps(self, other: Span) -> Bool {
+  first_shared = max(@from, other.from)
+  @has(first_shared) and other.has(first_shared)
+}
 
 // The longest runs of equal marks, from west to east. A column with no mark is in no run.
 pub fn runs(marks: [Int?]) -> List<Span> {

@@ -24,6 +24,7 @@ pub type Refusal =
   | no_footing
   | too_tall
   | no_wall
+  | someones_home
 
 // A block that's `raw` or `fired` is in the kiln that its firing names. `walls` has a stack for
 // each column, from the grass up.

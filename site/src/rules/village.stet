@@ -1,0 +1,155 @@
+// A whole game: the works, the day, and who lives where.
+import ./clay { Color, Firing }
+import ./families { Family, bound_for }
+import ./houses { House, is_standing, lowest_house, narrowest_house, survey, vacant_plots }
+import ./span { Span, runs }
+import ./valley { Column, Spot, Valley, column_count }
+import ./wishes { count_met, favorite, is_good_enough }
+import ./works { Refusal, Works }
+
+const most_waiting = 3
+
+// `family` is a position in the valley's list of families.
+pub data Home { family: Int, plot: Span }
+
+pub type Village {
+  pub readonly works: Works,
+  pub readonly homes: List<Home>,
+  pub readonly day: Int,
+}
+  claim @day >= 1
+  // No family has two homes, and no two families share a stack.
+  claim every later, home in @homes {
+    every earlier in 0..later {
+      @homes[earlier].family != home.family and not @homes[earlier].plot.overlaps(home.plot)
+    }
+  }
+  // Nobody's home is pulled down round them.
+  claim every home in @homes { is_standing(@works, home.plot) }
+  claim every home in @homes { 0 <= home.family < bound_for(@works.valley).size }
+
+pub fn Village.new(valley: Valley) -> Village {
+  Village { works: Works(valley), homes: [], day: 1 }
+}
+
+pub type Move =
+  | dig(Spot, Firing)
+  | put_back(Spot)
+  | lay(Column, Color)
+  | take_down(column: Column, height: Int)
+
+pub fn Village.play(edit self, move: Move) {
+  claim if fails { identical(self, old self) }
+  claim @homes == old @homes and @works.valley == old @works.valley
+
+  match move {
+    :dig(spot, kiln) => @works.dig(spot, kiln)
+    :put_back(spot) => @works.put_back(spot)
+    :lay(column, color) => @works.lay(column, color)
+    :take_down(column, height) => {
+      is_lived_in = @homes.any(home => home.plot.has(column))
+      if is_lived_in and @works.walls[column].size <= lowest_house { fail Refusal.someones_home }
+      @works.take_down(column, height)
+    }
+  }
+}
+
+pub fn Village.families(self) -> [Family] { bound_for(@works.valley) }
+
+fn Village.is_housed(self, family: Int) -> Bool { @homes.any(home => home.family == family) }
+
+// The families at the gate, longest wait first. One comes each day until there are three, and
+// after that others take the places of those who have moved in.
+pub fn Village.waiting(self) -> List<Int> {
+  var waiting = List<Int>()
+  for family in 0..@families().size {
+    if not @is_housed(family) and waiting.size < min(@day, most_waiting) { waiting.push(family) }
+  }
+
+  waiting
+}
+
+pub fn Village.vacant_houses(self) -> List<House> {
+  claim every house in result { is_standing(@works, house.plot) }
+  claim every house in result {
+    every home in @homes { not home.plot.overlaps(house.plot) }
+  }
+
+  taken = @homes.map(home => home.plot)
+  prove every at, home in @homes { taken[at] == home.plot }
+  vacant_plots(@works, taken).map(plot => survey(@works, plot))
+}
+
+// This is the only way that a family comes by a home.
+fn Village.let_choose(edit self, family: Int) {
+  require 0 <= family < @families().size
+  spec wished = (old self).families()[family].wishes
+  spec vacant = (old self).vacant_houses()
+  claim identical(self, Village { ..old self, homes: @homes })
+  claim if not (old self).is_housed(family) and vacant.any(house => is_good_enough(wished, house)) {
+    any chosen in vacant {
+      @homes == old @homes + [Home { family, plot: chosen.plot }]
+        and every other in vacant { count_met(wished, other) <= count_met(wished, chosen) }
+    }
+  } else {
+    @homes == old @homes
+  }
+
+  if @is_housed(family) { return }
+  viewing = @viewing_for(family)
+  if viewing.house is some(house) and viewing.moves_in {
+    @homes.push(Home { family, plot: house.plot })
+  }
+}
+
+// The vacant house that a family likes best, and whether they like it well enough.
+pub data Viewing { key family: Int, house: House?, moves_in: Bool }
+
+fn Village.viewing_for(self, family: Int) -> Viewing {
+  wished = @families()[family].wishes
+  house = favorite(wished, @vacant_houses())
+  Viewing { family, house, moves_in: house is some(best) and is_good_enough(wished, best) }
+}
+
+// What each waiting family would do if the day ended now.
+pub fn Village.viewings(self) -> List<Viewing> {
+  var rehearsal = copy self, viewings = List<Viewing>()
+  for family in @waiting() {
+    viewings.push(rehearsal.viewing_for(family))
+    rehearsal.let_choose(family)
+  }
+
+  viewings
+}
+
+// The waiting families choose in turn, and the kilns burn through the night.
+pub fn Village.end_day(edit self) {
+  claim every home in old @homes { @homes.has(home) }
+  claim @works.walls == old @works.walls and @works.fired == old @works.fired + old @works.raw
+
+  for family in @waiting() { @let_choose(family) }
+  @works.fire()
+  @day += 1
+}
+
+pub fn Village.is_complete(self) -> Bool { @homes.size == @families().size }
+
+pub fn Village.wish_count(self) -> Int { @families().sum(family => family.wishes.size) }
+
+// This counts the homes as they are now, so a new neighbor who blocks a view takes a wish away.
+pub fn Village.wishes_met(self) -> Int {
+  @homes.sum(home => count_met(@families()[home.family].wishes, survey(@works, home.plot)))
+}
+
+// Whether enough level grass is left, or can be put back, to house everyone who's still to come.
+pub fn Village.has_room(self) -> Bool {
+  valley = @works.valley
+  footings = List.filled_by(column_count, column => {
+    has_grass =
+      @works.has_turf(column) or @works.raw.any(block => block.origin == valley.turf(column))
+    is_free = has_grass and not @homes.any(home => home.plot.has(column))
+    if is_free { some(valley.surface(column)) } else { none }
+  })
+
+  @homes.size + runs(footings).sum(run => run.width() / narrowest_house) >= @families().size
+}

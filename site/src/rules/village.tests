@@ -1,0 +1,78 @@
+// The Ashbys wish for red walls and a sea view, and the Okafors for black walls, a mountain view
+// and a cellar. All of these (column, level) blocks are iron clay.
+const iron = [
+  (8, 5), (9, 5), (10, 5), (11, 5), (12, 5), (7, 5), (6, 5), (5, 5), (4, 5), (3, 5), (2, 5), (2, 4),
+]
+
+fn with_blocks(red: Int, black: Int) -> Village {
+  var village = Village(:combe)
+  for at, (column, level) in iron[..red + black] {
+    village.play(:dig(Spot { column, level }, if at < red { :open } else { :sawdust }))
+  }
+
+  village.end_day()
+  village
+}
+
+fn build(edit village: Village, from: Int, colors: [Color]) {
+  for at, color in colors { village.play(:lay(from + at % 2, color)) }
+}
+
+fn addresses(village: Village) -> List<(Int, Int)> {
+  village.homes.map(home => (home.family, home.plot.from))
+}
+
+test "families come one a day, until three are waiting" {
+  var village = Village(:combe)
+  for count in [1, 2, 3, 3] {
+    expect village.waiting() == [0, 1, 2][..count]
+    village.end_day()
+  }
+}
+
+test "a family passes over the first house for a better one" {
+  var village = with_blocks(4, 4)
+  build(edit village, 14, [:black, :black, :black, :red])
+  build(edit village, 20, [:red, :red, :red, :black])
+  expect village.homes.is_empty()
+  village.end_day()
+  expect addresses(village) == [(0, 20), (1, 14)] and village.waiting() == [2, 3, 4]
+  expect (village.wishes_met(), village.wish_count()) == (4, 19)
+}
+
+test "when two families want one house, the one that came first gets it" {
+  var village = with_blocks(2, 2)
+  build(edit village, 0, [:red, :red, :black, :black])
+  expect village.viewings().map(it => (it.house?.plot.from, it.moves_in))
+    == [(some(0), true), (none, false)]
+  village.end_day()
+  expect addresses(village) == [(0, 0)]
+}
+
+test "a family waits rather than take a house that meets only half of its wishes" {
+  var village = with_blocks(0, 4)
+  build(edit village, 20, [:black; 4])
+  village.end_day()
+  expect village.homes.is_empty()
+}
+
+test "a home can be altered but not pulled down, and its wishes are counted afresh" {
+  var village = with_blocks(2, 3)
+  build(edit village, 20, [:red, :red, :black, :black])
+  village.end_day()
+  expect village.play(:take_down(20, 0)) fails Refusal.someones_home
+  expect village.wishes_met() == 2
+  village.play(:lay(20, :black))
+  village.play(:take_down(20, 0))
+  expect village.wishes_met() == 1 and addresses(village) == [(0, 20)]
+}
+
+test "the room for six houses runs out once the grass has been fired" {
+  var village = Village(:combe)
+  for column in [1, 3, 5, 7, 9, 11, 13] { village.play(:dig(Valley.combe.turf(column), :open)) }
+  village.end_day()
+  village.play(:dig(Valley.combe.turf(14), :open))
+  expect village.has_room()
+  village.end_day()
+  expect not village.has_room()
+}
