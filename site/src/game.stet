@@ -1,0 +1,4 @@
+// The game that's being played.
+import ./rules/village { Village }
+
+pub var village = Village(:combe)

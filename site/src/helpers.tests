@@ -1,0 +1,23 @@
+import test_tabs { BrowserTab, css, open_tab, wait }
+
+pub fn open_game() -> BrowserTab {
+  tab = open_tab("/")
+  tab.set_frame_rate(2)
+  tab
+}
+
+// Where a point of the valley is on the canvas. The valley is 32.5 blocks by 13.25, its middle is
+// at column 11.25, and a quarter of a block of bedrock shows below it.
+pub fn pixel_of(tab: BrowserTab, x: F64, y: F64) -> (F64, F64) {
+  box = tab.bounding_box(css("canvas"))
+  scale = min(box.width / 32.5, box.height / 13.25)
+  (box.width / 2.0 + (x - 11.25) * scale, box.height - (y + 0.25) * scale)
+}
+
+// Whether the picture has about this red, green and blue at a point. Clay and bricks are mottled.
+pub fn shows(tab: BrowserTab, x: F64, y: F64, color: (Int, Int, Int)) -> Bool {
+  wait(1s)
+  (across, down) = pixel_of(tab, x, y)
+  seen = tab.color_at(css("canvas"), across, down)
+  [seen.r - color.0, seen.g - color.1, seen.b - color.2].all(gap => gap.abs() <= 22)
+}

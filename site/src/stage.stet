@@ -1,0 +1,35 @@
+// The canvas, and the loop that paints it.
+import browser
+import ./game
+import ./picture/camera { Camera }
+import ./picture/scene
+import ./rules/village { Village }
+
+fn animate(canvas: HTMLCanvasElement) {
+  sheet = document.create_element("canvas")
+  var painted: (Camera, Village)? = none
+  loop {
+    now = await Window.next_frame()
+    camera = camera_for(canvas)
+    if painted != (camera, game.village) {
+      scene.paint_still(sheet, camera, game.village)
+      painted = (camera, game.village)
+    }
+
+    scene.paint_frame(canvas, sheet, camera, now / 1000.0)
+  }
+}
+
+fn camera_for(canvas: HTMLCanvasElement) -> Camera {
+  density = min(window.device_pixel_ratio, 2.0)
+  Camera {
+    width: max((F64(canvas.client_width) * density).round(), 1.0),
+    height: max((F64(canvas.client_height) * density).round(), 1.0),
+  }
+}
+
+pub view Stage() {
+  <div class="stage">
+    <canvas role="img" aria-label="The valley" on.mount={await animate(element)}></canvas>
+  </div>
+}
