@@ -15,3 +15,12 @@
 .game > header { display: flex; flex-wrap: wrap; align-items: center; gap: 0.25rem 1rem; padding: 0.35rem 1rem; }
 .game h1 { margin: 0; font-size: 1.35rem; }
 .stage { flex: 1; }
+
+.ledger { display: flex; justify-content: space-between; gap: 0.15rem 1.5rem; padding: 0 1rem 0.5rem; background: var(--bedrock); color: #f4ead8; }
+.ledger p { margin: 0; }
+.refused { color: #ffb199; }
+.tally { flex: none; color: #cdbba0; font-variant-numeric: tabular-nums; }
+.tally b { color: #fff; }
+
+.dock { display: grid; grid-template-columns: 15.5rem 15.5rem minmax(0, 1fr); gap: 0.6rem; height: 13.5rem; padding: 0.6rem 1rem; }
+.tile { min-height: 0; padding: 0.55rem 0.7rem; overflow: auto; border: 1px solid var(--edge); border-radius: 10px; background: var(--tile); }

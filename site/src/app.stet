@@ -1,8 +1,32 @@
+import ./game
+import ./kilns { Kiln }
+import ./pointer
+import ./rules/clay { Firing }
 import ./stage { Stage }
 
 view Page() {
   <main class="game light">
     <header><h1>"The Potters Dig Their Town"</h1></header>
     <Stage/>
+    <Ledger/>
+    <div class="dock">
+      for kiln in Firing.all { <Kiln kiln={kiln}/> }
+    </div>
   </main>
+}
+
+view Ledger() {
+  live tally = game.village.works.tally()
+
+  <div class="ledger">
+    <p class="remark" class.refused={pointer.remark?.is_refusal else false} role="status">
+      {pointer.remark?.text else "Click clay to dig it, or the air above the grass to build."}
+    </p>
+    <p class="tally">
+      <b>"{@tally.ground}"</b>" in the ground + "
+      <b>"{@tally.kilns}"</b>" in kilns + "
+      <b>"{@tally.walls}"</b>" in walls = "
+      <b>"{game.village.works.valley.ground().size}"</b>
+    </p>
+  </div>
 }

@@ -21,3 +21,28 @@ pub fn shows(tab: BrowserTab, x: F64, y: F64, color: (Int, Int, Int)) -> Bool {
   seen = tab.color_at(css("canvas"), across, down)
   [seen.r - color.0, seen.g - color.1, seen.b - color.2].all(gap => gap.abs() <= 22)
 }
+
+pub fn point(tab: BrowserTab, column: Int, level: Int) {
+  (x, y) = pixel_of(tab, F64(column) + 0.5, F64(level) + 0.5)
+  tab.point_at(css("canvas"), x, y)
+}
+
+// Presses on the first (column, level), drags through the rest, and moves off the picture.
+pub fn drag(tab: BrowserTab, spots: [(Int, Int)]) {
+  for at, (column, level) in spots {
+    point(tab, column, level)
+    if at == 0 { tab.pointer_down() }
+  }
+
+  tab.pointer_up()
+  tab.hover(css("h1"))
+}
+
+pub fn click(tab: BrowserTab, column: Int, level: Int) { drag(tab, [(column, level)]) }
+
+pub fn remark(tab: BrowserTab) -> Text { tab.texts(css(".remark"))[0] }
+
+// The blocks in the ground, in kilns and in walls, and the starting number.
+pub fn tally(tab: BrowserTab) -> List<Int> {
+  tab.texts(css(".tally b")).filter_map(it => it.to_int())
+}

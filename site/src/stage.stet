@@ -3,6 +3,7 @@ import browser
 import ./game
 import ./picture/camera { Camera }
 import ./picture/scene
+import ./pointer
 import ./rules/village { Village }
 
 fn animate(canvas: HTMLCanvasElement) {
@@ -30,6 +31,15 @@ fn camera_for(canvas: HTMLCanvasElement) -> Camera {
 
 pub view Stage() {
   <div class="stage">
-    <canvas role="img" aria-label="The valley" on.mount={await animate(element)}></canvas>
+    <canvas
+      role="img"
+      aria-label="The valley"
+      on.mount={await animate(element)}
+      on.pointerdown={pointer.press(event)}
+      on.pointermove={pointer.slide(event)}
+      on.pointerup={pointer.lift(event)}
+      on.pointercancel={pointer.cancel(event)}
+      on.pointerleave={pointer.leave()}
+    ></canvas>
   </div>
 }

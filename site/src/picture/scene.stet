@@ -3,6 +3,7 @@ import browser
 import ./backdrop
 import ./camera { Camera }
 import ./ground
+import ./holes
 import ./pen { Pen }
 import ./sky
 import ../rules/village { Village }
@@ -24,6 +25,7 @@ pub fn paint_still(sheet: HTMLCanvasElement, camera: Camera, village: Village) {
   pen = fresh_pen(sheet, camera) else return
   backdrop.draw(pen, camera)
   ground.draw(pen, camera, village.works.valley)
+  holes.draw(pen, village.works)
 }
 
 pub fn paint_frame(

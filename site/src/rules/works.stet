@@ -111,8 +111,8 @@ pub fn Works.dig(edit self, spot: Spot, kiln: Firing) {
 
   layer = @ground.get(spot) else fail Refusal.no_clay
   if @holds_a_wall(spot) { fail Refusal.holds_a_wall }
-  if not @can_reach(spot) { fail Refusal.buried }
   if @load(kiln) >= kiln_capacity { fail Refusal.kiln_full(kiln) }
+  if not @can_reach(spot) { fail Refusal.buried }
   @raw.push(Block { origin: spot, layer, firing: kiln })
   @ground.swap_remove(spot)
 }

@@ -1,0 +1,141 @@
+// The holes, and what they've become. A hole shows the same bands on its far wall, in shadow.
+import ./pen { Pen, scatter }
+import ../rules/hollows { Cellar, floor }
+import ../rules/span { Span }
+import ../rules/valley { Spot, column_count, water_level }
+import ../rules/works { Works }
+
+const timber = "#7a5433"
+
+pub fn draw(pen: Pen, works: Works) {
+  draw_waterline(pen)
+  for spot, _ in works.valley.ground() {
+    if works.is_hole(spot) {
+      pen.at(F64(spot.column), F64(spot.level), () => draw_hole(pen, works, spot))
+    }
+  }
+
+  for pond in hollows.ponds(works) { draw_pond(pen, pond) }
+  for lane in hollows.lanes(works) { draw_lane(pen, works, lane) }
+  for cellar in hollows.cellars(works) { draw_cellar(pen, cellar) }
+  for well in hollows.wells(works) {
+    pen.at(F64(well.from), 0.0, () => draw_well(pen, F64(works.valley.surface(well.from))))
+  }
+}
+
+fn draw_waterline(pen: Pen) {
+  for dash in 0..column_count * 2 {
+    pen.box("rgb(30 110 160 / 0.7)", F64(dash) / 2.0 + 0.12, F64(water_level) - 0.025, 0.26, 0.05)
+  }
+}
+
+fn draw_hole(pen: Pen, works: Works, spot: Spot) {
+  is_open = spot.level >= floor(works, spot.column)
+  pen.box(if is_open { "rgb(48 30 24 / 0.6)" } else { "rgb(36 22 18 / 0.8)" }, 0.0, 0.0, 1.0, 1.0)
+  if spot.level < water_level { draw_water(pen, spot, is_open) }
+
+  shadow = "rgb(20 10 10 / 0.28)"
+  if works.ground.has(spot.moved(1, 0)) { pen.box(shadow, 0.82, 0.0, 0.18, 1.0) }
+  if works.ground.has(spot.moved(-1, 0)) { pen.box(shadow, 0.0, 0.0, 0.05, 1.0) }
+  if works.ground.has(spot.moved(0, 1)) { pen.box(shadow, 0.0, 0.86, 1.0, 0.14) }
+}
+
+fn draw_water(pen: Pen, spot: Spot, is_open: Bool) {
+  lightness = 30 + spot.level * 5
+  opacity = if is_open { 0.88 } else { 0.55 }
+  top = "hsl(194 55% {lightness + 5}% / {opacity})"
+  pen.fade(top, "hsl(194 55% {lightness}% / {opacity})", 0.0, 0.0, 1.0, 1.0)
+  if spot.level == water_level - 1 {
+    pen.box("rgb(217 240 238 / {opacity})", 0.0, 0.95, 1.0, 0.05)
+  }
+}
+
+fn draw_pond(pen: Pen, pond: Span) {
+  water = F64(water_level)
+  for (bank, inward) in [(pond.from, 1.0), (pond.to, -1.0)] {
+    pen.placed(F64(bank), water, inward, 1.0, () => {
+      for (x, height) in [(0.08, 0.7), (0.18, 0.52), (0.29, 0.36)] {
+        pen.line("#93b760", 0.035, [(x, 0.0), (x * 1.3, height)])
+        pen.oval("#d0a068", x * 1.3, height, 0.035, 0.09)
+      }
+    })
+  }
+
+  for column in pond.from + 1..pond.to {
+    pen.oval("#7fb45c", F64(column) + 0.3, water, 0.2, 0.04)
+    pen.dot("#f7c6d4", F64(column) + 0.3, water + 0.07, 0.06)
+  }
+}
+
+fn draw_well(pen: Pen, surface: F64) {
+  pen.line("#e6d3a8", 0.025, [(0.5, surface + 0.55), (0.5, F64(water_level) + 0.4)])
+  pen.box("#b98a52", 0.38, F64(water_level) + 0.18, 0.24, 0.24, radius: 0.04)
+  pen.line(timber, 0.07, [
+    (0.1, surface),
+    (0.2, surface + 0.6),
+    (0.8, surface + 0.6),
+    (0.9, surface),
+  ])
+  pen.dot(timber, 0.5, surface + 0.58, 0.1)
+}
+
+fn draw_lane(pen: Pen, works: Works, lane: Span) {
+  for column in lane.from..lane.to {
+    pen.at(F64(column), F64(works.valley.surface(column)), () => draw_hedge(pen, column))
+    pen.at(F64(column), F64(floor(works, column)), () => {
+      for stone in 0..4 {
+        color = "hsl(36 22% {62.0 + 16.0 * scatter(column, stone)}%)"
+        pen.box(color, F64(stone) / 4.0 + 0.01, -0.04, 0.23, 0.13, radius: 0.05)
+      }
+    })
+  }
+
+  pen.at(F64(lane.from), F64(floor(works, lane.from)), () => {
+    for step in 0..4 {
+      pen.box("#b3a38c", 0.0, 0.0, 0.8 - 0.2 * F64(step), 0.22 * F64(step + 1))
+    }
+  })
+}
+
+// A hedge tops the lane's far bank, and has bunting below it.
+fn draw_hedge(pen: Pen, column: Int) {
+  for third, flag in ["#f2c94c", "#f7efe0", "#e8735a"] {
+    x = (F64(third) + 0.5) / 3.0
+    pen.dot("#56803f", x, 0.14, 0.19 + 0.07 * scatter(column, third))
+    pen.dot("#fbe9ee", x, 0.1 + 0.2 * scatter(column, third, 1), 0.035)
+    y = if third == 1 { -0.25 } else { -0.2 }
+    pen.shape(flag, [(x - 0.09, y), (x + 0.09, y), (x, y - 0.17)])
+  }
+
+  pen.line("#e6d3a8", 0.02, [(0.0, -0.16), (0.3, -0.24), (0.7, -0.24), (1.0, -0.16)])
+}
+
+fn draw_cellar(pen: Pen, cellar: Cellar) {
+  for column in cellar.span.from..cellar.span.to {
+    pen.at(F64(column), F64(cellar.level), () => {
+      pen.fade("rgb(255 190 90 / 0.05)", "rgb(255 190 90 / 0.3)", 0.0, 0.0, 1.0, 1.0)
+      pen.box(timber, 0.0, 0.9, 1.0, 0.1)
+      if column % 2 == 0 { draw_barrel(pen) } else { draw_jars(pen) }
+    })
+  }
+
+  for x in [F64(cellar.span.from), F64(cellar.span.to) - 0.08] {
+    pen.box(timber, x, F64(cellar.level), 0.08, 1.0)
+  }
+}
+
+fn draw_barrel(pen: Pen) {
+  pen.dot("#4a3020", 0.5, 0.32, 0.32)
+  pen.dot("#b98a52", 0.5, 0.32, 0.27)
+  for x in [0.41, 0.59] { pen.line(timber, 0.02, [(x, 0.08), (x, 0.56)]) }
+  pen.dot("#4a3020", 0.5, 0.2, 0.04)
+}
+
+fn draw_jars(pen: Pen) {
+  pen.box(timber, 0.12, 0.5, 0.76, 0.05)
+  for x in [0.32, 0.68] {
+    pen.box("#f0cf72", x - 0.14, 0.55, 0.28, 0.15, radius: 0.05)
+    pen.oval("#cf7445", x, 0.16, 0.14, 0.16)
+    pen.box("#cf7445", x - 0.08, 0.28, 0.16, 0.09, radius: 0.02)
+  }
+}

@@ -1,0 +1,71 @@
+// Turns the mouse and fingers into moves. A mouse acts as it's pressed and dragged, but a finger
+// only by a tap, since its drags scroll the valley.
+import extra/gestures
+import ./game
+import ./picture/camera { Camera }
+import ./rules/aim { Stroke, move_at }
+import ./rules/valley { Spot }
+import ./rules/village { Move }
+import ./words { Remark }
+
+var spot: Spot? = none
+var stroke: Stroke? = none
+var fingers = gestures.Pointers.new()
+
+// What a press would do now, and what there is to say about that.
+pub live move: Move? = if @spot is some(here) {
+  move_at(game.village.works, here, game.choices)
+} else {
+  none
+}
+
+pub live remark: Remark? = if @move is some(next) {
+  words.preview(game.village, next)
+} else {
+  game.complaint
+}
+
+fn spot_under(event: PointerEvent) -> Spot {
+  Camera { width: event.width, height: event.height }.spot_at(event.x, event.y)
+}
+
+fn act_at(here: Spot) {
+  game.play(move_at(game.village.works, here, game.choices) else return)
+}
+
+pub fn press(event: PointerEvent) {
+  if event.touch { return @fingers.press(event) }
+  if event.button != 0 { return }
+  @spot = spot_under(event)
+  @stroke = Stroke.begin(game.village.works, spot_under(event), game.choices)
+  act_at(spot_under(event))
+}
+
+pub fn slide(event: PointerEvent) {
+  if event.touch {
+    _ = @fingers.move(event)
+    return
+  }
+
+  @spot = spot_under(event)
+  moves = if edit @stroke is some(drag) { drag.extend_to(spot_under(event)) } else { return }
+  for next in moves { game.play(next) }
+}
+
+pub fn lift(event: PointerEvent) {
+  @stroke = none
+  if event.touch and @fingers.lift(event) {
+    @spot = none
+    act_at(spot_under(event))
+  }
+}
+
+pub fn cancel(event: PointerEvent) {
+  @fingers.cancel(event)
+  leave()
+}
+
+pub fn leave() {
+  @spot = none
+  @stroke = none
+}

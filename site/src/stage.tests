@@ -1,0 +1,63 @@
+import test_tabs { css }
+import ./helpers { click, drag, open_game, pixel_of, point, remark, shows, tally }
+
+with test_tabs
+
+test "the ground is drawn in its bands" {
+  tab = open_game()
+  expect shows(tab, 1.5, 6.5, (210, 162, 86))
+  expect shows(tab, 5.5, 6.5, (178, 100, 77))
+  expect shows(tab, 10.5, 4.5, (227, 213, 186))
+  expect shows(tab, 24.5, 4.5, (133, 147, 168))
+  expect shows(tab, 1.5, 0.5, (151, 164, 121))
+}
+
+test "dug clay leaves a hole, and goes to the chosen kiln" {
+  tab = open_game()
+  point(tab, 5, 6)
+  expect remark(tab) == "Dig iron clay. The open kiln turns it red."
+  click(tab, 5, 6)
+  tab.click("Dig for the sawdust pit")
+  drag(tab, [(11, 5), (13, 5)])
+  expect tab.texts(css(".tally")) == ["150 in the ground + 4 in kilns + 0 in walls = 154"]
+  expect tab.texts(css(".load")) == ["1 / 12", "3 / 12"]
+  expect tab.texts(css(".kiln-open .unfired")) == ["1 red tomorrow"]
+  expect tab.texts(css(".kiln-sawdust .unfired")) == ["1 gray tomorrow", "2 black tomorrow"]
+  expect shows(tab, 5.5, 6.4, (100, 58, 45))
+}
+
+test "a second click puts the clay back, but a drag that doubles back doesn't" {
+  tab = open_game()
+  drag(tab, [(1, 6), (3, 6), (1, 6)])
+  expect tally(tab) == [151, 3, 0, 154]
+  click(tab, 2, 6)
+  expect tally(tab) == [152, 2, 0, 154] and shows(tab, 2.5, 6.4, (210, 162, 86))
+}
+
+test "a refused dig says why" {
+  tab = open_game()
+  click(tab, 5, 2)
+  expect remark(tab).starts_with("That clay is buried.")
+  drag(tab, [(25, 4), (10, 4)])
+  expect remark(tab).starts_with("The open kiln is full.") and tally(tab) == [142, 12, 0, 154]
+}
+
+test "water fills a hole up to the waterline" {
+  tab = open_game()
+  drag(tab, [(17, 4), (17, 3), (18, 3), (18, 4)])
+  expect shows(tab, 17.5, 3.5, (54, 130, 153)) and shows(tab, 17.8, 4.6, (120, 103, 89))
+}
+
+test "a finger digs by tapping, and not if it slides or is interrupted" {
+  tab = open_game()
+  (x, y) = pixel_of(tab, 5.5, 6.5)
+  tab.finger_down(css("canvas"), x, y)
+  tab.cancel_touch()
+  tab.finger_down(css("canvas"), x, y)
+  tab.finger_move(css("canvas"), x - 80.0, y)
+  tab.finger_up()
+  expect tally(tab) == [154, 0, 0, 154]
+  tab.finger_down(css("canvas"), x, y)
+  tab.finger_up()
+  expect tally(tab) == [153, 1, 0, 154]
+}
