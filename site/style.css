@@ -24,3 +24,6 @@
 
 .dock { display: grid; grid-template-columns: 15.5rem 15.5rem minmax(0, 1fr); gap: 0.6rem; height: 13.5rem; padding: 0.6rem 1rem; }
 .tile { min-height: 0; padding: 0.55rem 0.7rem; overflow: auto; border: 1px solid var(--edge); border-radius: 10px; background: var(--tile); }
+
+.day { margin-inline-start: auto; font: 700 1.05rem var(--font-heading); }
+.end-day { min-width: 12.5rem; }

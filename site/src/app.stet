@@ -1,3 +1,4 @@
+import icons { Icon }
 import ./game
 import ./kilns { Kiln }
 import ./pointer
@@ -6,13 +7,32 @@ import ./stage { Stage }
 
 view Page() {
   <main class="game light">
-    <header><h1>"The Potters Dig Their Town"</h1></header>
+    <header>
+      <h1>"The Potters Dig Their Town"</h1>
+      <span class="day">"Day {game.village.day}"</span>
+      <EndDay/>
+    </header>
     <Stage/>
     <Ledger/>
     <div class="dock">
       for kiln in Firing.all { <Kiln kiln={kiln}/> }
     </div>
   </main>
+}
+
+view EndDay() {
+  live has_clay = not game.village.works.raw.is_empty()
+
+  <button class="primary end-day" on.click={game.end_day()}>
+    <Icon name={if @has_clay { icons.flame } else { icons.moon }}/>
+    if game.is_night {
+      "The night passes…"
+    } else if @has_clay {
+      "Fire, and end the day"
+    } else {
+      "End the day"
+    }
+  </button>
 }
 
 view Ledger() {

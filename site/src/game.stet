@@ -4,10 +4,15 @@ import ./rules/clay { Firing }
 import ./rules/village { Move, Village }
 import ./words { Remark }
 
+const night_length = 2200ms
+
 pub var village = Village(:combe)
 
 // Why the latest move was refused, if it was.
 pub var complaint: Remark? = none
+
+// The kilns that had raw clay in them at the latest dusk.
+pub var lit_kilns: List<Firing> = []
 
 var kiln = Firing.open
 
@@ -16,6 +21,19 @@ pub live choices = Choices { kiln: @kiln, color: :red }
 pub fn choose_kiln(chosen: Firing) { @kiln = chosen }
 
 pub fn play(move: Move) {
+  if @is_night { return }
   @complaint = none
   @village.play(move) catch why { @complaint = words.refusal(why) }
 }
+
+// Nothing can be dug or built until it's morning again.
+pub action end_day() {
+  skip if running
+
+  @complaint = none
+  @lit_kilns = Firing.all.filter(each => @village.works.raw.any(block => block.firing == each))
+  await sleep(night_length)
+  @village.end_day()
+}
+
+pub live is_night = end_day.running

@@ -46,3 +46,8 @@ pub fn remark(tab: BrowserTab) -> Text { tab.texts(css(".remark"))[0] }
 pub fn tally(tab: BrowserTab) -> List<Int> {
   tab.texts(css(".tally b")).filter_map(it => it.to_int())
 }
+
+pub fn end_day(tab: BrowserTab) {
+  tab.click(css(".end-day"))
+  wait(3s)
+}

@@ -30,6 +30,12 @@ pub view Kiln(kiln: Firing) {
     </button>
     <div class="contents">
       for color in Color.all {
+        count = count_of(@works.fired, kiln, color)
+        if count > 0 {
+          <span class="fired"><Brick color={color}/>"{count} {color.name}"</span>
+        }
+      }
+      for color in Color.all {
         count = count_of(@works.raw, kiln, color)
         if count > 0 {
           <span class="unfired"><Brick color={color}/>"{count} {color.name} tomorrow"</span>

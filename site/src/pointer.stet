@@ -3,6 +3,7 @@
 import extra/gestures
 import ./game
 import ./picture/camera { Camera }
+import ./picture/yard
 import ./rules/aim { Stroke, move_at }
 import ./rules/valley { Spot }
 import ./rules/village { Move }
@@ -13,7 +14,7 @@ var stroke: Stroke? = none
 var fingers = gestures.Pointers.new()
 
 // What a press would do now, and what there is to say about that.
-pub live move: Move? = if @spot is some(here) {
+pub live move: Move? = if @spot is some(here) and not game.is_night {
   move_at(game.village.works, here, game.choices)
 } else {
   none
@@ -30,6 +31,7 @@ fn spot_under(event: PointerEvent) -> Spot {
 }
 
 fn act_at(here: Spot) {
+  if yard.kiln_at(game.village.works.valley, here) is some(kiln) { game.choose_kiln(kiln) }
   game.play(move_at(game.village.works, here, game.choices) else return)
 }
 

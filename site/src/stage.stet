@@ -6,18 +6,26 @@ import ./picture/scene
 import ./pointer
 import ./rules/village { Village }
 
+const seconds_of_dusk = 0.7
+
 fn animate(canvas: HTMLCanvasElement) {
   sheet = document.create_element("canvas")
   var painted: (Camera, Village)? = none
+  var last_time = 0.0, darkness = 0.0
   loop {
-    now = await Window.next_frame()
+    seconds = (await Window.next_frame()) / 1000.0
+    dimming = (seconds - last_time) / seconds_of_dusk
+    darkness = (if game.is_night { darkness + dimming } else { darkness - dimming }).clamp(0.0, 1.0)
+    last_time = seconds
+
     camera = camera_for(canvas)
     if painted != (camera, game.village) {
       scene.paint_still(sheet, camera, game.village)
       painted = (camera, game.village)
     }
 
-    scene.paint_frame(canvas, sheet, camera, now / 1000.0)
+    frame = scene.Frame { seconds, darkness, lit_kilns: game.lit_kilns }
+    scene.paint_frame(canvas, sheet, camera, game.village, frame)
   }
 }
 

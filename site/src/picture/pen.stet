@@ -35,6 +35,15 @@ pub fn Pen.oval(self, color: Str, x: F64, y: F64, across: F64, up: F64) {
 
 pub fn Pen.dot(self, color: Str, x: F64, y: F64, radius: F64) { @oval(color, x, y, radius, radius) }
 
+// A light that fades away from its middle. `rgb` is three numbers, as in "255 150 50".
+pub fn Pen.glow(self, rgb: Str, opacity: F64, x: F64, y: F64, radius: F64) {
+  gradient = @context.create_radial_gradient(x, y, 0, x, y, radius)
+  gradient.add_color_stop(0, "rgb({rgb} / {opacity})")
+  gradient.add_color_stop(1, "rgb({rgb} / 0)")
+  @context.fill_style = gradient
+  @context.fill_rect(x - radius, y - radius, 2.0 * radius, 2.0 * radius)
+}
+
 pub fn Pen.shape(self, color: Str, points: [Point]) {
   @trace(points)
   @fill(color)

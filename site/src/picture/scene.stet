@@ -6,6 +6,8 @@ import ./ground
 import ./holes
 import ./pen { Pen }
 import ./sky
+import ./yard
+import ../rules/clay { Firing }
 import ../rules/village { Village }
 
 // Wipes a canvas, gives it the camera's size, and returns a pen that measures in blocks.
@@ -26,16 +28,28 @@ pub fn paint_still(sheet: HTMLCanvasElement, camera: Camera, village: Village) {
   backdrop.draw(pen, camera)
   ground.draw(pen, camera, village.works.valley)
   holes.draw(pen, village.works)
+  yard.draw(pen, village.works)
 }
+
+// All that changes from one frame to the next.
+pub data Frame { seconds: F64, darkness: F64, lit_kilns: List<Firing> }
 
 pub fn paint_frame(
   canvas: HTMLCanvasElement,
   sheet: HTMLCanvasElement,
   camera: Camera,
-  seconds: F64,
+  village: Village,
+  frame: Frame,
 ) {
   pen = fresh_pen(canvas, camera) else return
-  sky.draw(pen, camera, seconds)
   pixel = 1.0 / camera.scale()
   pen.placed(camera.left(), camera.top(), pixel, -pixel, () => pen.context.draw_image(sheet, 0, 0))
+  sky.draw_behind(pen, camera, frame.darkness, frame.seconds)
+  if frame.darkness > 0.0 { draw_lights(pen, village, frame) }
+}
+
+fn draw_lights(pen: Pen, village: Village, frame: Frame) {
+  for kiln in frame.lit_kilns {
+    yard.draw_fire(pen, village.works.valley, kiln, frame.darkness, frame.seconds)
+  }
 }
