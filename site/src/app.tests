@@ -1,5 +1,5 @@
 import test_tabs { css, wait }
-import ./helpers { click, drag, end_day, open_game, point, remark, shows, tally }
+import ./helpers { black, click, drag, end_day, open_game, point, red, remark, shows, tally }
 
 with test_tabs
 
@@ -12,7 +12,7 @@ test "a night fires the clay, and each kiln gives it its own color" {
   expect tab.texts(css(".day")) == ["Day 2"] and tab.count(css(".unfired")) == 0
   expect tab.texts(css(".kiln-open .fired")) == ["1 red"]
   expect tab.texts(css(".kiln-sawdust .fired")) == ["2 black"]
-  expect shows(tab, -4.25, 7.56, (195, 55, 40)) and shows(tab, -1.8, 7.05, (43, 40, 46))
+  expect shows(tab, -4.25, 7.56, red) and shows(tab, -1.8, 7.05, black)
 }
 
 test "nothing can be dug at night, and the day can't be ended twice" {

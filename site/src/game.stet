@@ -1,6 +1,6 @@
 // The game that's being played, and what the player has picked.
 import ./rules/aim { Choices }
-import ./rules/clay { Firing }
+import ./rules/clay { Color, Firing }
 import ./rules/village { Move, Village }
 import ./words { Remark }
 
@@ -15,10 +15,21 @@ pub var complaint: Remark? = none
 pub var lit_kilns: List<Firing> = []
 
 var kiln = Firing.open
+var picked_color = Color.red
 
-pub live choices = Choices { kiln: @kiln, color: :red }
+// When the picked color runs out, another that's ready takes its place.
+live ready_colors = @village.works.fired.map(block => block.color())
+
+live color = if @ready_colors.has(@picked_color) {
+  @picked_color
+} else {
+  @ready_colors.first() else @picked_color
+}
+
+pub live choices = Choices { kiln: @kiln, color: @color }
 
 pub fn choose_kiln(chosen: Firing) { @kiln = chosen }
+pub fn choose_color(chosen: Color) { @picked_color = chosen }
 
 pub fn play(move: Move) {
   if @is_night { return }

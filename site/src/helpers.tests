@@ -51,3 +51,16 @@ pub fn end_day(tab: BrowserTab) {
   tab.click(css(".end-day"))
   wait(3s)
 }
+
+// Day 2, with three red blocks in the open kiln and five black ones in the sawdust pit.
+pub fn open_with_blocks() -> BrowserTab {
+  tab = open_game()
+  drag(tab, [(4, 6), (6, 6)])
+  tab.click("Dig for the sawdust pit")
+  drag(tab, [(8, 5), (12, 5)])
+  end_day(tab)
+  tab
+}
+
+pub const red = (195, 55, 40)
+pub const black = (43, 40, 46)

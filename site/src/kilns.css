@@ -14,3 +14,5 @@
 
 .contents { display: flex; flex-wrap: wrap; gap: 0.25rem; margin-top: 0.4rem; padding-top: 0.5rem; border-top: 1px solid var(--edge); }
 .unfired { display: inline-flex; align-items: center; gap: 0.25rem; padding: 0 0.3rem; border: 1px dashed #b7a384; border-radius: 6px; color: var(--muted-foreground); font-size: 11px; }
+.fired { gap: 0.3rem; min-height: 1.75rem; padding: 0 0.45rem; font-size: 13px; }
+.fired[aria-pressed="true"] { border-color: var(--bedrock); background: #f3dfb4; box-shadow: 0 0 0 1px var(--bedrock); color: var(--bedrock); }

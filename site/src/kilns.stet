@@ -32,7 +32,14 @@ pub view Kiln(kiln: Firing) {
       for color in Color.all {
         count = count_of(@works.fired, kiln, color)
         if count > 0 {
-          <span class="fired"><Brick color={color}/>"{count} {color.name}"</span>
+          <button
+            class="fired"
+            aria-label="Build with {color.name} from the {kiln.label}"
+            aria-pressed={game.choices.color == color}
+            on.click={game.choose_color(color)}
+          >
+            <Brick color={color}/>"{count} {color.name}"
+          </button>
         }
       }
       for color in Color.all {

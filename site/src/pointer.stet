@@ -3,6 +3,7 @@
 import extra/gestures
 import ./game
 import ./picture/camera { Camera }
+import ./picture/marks { Mark }
 import ./picture/yard
 import ./rules/aim { Stroke, move_at }
 import ./rules/valley { Spot }
@@ -14,7 +15,7 @@ var stroke: Stroke? = none
 var fingers = gestures.Pointers.new()
 
 // What a press would do now, and what there is to say about that.
-pub live move: Move? = if @spot is some(here) and not game.is_night {
+live move: Move? = if @spot is some(here) and not game.is_night {
   move_at(game.village.works, here, game.choices)
 } else {
   none
@@ -24,6 +25,10 @@ pub live remark: Remark? = if @move is some(next) {
   words.preview(game.village, next)
 } else {
   game.complaint
+}
+
+pub fn mark() -> Mark? {
+  Mark { spot: try @spot, move: try @move, is_refused: (try @remark).is_refusal }
 }
 
 fn spot_under(event: PointerEvent) -> Spot {

@@ -24,7 +24,7 @@ fn animate(canvas: HTMLCanvasElement) {
       painted = (camera, game.village)
     }
 
-    frame = scene.Frame { seconds, darkness, lit_kilns: game.lit_kilns }
+    frame = scene.Frame { seconds, darkness, lit_kilns: game.lit_kilns, mark: pointer.mark() }
     scene.paint_frame(canvas, sheet, camera, game.village, frame)
   }
 }

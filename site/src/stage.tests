@@ -1,5 +1,7 @@
 import test_tabs { css }
-import ./helpers { click, drag, open_game, pixel_of, point, remark, shows, tally }
+import ./helpers {
+  black, click, drag, open_game, open_with_blocks, pixel_of, point, red, remark, shows, tally,
+}
 
 with test_tabs
 
@@ -60,4 +62,34 @@ test "a finger digs by tapping, and not if it slides or is interrupted" {
   tab.finger_down(css("canvas"), x, y)
   tab.finger_up()
   expect tally(tab) == [153, 1, 0, 154]
+}
+
+test "blocks are laid in the picked color, and drop when one below is taken down" {
+  tab = open_with_blocks()
+  tab.click("Build with black from the sawdust pit")
+  click(tab, 20, 9)
+  tab.click("Build with red from the open kiln")
+  click(tab, 20, 9)
+  expect tally(tab) == [146, 6, 2, 154]
+  expect shows(tab, 20.2, 5.12, black) and shows(tab, 20.2, 6.12, red)
+  point(tab, 20, 5)
+  expect remark(tab) == "Take down this black block: iron clay, from the sawdust pit."
+  click(tab, 20, 5)
+  expect shows(tab, 20.2, 5.12, red) and tab.texts(css(".fired")) == ["2 red", "5 black"]
+}
+
+test "a drag that runs out of its color doesn't go on in another" {
+  tab = open_with_blocks()
+  drag(tab, [(20, 6), (20, 5), (21, 5), (21, 6)])
+  expect tab.texts(css(".fired")) == ["5 black"] and tally(tab) == [146, 5, 3, 154]
+  expect remark(tab) == "There are no fired red blocks left."
+}
+
+test "pointing at a block in a wall marks the hole that it came from" {
+  tab = open_with_blocks()
+  click(tab, 20, 5)
+  chalk = (255, 253, 245)
+  expect not shows(tab, 4.5, 6.5, chalk)
+  point(tab, 20, 5)
+  expect shows(tab, 4.5, 6.5, chalk)
 }

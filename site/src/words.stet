@@ -39,6 +39,7 @@ pub fn refusal(why: Refusal) -> Remark {
     :kiln_full(kiln) => "The {kiln.label} is full. Build with its fired blocks to make room."
     :already_fired => "The clay from this hole has been fired, so the hole is here to stay."
     :nothing_fired => "There's nothing to build with. Dig some clay, and end the day to fire it."
+    :out_of(color) => "There are no fired {color.name} blocks left."
     :no_footing => "A wall can't stand over a pit. Build on the grass."
     :too_tall => "A wall can't be more than {tallest_wall} blocks high."
     :no_wall => "There's no wall here."

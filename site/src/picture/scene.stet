@@ -1,9 +1,11 @@
 // Puts the picture together.
 import browser
 import ./backdrop
+import ./buildings
 import ./camera { Camera }
 import ./ground
 import ./holes
+import ./marks { Mark }
 import ./pen { Pen }
 import ./sky
 import ./yard
@@ -29,10 +31,11 @@ pub fn paint_still(sheet: HTMLCanvasElement, camera: Camera, village: Village) {
   ground.draw(pen, camera, village.works.valley)
   holes.draw(pen, village.works)
   yard.draw(pen, village.works)
+  buildings.draw(pen, village)
 }
 
 // All that changes from one frame to the next.
-pub data Frame { seconds: F64, darkness: F64, lit_kilns: List<Firing> }
+pub data Frame { seconds: F64, darkness: F64, lit_kilns: List<Firing>, mark: Mark? }
 
 pub fn paint_frame(
   canvas: HTMLCanvasElement,
@@ -46,9 +49,14 @@ pub fn paint_frame(
   pen.placed(camera.left(), camera.top(), pixel, -pixel, () => pen.context.draw_image(sheet, 0, 0))
   sky.draw_behind(pen, camera, frame.darkness, frame.seconds)
   if frame.darkness > 0.0 { draw_lights(pen, village, frame) }
+  if frame.mark is some(mark) { marks.draw(pen, village.works, mark) }
 }
 
 fn draw_lights(pen: Pen, village: Village, frame: Frame) {
+  pen.faintly(frame.darkness, () => {
+    for home in village.homes { buildings.light_windows(pen, village.works, home.plot) }
+  })
+
   for kiln in frame.lit_kilns {
     yard.draw_fire(pen, village.works.valley, kiln, frame.darkness, frame.seconds)
   }

@@ -21,6 +21,7 @@ pub type Refusal =
   | kiln_full(Firing)
   | already_fired
   | nothing_fired
+  | out_of(Color)
   | no_footing
   | too_tall
   | no_wall
@@ -146,7 +147,8 @@ pub fn Works.lay(edit self, column: Column, color: Color) {
     }
   }
 
-  at = @fired.find_where(block => block.color() == color) else fail Refusal.nothing_fired
+  if @fired.is_empty() { fail Refusal.nothing_fired }
+  at = @fired.find_where(block => block.color() == color) else fail Refusal.out_of(color)
   if not @has_turf(column) { fail Refusal.no_footing }
   if @walls[column].size >= tallest_wall { fail Refusal.too_tall }
   @walls[column].push(@fired.remove(at))

@@ -21,7 +21,7 @@ test "a block goes from the ground to a kiln, and to a wall only once it's fired
   expect works.tally() == Tally { ground: 153, kilns: 1, walls: 0 }
   expect works.lay(0, :red) fails Refusal.nothing_fired
   works.fire()
-  expect works.lay(0, :black) fails Refusal.nothing_fired
+  expect works.lay(0, :black) fails Refusal.out_of(:black)
   works.lay(0, :red)
   expect works.tally() == Tally { ground: 153, kilns: 0, walls: 1 }
 }
