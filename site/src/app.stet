@@ -1,22 +1,36 @@
 import icons { Icon }
+import widgets/toasts
+import widgets/tooltips
+import ./cards { Cards }
 import ./game
 import ./kilns { Kiln }
 import ./pointer
 import ./rules/clay { Firing }
 import ./stage { Stage }
+import ./words
 
 view Page() {
   <main class="game light">
     <header>
       <h1>"The Potters Dig Their Town"</h1>
       <span class="day">"Day {game.village.day}"</span>
+      <span class="score">
+        <Icon name={icons.heart}/>
+        "{game.village.wishes_met()} of {game.village.wish_count()} wishes"
+      </span>
       <EndDay/>
     </header>
-    <Stage/>
+    <div class="scene">
+      <Stage/>
+      if words.guidance(game.village) is some(advice) { <p class="guide">{advice}</p> }
+    </div>
     <Ledger/>
     <div class="dock">
       for kiln in Firing.all { <Kiln kiln={kiln}/> }
+      <Cards/>
     </div>
+    <toasts.ToastList/>
+    <tooltips.Tooltips/>
   </main>
 }
 

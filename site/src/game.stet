@@ -1,7 +1,9 @@
 // The game that's being played, and what the player has picked.
+import widgets/toasts
 import ./rules/aim { Choices }
 import ./rules/clay { Color, Firing }
-import ./rules/village { Move, Village }
+import ./rules/village { Home, Move, Village }
+import ./wish_words { address }
 import ./words { Remark }
 
 const night_length = 2200ms
@@ -44,7 +46,18 @@ pub action end_day() {
   @complaint = none
   @lit_kilns = Firing.all.filter(each => @village.works.raw.any(block => block.firing == each))
   await sleep(night_length)
+  settled = @village.homes.size
   @village.end_day()
+  announce(@village.homes[settled..])
 }
 
 pub live is_night = end_day.running
+
+fn announce(newcomers: [Home]) {
+  for home in newcomers {
+    toasts.show(
+      "The {@village.families()[home.family].name}s moved into {address(home.plot)}.",
+      kind: :success,
+    )
+  }
+}

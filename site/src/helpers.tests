@@ -64,3 +64,13 @@ pub fn open_with_blocks() -> BrowserTab {
 
 pub const red = (195, 55, 40)
 pub const black = (43, 40, 46)
+
+// Lays red and black blocks by turns on a column and the one east of it.
+pub fn build(tab: BrowserTab, from: Int, colors: [Str]) {
+  for at, color in colors {
+    tab.click(
+      "Build with {color} from the {if color == "red" { "open kiln" } else { "sawdust pit" }}"
+    )
+    click(tab, from + at % 2, 10)
+  }
+}

@@ -48,3 +48,30 @@ pub fn refusal(why: Refusal) -> Remark {
 
   Remark { text, is_refusal: true }
 }
+
+// The next thing to do, until the first family is housed, and a warning if the game can't be won.
+pub fn guidance(village: Village) -> Text? {
+  works = village.works
+  if not village.has_room() {
+    return "Too little level grass is left to house everyone. Undo, or start over."
+  }
+
+  if not village.homes.is_empty() { return none }
+  if village.viewings().any(viewing => viewing.moves_in) {
+    return "They like it! End the day, and they'll move in."
+  }
+
+  if not village.vacant_houses().is_empty() {
+    return "That's a house, but it meets too few wishes. Point at a wish to see how to meet it."
+  }
+
+  if not works.fired.is_empty() {
+    return "Click above level grass to stack a house, two blocks wide and two high."
+  }
+
+  if works.raw.size >= 4 {
+    return "That's enough for a small house. Fire it, and end the day."
+  }
+
+  "There are no bricks here but the ground. Click four blocks of clay to dig them."
+}

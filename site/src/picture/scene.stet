@@ -7,6 +7,7 @@ import ./ground
 import ./holes
 import ./marks { Mark }
 import ./pen { Pen }
+import ./signs
 import ./sky
 import ./yard
 import ../rules/clay { Firing }
@@ -32,6 +33,7 @@ pub fn paint_still(sheet: HTMLCanvasElement, camera: Camera, village: Village) {
   holes.draw(pen, village.works)
   yard.draw(pen, village.works)
   buildings.draw(pen, village)
+  signs.draw(pen, village)
 }
 
 // All that changes from one frame to the next.

@@ -1,0 +1,16 @@
+.people { display: grid; grid-template: auto minmax(0, 1fr) / minmax(0, 1fr); gap: 0.4rem; min-height: 0; }
+.people :global([role="tablist"]) { margin: 0; }
+.people :global([role="tab"]) { min-height: 1.8rem; padding-block: 0; }
+.cards { display: flex; flex-direction: row; gap: 0.5rem; margin: 0; padding: 0; overflow-x: auto; }
+
+article { display: flex; flex: 0 0 max(13rem, (100% - 1rem) / 3); flex-direction: column; margin: 0; }
+h2 { display: flex; align-items: baseline; justify-content: space-between; gap: 0.4rem; margin: 0 0 0.25rem; font-size: 1.05rem; white-space: nowrap; }
+h2 small { font-size: 12px; font-style: italic; font-weight: 400; }
+ul { margin: 0; padding: 0; list-style: none; }
+li { display: flex; align-items: center; gap: 0.35rem; margin: 0; line-height: 1.4; }
+
+.wish { cursor: help; }
+.wish [role="img"] { display: flex; color: #8a7660; }
+.met [role="img"] :global(svg) { fill: currentColor; color: #c8372d; }
+.verdict { margin: auto 0 0; padding-top: 0.25rem; color: var(--muted-foreground); font-size: 12px; line-height: 1.25; }
+.glad { color: #2c6a2f; font-weight: 700; }

@@ -1,0 +1,113 @@
+// The cards for the families who are waiting, the empty houses, and the families who have settled.
+import icons { Icon }
+import widgets/tabs
+import ./game
+import ./rules/clay { Color }
+import ./rules/families { Family }
+import ./rules/houses { House, survey }
+import ./rules/wishes { Wish }
+import ./swatches { Brick }
+import ./wish_words { address, advice_on, label_of, verdict }
+
+type Group = waiting | vacant | settled
+
+var group = Group.waiting
+
+live viewings = game.village.viewings()
+live vacant = game.village.vacant_houses()
+
+pub view Cards() {
+  <section class="people" aria-label="Families and houses">
+    <tabs.Tabs
+      id="people"
+      aria-label="Show"
+      items={Group.all}
+      selected={@group}
+      on.select={@group = value}
+    >
+      view label(each) {
+        match each {
+          :waiting => "Waiting ({@viewings.size})"
+          :vacant => "Empty houses ({@vacant.size})"
+          :settled => "Settled ({game.village.homes.size} of {game.village.families().size})"
+        }
+      }
+    </tabs.Tabs>
+    <tabs.Panel id="people" class="cards">
+      match @group {
+        :waiting => <Waiting/>
+        :vacant => <Vacant/>
+        :settled => <Settled/>
+      }
+    </tabs.Panel>
+  </section>
+}
+
+view Waiting() {
+  for viewing in @viewings {
+    family = game.village.families()[viewing.family]
+    <FamilyCard family={family} house={viewing.house}>
+      <p class="verdict" class.glad={viewing.moves_in}>{verdict(family, viewing)}</p>
+    </FamilyCard>
+  }
+  if @viewings.is_empty() {
+    <p class="muted">"Nobody is waiting. Every family has a home."</p>
+  }
+}
+
+view Settled() {
+  for home in game.village.homes key home.family {
+    <FamilyCard
+      family={game.village.families()[home.family]}
+      house={survey(game.village.works, home.plot)}
+    >
+      <p class="verdict">"At home in {address(home.plot)}."</p>
+    </FamilyCard>
+  }
+  if game.village.homes.is_empty() {
+    <p class="muted">"Nobody lives here yet. Families choose their houses when you end the day."</p>
+  }
+}
+
+view Vacant() {
+  for house in @vacant key house.plot.from {
+    <article class="tile">
+      <h2>{address(house.plot)} <small>"{house.storeys} storeys"</small></h2>
+      <ul>
+        for color in Color.all {
+          count = house.colors.count(each => each == color)
+          if count > 0 { <li><Brick color={color}/>"{count} {color.name}"</li> }
+        }
+        for sight in house.sights { <li>{label_of(:view_of(sight))}</li> }
+        if house.has_cellar { <li>{label_of(:cellar)}</li> }
+      </ul>
+    </article>
+  }
+  if @vacant.is_empty() {
+    <p class="muted">
+      "There are none. A house is at least two blocks wide and two high, on level grass."
+    </p>
+  }
+}
+
+view FamilyCard(family: Family, house: House?, children: view()) {
+  <article class="tile">
+    <h2>"The {family.name}s" <small>{family.trade}</small></h2>
+    <ul>
+      for at, wish in family.wishes key at {
+        <WishLine wish={wish} is_met={house is some(it) and wish.is_met_by(it)}/>
+      }
+    </ul>
+    children()
+  </article>
+}
+
+view WishLine(wish: Wish, is_met: Bool) {
+  <li class="wish" class.met={is_met} tabindex="0" data-tip={advice_on(wish)} data-tip-side="top">
+    <span role="img" aria-label={if is_met { "Met" } else { "Not met" }}>
+      <Icon name={icons.heart}/>
+    </span>
+    {label_of(wish)}
+    if wish is :walls(color) | :trim(color) { <Brick color={color}/> }
+  </li>
+}

@@ -1,0 +1,62 @@
+import test_tabs { BrowserTab, css }
+import ./helpers { build, click, drag, end_day, open_game, open_with_blocks, remark, shows }
+
+with test_tabs
+
+fn guide(tab: BrowserTab) -> Text { tab.texts(css(".guide")).join("") }
+
+test "the guide leads from the first dig to the first family" {
+  tab = open_game()
+  expect tab.texts(css(".wish")) == ["Walls at least half red", "A sea view"]
+  expect guide(tab).contains("Click four blocks")
+  drag(tab, [(8, 5), (11, 5)])
+  expect guide(tab).contains("Fire it")
+  end_day(tab)
+  expect guide(tab).contains("stack a house")
+  drag(tab, [(24, 5), (25, 5), (25, 6), (24, 6)])
+  expect guide(tab).contains("they'll move in")
+  end_day(tab)
+  expect guide(tab) == "" and tab.is_visible("The Ashbys moved into No. 25.")
+  expect tab.texts(css(".score")) == ["2 of 19 wishes"]
+  expect tab.texts(css("[role=tab]")) == ["Waiting (3)", "Empty houses (0)", "Settled (1 of 6)"]
+}
+
+test "each card foretells its family's choice" {
+  tab = open_with_blocks()
+  build(tab, 2, ["black", "black", "black", "red"])
+  expect tab.texts(css(".verdict"))
+    == ["No. 3 meets 1, but they need 2.", "They'll move into No. 3 tonight."]
+  expect tab.texts(css(".met")) == ["A sea view", "Walls at least half black", "A mountain view"]
+  build(tab, 20, ["red", "red", "black", "black"])
+  expect tab.texts(css(".verdict"))[0] == "They'll move into No. 21 tonight."
+  tab.click("Empty houses (2)")
+  expect tab.texts(css(".cards li")) == [
+    "1 red", "3 black", "A mountain view", "A sea view", "A lane view", "2 red", "2 black",
+    "A sea view",
+  ]
+  end_day(tab)
+  tab.click("Settled (2 of 6)")
+  expect tab.texts(css(".verdict")) == ["At home in No. 21.", "At home in No. 3."]
+}
+
+test "a home can't be pulled down, and a cellar that's dug later still counts" {
+  tab = open_with_blocks()
+  build(tab, 2, ["black"; 4])
+  end_day(tab)
+  click(tab, 2, 8)
+  expect remark(tab).starts_with("A family lives here.")
+  heart = (200, 55, 45)
+  expect tab.texts(css(".score")) == ["2 of 19 wishes"] and not shows(tab, 3.27, 6.3, heart)
+  drag(tab, [(2, 5), (3, 5)])
+  expect tab.texts(css(".score")) == ["3 of 19 wishes"] and shows(tab, 3.27, 6.3, heart)
+}
+
+test "the page says so when too much grass has gone" {
+  tab = open_game()
+  drag(tab, [(16, 4), (25, 4)])
+  tab.click("Dig for the sawdust pit")
+  drag(tab, [(8, 5), (12, 5)])
+  expect not guide(tab).starts_with("Too little")
+  end_day(tab)
+  expect guide(tab).starts_with("Too little level grass")
+}

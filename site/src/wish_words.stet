@@ -1,0 +1,48 @@
+// What the page says about families and their wishes.
+import ./rules/clay { Color, recipe }
+import ./rules/families { Family }
+import ./rules/hollows { narrowest_cellar, narrowest_pond, shortest_lane }
+import ./rules/houses { farthest_view }
+import ./rules/span { Span }
+import ./rules/village { Viewing }
+import ./rules/wishes { Wish, blocks_in_trim, count_met, fewest_accepted }
+
+pub fn address(plot: Span) -> Text { "No. {plot.from + 1}" }
+
+pub fn label_of(wish: Wish) -> Text {
+  match wish {
+    :walls(color) => "Walls at least half {color.name}"
+    :trim(color) => "{blocks_in_trim} {color.name} blocks"
+    :view_of(sight) => "A {sight.label}"
+    :storeys(count) => "{count} storeys"
+    :cellar => "A cellar"
+  }
+}
+
+// How to meet a wish.
+pub fn advice_on(wish: Wish) -> Text {
+  nearby =
+    "at most {farthest_view} blocks from the house, with nothing as high as the house between."
+  match wish {
+    :walls(color) | :trim(color) => how_to_make(color)
+    :view_of(:mountains) => "The house's top block must be above every wall and hill to its left."
+    :view_of(:sea) => "The house's top block must be above every wall and hill to its right."
+    :view_of(:pond) =>
+      "Dig an open pit {narrowest_pond} wide that goes below the blue waterline, {nearby}"
+    :view_of(:lane) => "Dig a dry, open trench {shortest_lane} long, {nearby}"
+    :storeys(count) => "Make at least one of the house's stacks {count} blocks high."
+    :cellar => "Under the house, dig {narrowest_cellar} blocks side by side, above the waterline, and leave them a floor."
+  }
+}
+
+fn how_to_make(color: Color) -> Text {
+  (layer, kiln) = recipe(color)
+  "For {color.name}, fire {layer.label} in the {kiln.label}."
+}
+
+pub fn verdict(family: Family, viewing: Viewing) -> Text {
+  needed = fewest_accepted(family.wishes)
+  house = viewing.house else return "They need an empty house that meets {needed} of these."
+  if viewing.moves_in { return "They'll move into {address(house.plot)} tonight." }
+  "{address(house.plot)} meets {count_met(family.wishes, house)}, but they need {needed}."
+}
