@@ -47,7 +47,7 @@ test "a refused dig says why" {
 test "water fills a hole up to the waterline" {
   tab = open_game()
   drag(tab, [(17, 4), (17, 3), (18, 3), (18, 4)])
-  expect shows(tab, 17.5, 3.5, (54, 130, 153)) and shows(tab, 17.8, 4.6, (120, 103, 89))
+  expect shows(tab, 17.5, 3.5, (54, 130, 153)) and shows(tab, 17.8, 4.45, (120, 103, 89))
 }
 
 test "a finger digs by tapping, and not if it slides or is interrupted" {

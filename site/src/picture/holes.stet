@@ -1,11 +1,29 @@
 // The holes, and what they've become. A hole shows the same bands on its far wall, in shadow.
-import ./pen { Pen, scatter }
+import ./camera { Camera }
+import ./pen { Pen, Point, scatter }
 import ../rules/hollows { Cellar, floor }
 import ../rules/span { Span }
 import ../rules/valley { Spot, column_count, water_level }
 import ../rules/works { Works }
 
 const timber = "#7a5433"
+
+// The far bank of an open pit is drawn this much lower than the grass, so that it looks open.
+const bank_drop = 0.3
+
+// The skyline of the land, with a notch at each pit, and room for the blades of grass elsewhere.
+pub fn land_outline(camera: Camera, works: Works) -> List<Point> {
+  var outline: List<Point> = [
+    (camera.left(), -1.0), (camera.left(), camera.top()), (0.0, camera.top()),
+  ]
+  for column in 0..column_count {
+    top = F64(works.valley.surface(column))
+      + (if works.has_turf(column) { 0.5 } else { -bank_drop })
+    outline.extend([(F64(column), top), (F64(column + 1), top)])
+  }
+
+  outline + [(F64(column_count), 0.0), (camera.right(), 0.0), (camera.right(), -1.0)]
+}
 
 pub fn draw(pen: Pen, works: Works) {
   draw_waterline(pen)
@@ -14,7 +32,9 @@ pub fn draw(pen: Pen, works: Works) {
       pen.at(F64(spot.column), F64(spot.level), () => draw_hole(pen, works, spot))
     }
   }
+}
 
+pub fn furnish(pen: Pen, works: Works) {
   for pond in hollows.ponds(works) { draw_pond(pen, pond) }
   for lane in hollows.lanes(works) { draw_lane(pen, works, lane) }
   for cellar in hollows.cellars(works) { draw_cellar(pen, cellar) }
@@ -33,6 +53,7 @@ fn draw_hole(pen: Pen, works: Works, spot: Spot) {
   is_open = spot.level >= floor(works, spot.column)
   pen.box(if is_open { "rgb(48 30 24 / 0.6)" } else { "rgb(36 22 18 / 0.8)" }, 0.0, 0.0, 1.0, 1.0)
   if spot.level < water_level { draw_water(pen, spot, is_open) }
+  if spot == works.valley.turf(spot.column) { pen.box("#7f9f5c", 0.0, 0.9 - bank_drop, 1.0, 0.2) }
 
   shadow = "rgb(20 10 10 / 0.28)"
   if works.ground.has(spot.moved(1, 0)) { pen.box(shadow, 0.82, 0.0, 0.18, 1.0) }
@@ -81,7 +102,11 @@ fn draw_well(pen: Pen, surface: F64) {
 
 fn draw_lane(pen: Pen, works: Works, lane: Span) {
   for column in lane.from..lane.to {
-    pen.at(F64(column), F64(works.valley.surface(column)), () => draw_hedge(pen, column))
+    pen.at(
+      F64(column),
+      F64(works.valley.surface(column)) - bank_drop,
+      () => draw_hedge(pen, column),
+    )
     pen.at(F64(column), F64(floor(works, column)), () => {
       for stone in 0..4 {
         color = "hsl(36 22% {62.0 + 16.0 * scatter(column, stone)}%)"
@@ -97,17 +122,16 @@ fn draw_lane(pen: Pen, works: Works, lane: Span) {
   })
 }
 
-// A hedge tops the lane's far bank, and has bunting below it.
+// A hedge tops the lane's far bank, and is hung with bunting.
 fn draw_hedge(pen: Pen, column: Int) {
   for third, flag in ["#f2c94c", "#f7efe0", "#e8735a"] {
     x = (F64(third) + 0.5) / 3.0
     pen.dot("#56803f", x, 0.14, 0.19 + 0.07 * scatter(column, third))
-    pen.dot("#fbe9ee", x, 0.1 + 0.2 * scatter(column, third, 1), 0.035)
-    y = if third == 1 { -0.25 } else { -0.2 }
+    y = if third == 1 { 0.2 } else { 0.25 }
     pen.shape(flag, [(x - 0.09, y), (x + 0.09, y), (x, y - 0.17)])
   }
 
-  pen.line("#e6d3a8", 0.02, [(0.0, -0.16), (0.3, -0.24), (0.7, -0.24), (1.0, -0.16)])
+  pen.line("#e6d3a8", 0.02, [(0.0, 0.29), (0.3, 0.21), (0.7, 0.21), (1.0, 0.29)])
 }
 
 fn draw_cellar(pen: Pen, cellar: Cellar) {

@@ -89,6 +89,14 @@ pub fn Pen.faintly(self, opacity: F64, draw: fn()) {
   @context.restore()
 }
 
+pub fn Pen.inside(self, outline: [Point], draw: fn()) {
+  @context.save()
+  @trace(outline)
+  @context.clip()
+  draw()
+  @context.restore()
+}
+
 fn Pen.trace(self, points: [Point]) {
   @context.begin_path()
   for (x, y) in points { @context.line_to(x, y) }

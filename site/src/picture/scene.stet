@@ -29,8 +29,12 @@ fn fresh_pen(canvas: HTMLCanvasElement, camera: Camera) -> Pen? {
 pub fn paint_still(sheet: HTMLCanvasElement, camera: Camera, village: Village) {
   pen = fresh_pen(sheet, camera) else return
   backdrop.draw(pen, camera)
-  ground.draw(pen, camera, village.works.valley)
-  holes.draw(pen, village.works)
+  pen.inside(holes.land_outline(camera, village.works), () => {
+    ground.draw(pen, camera, village.works.valley)
+    holes.draw(pen, village.works)
+  })
+
+  holes.furnish(pen, village.works)
   yard.draw(pen, village.works)
   buildings.draw(pen, village)
   signs.draw(pen, village)
