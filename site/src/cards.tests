@@ -51,12 +51,12 @@ test "a home can't be pulled down, and a cellar that's dug later still counts" {
   expect tab.texts(css(".score")) == ["3 of 19 wishes"] and shows(tab, 3.27, 6.3, heart)
 }
 
-test "the page says so when too much grass has gone" {
+test "the page warns that too much grass has gone while it can still be put back" {
   tab = open_game()
   drag(tab, [(16, 4), (25, 4)])
   tab.click("Dig for the sawdust pit")
   drag(tab, [(8, 5), (12, 5)])
-  expect not guide(tab).starts_with("Too little")
-  end_day(tab)
   expect guide(tab).starts_with("Too little level grass")
+  click(tab, 12, 5)
+  expect guide(tab).contains("Fire it")
 }

@@ -53,7 +53,7 @@ pub fn refusal(why: Refusal) -> Remark {
 pub fn guidance(village: Village) -> Text? {
   works = village.works
   if not village.has_room() {
-    return "Too little level grass is left to house everyone. Undo, or start over."
+    return "Too little level grass is left to house everyone. Undo, and spare more of it."
   }
 
   if not village.homes.is_empty() { return none }

@@ -141,14 +141,11 @@ pub fn Village.wishes_met(self) -> Int {
   @homes.sum(home => count_met(@families()[home.family].wishes, survey(@works, home.plot)))
 }
 
-// Whether enough level grass is left, or can be put back, to house everyone who's still to come.
+// Whether enough level grass is left to house everyone who's still to come.
 pub fn Village.has_room(self) -> Bool {
-  valley = @works.valley
   footings = List.filled_by(column_count, column => {
-    has_grass =
-      @works.has_turf(column) or @works.raw.any(block => block.origin == valley.turf(column))
-    is_free = has_grass and not @homes.any(home => home.plot.has(column))
-    if is_free { some(valley.surface(column)) } else { none }
+    is_free = @works.has_turf(column) and not @homes.any(home => home.plot.has(column))
+    if is_free { some(@works.valley.surface(column)) } else { none }
   })
 
   @homes.size + runs(footings).sum(run => run.width() / narrowest_house) >= @families().size

@@ -67,12 +67,10 @@ test "a home can be altered but not pulled down, and its wishes are counted afre
   expect village.wishes_met() == 1 and addresses(village) == [(0, 20)]
 }
 
-test "the room for six houses runs out once the grass has been fired" {
+test "the room for six houses runs out as the grass is dug" {
   var village = Village(:combe)
   for column in [1, 3, 5, 7, 9, 11, 13] { village.play(:dig(Valley.combe.turf(column), :open)) }
-  village.end_day()
-  village.play(:dig(Valley.combe.turf(14), :open))
   expect village.has_room()
-  village.end_day()
+  village.play(:dig(Valley.combe.turf(14), :open))
   expect not village.has_room()
 }
