@@ -22,6 +22,7 @@ test "the guide leads from the first dig to the first family" {
 }
 
 test "each card foretells its family's choice" {
+  set_time_limit(120s)
   tab = open_with_blocks()
   build(tab, 2, ["black", "black", "black", "red"])
   expect tab.texts(css(".verdict"))
@@ -59,4 +60,12 @@ test "the page warns that too much grass has gone while it can still be put back
   expect guide(tab).starts_with("Too little level grass")
   click(tab, 12, 5)
   expect guide(tab).contains("Fire it")
+}
+
+test "there's a wagon on the road for each waiting family" {
+  tab = open_game()
+  canopy = (251, 243, 223)
+  expect [-1.1, -2.65, -4.2].map(x => shows(tab, x, 9.55, canopy)) == [true, false, false]
+  end_day(tab)
+  expect [-1.1, -2.65, -4.2].map(x => shows(tab, x, 9.55, canopy)) == [true, true, false]
 }

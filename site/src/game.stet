@@ -1,5 +1,6 @@
 // The game that's being played, and what the player has picked.
 import widgets/toasts
+import ./picture/tosses { Toss, seconds_in_air, toss_for }
 import ./rules/aim { Choices }
 import ./rules/clay { Color, Firing }
 import ./rules/village { Home, Move, Village }
@@ -15,6 +16,8 @@ pub var complaint: Remark? = none
 
 // The kilns that had raw clay in them at the latest dusk.
 pub var lit_kilns: List<Firing> = []
+
+pub var in_flight: List<Toss> = []
 
 var kiln = Firing.open
 var picked_color = Color.red
@@ -36,7 +39,13 @@ pub fn choose_color(chosen: Color) { @picked_color = chosen }
 pub fn play(move: Move) {
   if @is_night { return }
   @complaint = none
-  @village.play(move) catch why { @complaint = words.refusal(why) }
+  toss = toss_for(@village.works, move)
+  @village.play(move) catch why {
+    @complaint = words.refusal(why)
+    return
+  }
+
+  if toss is some(thrown) { @in_flight.push(thrown) }
 }
 
 // Nothing can be dug or built until it's morning again.
@@ -60,4 +69,9 @@ fn announce(newcomers: [Home]) {
       kind: :success,
     )
   }
+}
+
+pub fn advance_tosses(seconds: F64) {
+  for edit toss in @in_flight { toss.progress += seconds / seconds_in_air }
+  @in_flight.retain(toss => toss.progress < 1.0)
 }

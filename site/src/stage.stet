@@ -14,8 +14,8 @@ fn animate(canvas: HTMLCanvasElement) {
   var last_time = 0.0, darkness = 0.0
   loop {
     seconds = (await Window.next_frame()) / 1000.0
-    dimming = (seconds - last_time) / seconds_of_dusk
-    darkness = (if game.is_night { darkness + dimming } else { darkness - dimming }).clamp(0.0, 1.0)
+    darkness = toward_time_of_day(darkness, seconds - last_time)
+    game.advance_tosses(seconds - last_time)
     last_time = seconds
 
     camera = camera_for(canvas)
@@ -24,8 +24,23 @@ fn animate(canvas: HTMLCanvasElement) {
       painted = (camera, game.village)
     }
 
-    frame = scene.Frame { seconds, darkness, lit_kilns: game.lit_kilns, mark: pointer.mark() }
-    scene.paint_frame(canvas, sheet, camera, game.village, frame)
+    scene.paint_frame(canvas, sheet, camera, game.village, frame_at(seconds, darkness))
+  }
+}
+
+fn toward_time_of_day(darkness: F64, seconds: F64) -> F64 {
+  change = seconds / seconds_of_dusk
+  (if game.is_night { darkness + change } else { darkness - change }).clamp(0.0, 1.0)
+}
+
+fn frame_at(seconds: F64, darkness: F64) -> scene.Frame {
+  is_still = Window.matches_media("(prefers-reduced-motion: reduce)")
+  scene.Frame {
+    seconds: if is_still { 0.0 } else { seconds },
+    darkness,
+    lit_kilns: game.lit_kilns,
+    mark: pointer.mark(),
+    in_flight: if is_still { [] } else { game.in_flight },
   }
 }
 

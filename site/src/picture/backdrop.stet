@@ -4,6 +4,7 @@ import ./pen { Pen, Point, scatter }
 import ../rules/valley { column_count, water_level }
 
 pub const horizon = 7.2
+pub const road_level = 9.0
 
 pub fn draw(pen: Pen, camera: Camera) {
   draw_sea(pen, camera)
@@ -11,10 +12,11 @@ pub fn draw(pen: Pen, camera: Camera) {
     pen.at(x, peak, () => draw_mountain(pen))
   }
 
+  draw_road(pen, camera)
   draw_downs(pen, camera, Downs {
     color: "#b4c7b0",
     trees: "#9fb8a2",
-    height: 8.7,
+    height: 8.4,
     coast: 22.0,
     seed: 1,
   })
@@ -46,6 +48,17 @@ fn draw_mountain(pen: Pen) {
   pen.shape("rgb(70 80 130 / 0.14)", [
     (0.0, 0.0), (-0.3, -1.2), (0.3, -2.3), (-0.6, -7.0), (-7.0, -7.0), (-2.0, -1.7), (-1.3, -1.3),
   ])
+}
+
+// The road by which the families come runs along a ridge, and drops out of sight behind the downs.
+fn draw_road(pen: Pen, camera: Camera) {
+  var road: List<Point> = [(camera.left(), road_level - 0.05)]
+  for step in 0..14 {
+    road.push((F64(step) / 2.0, road_level - 0.05 - 0.016 * F64(step * step)))
+  }
+
+  pen.shape("#a9bfb2", road + [(camera.left(), 6.0)])
+  pen.line("#e2d8bd", 0.12, road)
 }
 
 // A line of low hills that sinks into the sea at `coast`.

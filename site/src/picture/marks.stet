@@ -21,7 +21,7 @@ pub fn draw(pen: Pen, works: Works, mark: Mark) {
       })
     }
     :lay(column, color) => if not mark.is_refused {
-      landing = wall_spot(works, column, works.walls[column].size)
+      landing = works.wall_spot(column, works.walls[column].size)
       pen.at(
         F64(column),
         F64(landing.level),
@@ -30,10 +30,6 @@ pub fn draw(pen: Pen, works: Works, mark: Mark) {
     }
     :put_back(_) | :take_down(_, _) => draw_threads(pen, works, mark.spot)
   }
-}
-
-fn wall_spot(works: Works, column: Int, height: Int) -> Spot {
-  Spot { column, level: works.valley.surface(column) + height }
 }
 
 fn outline(pen: Pen, spot: Spot, color: Str) {
@@ -45,7 +41,7 @@ fn outline(pen: Pen, spot: Spot, color: Str) {
 fn draw_threads(pen: Pen, works: Works, spot: Spot) {
   for column, stack in works.walls {
     for height, block in stack {
-      laid = wall_spot(works, column, height)
+      laid = works.wall_spot(column, height)
       if spot == laid { draw_thread(pen, laid, block.origin) }
       if spot == block.origin { draw_thread(pen, block.origin, laid) }
     }

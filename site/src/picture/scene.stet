@@ -5,10 +5,12 @@ import ./buildings
 import ./camera { Camera }
 import ./ground
 import ./holes
+import ./life
 import ./marks { Mark }
 import ./pen { Pen }
 import ./signs
 import ./sky
+import ./tosses { Toss }
 import ./yard
 import ../rules/clay { Firing }
 import ../rules/village { Village }
@@ -41,7 +43,13 @@ pub fn paint_still(sheet: HTMLCanvasElement, camera: Camera, village: Village) {
 }
 
 // All that changes from one frame to the next.
-pub data Frame { seconds: F64, darkness: F64, lit_kilns: List<Firing>, mark: Mark? }
+pub data Frame {
+  seconds: F64,
+  darkness: F64,
+  lit_kilns: List<Firing>,
+  mark: Mark?,
+  in_flight: List<Toss>,
+}
 
 pub fn paint_frame(
   canvas: HTMLCanvasElement,
@@ -53,6 +61,8 @@ pub fn paint_frame(
   pen = fresh_pen(canvas, camera) else return
   pixel = 1.0 / camera.scale()
   pen.placed(camera.left(), camera.top(), pixel, -pixel, () => pen.context.draw_image(sheet, 0, 0))
+  life.draw(pen, village, frame.seconds)
+  for toss in frame.in_flight { tosses.draw(pen, village.works, toss) }
   sky.draw_behind(pen, camera, frame.darkness, frame.seconds)
   if frame.darkness > 0.0 { draw_lights(pen, village, frame) }
   if frame.mark is some(mark) { marks.draw(pen, village.works, mark) }

@@ -84,6 +84,10 @@ pub fn Works.load(self, kiln: Firing) -> Int { count_in(@raw, kiln) + count_in(@
 
 pub fn Works.has_turf(self, column: Int) -> Bool { @ground.has(@valley.turf(column)) }
 
+pub fn Works.wall_spot(self, column: Int, height: Int) -> Spot {
+  Spot { column, level: @valley.surface(column) + height }
+}
+
 // A spade reaches a block from the air, from a hole beside it, or by a hatch under a wall.
 fn Works.can_reach(self, spot: Spot) -> Bool {
   sides = [spot.moved(-1, 0), spot.moved(1, 0), spot.moved(0, -1)]
