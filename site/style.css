@@ -12,8 +12,6 @@
 }
 
 .game { display: flex; flex-direction: column; min-height: 100dvh; background: var(--paper); }
-.game > header { display: flex; flex-wrap: wrap; align-items: center; gap: 0.25rem 1rem; padding: 0.35rem 1rem; }
-.game h1 { margin: 0; font-size: 1.35rem; }
 
 .ledger { display: flex; justify-content: space-between; gap: 0.15rem 1.5rem; padding: 0 1rem 0.5rem; background: var(--bedrock); color: #f4ead8; }
 .ledger p { margin: 0; }
@@ -24,11 +22,7 @@
 .dock { display: grid; grid-template-columns: 15.5rem 15.5rem minmax(0, 1fr); gap: 0.6rem; height: 13.5rem; padding: 0.6rem 1rem; }
 .tile { min-height: 0; padding: 0.55rem 0.7rem; overflow: auto; border: 1px solid var(--edge); border-radius: 10px; background: var(--tile); }
 
-.day { margin-inline-start: auto; font: 700 1.05rem var(--font-heading); }
-.end-day { min-width: 12.5rem; }
 
 .scene { position: relative; display: grid; flex: 1; grid-template-columns: minmax(0, 1fr); }
 .guide { position: absolute; inset: 0.8rem 0.6rem auto; width: fit-content; margin: 0 auto; padding: 0.35rem 1rem; border-radius: 1.1rem; background: rgb(255 250 240 / 0.92); font: italic 1.05rem var(--font-heading); text-align: center; pointer-events: none; }
-.score { display: flex; align-items: center; gap: 0.3rem; }
-.score svg { fill: currentColor; color: #c8372d; }
 .toasts { --toasts-inset: 3.6rem 1rem auto auto; }

@@ -1,4 +1,4 @@
-import icons { Icon }
+import widgets/dialog
 import widgets/toasts
 import widgets/tooltips
 import ./cards { Cards }
@@ -7,19 +7,12 @@ import ./kilns { Kiln }
 import ./pointer
 import ./rules/clay { Firing }
 import ./stage { Stage }
+import ./toolbar { Toolbar }
 import ./words
 
 view Page() {
   <main class="game light">
-    <header>
-      <h1>"The Potters Dig Their Town"</h1>
-      <span class="day">"Day {game.village.day}"</span>
-      <span class="score">
-        <Icon name={icons.heart}/>
-        "{game.village.wishes_met()} of {game.village.wish_count()} wishes"
-      </span>
-      <EndDay/>
-    </header>
+    <Toolbar/>
     <div class="scene">
       <Stage/>
       if words.guidance(game.village) is some(advice) { <p class="guide">{advice}</p> }
@@ -29,24 +22,10 @@ view Page() {
       for kiln in Firing.all { <Kiln kiln={kiln}/> }
       <Cards/>
     </div>
+    <dialog.ConfirmDialog/>
     <toasts.ToastList/>
     <tooltips.Tooltips/>
   </main>
-}
-
-view EndDay() {
-  live has_clay = not game.village.works.raw.is_empty()
-
-  <button class="primary end-day" on.click={game.end_day()}>
-    <Icon name={if @has_clay { icons.flame } else { icons.moon }}/>
-    if game.is_night {
-      "The night passes…"
-    } else if @has_clay {
-      "Fire, and end the day"
-    } else {
-      "End the day"
-    }
-  </button>
 }
 
 view Ledger() {

@@ -3,13 +3,16 @@ import widgets/toasts
 import ./picture/tosses { Toss, seconds_in_air, toss_for }
 import ./rules/aim { Choices }
 import ./rules/clay { Color, Firing }
+import ./rules/valley { Valley }
 import ./rules/village { Home, Move, Village }
+import ./saves
 import ./wish_words { address }
 import ./words { Remark }
 
 const night_length = 2200ms
 
-pub var village = Village(:combe)
+pub live village = saves.village
+pub live is_night = end_day.running
 
 // Why the latest move was refused, if it was.
 pub var complaint: Remark? = none
@@ -19,6 +22,7 @@ pub var lit_kilns: List<Firing> = []
 
 pub var in_flight: List<Toss> = []
 
+var is_step_open = false
 var kiln = Firing.open
 var picked_color = Color.red
 
@@ -36,16 +40,22 @@ pub live choices = Choices { kiln: @kiln, color: @color }
 pub fn choose_kiln(chosen: Firing) { @kiln = chosen }
 pub fn choose_color(chosen: Color) { @picked_color = chosen }
 
+// The moves from now until the next gesture are one step for Undo.
+pub fn begin_gesture() { @is_step_open = false }
+
 pub fn play(move: Move) {
   if @is_night { return }
-  @complaint = none
-  toss = toss_for(@village.works, move)
-  @village.play(move) catch why {
+  var next = copy @village
+  next.play(move) catch why {
     @complaint = words.refusal(why)
     return
   }
 
-  if toss is some(thrown) { @in_flight.push(thrown) }
+  @complaint = none
+  if toss_for(@village.works, move) is some(toss) { @in_flight.push(toss) }
+  if not @is_step_open { saves.mark_step() }
+  @is_step_open = true
+  saves.keep(next)
 }
 
 // Nothing can be dug or built until it's morning again.
@@ -55,12 +65,46 @@ pub action end_day() {
   @complaint = none
   @lit_kilns = Firing.all.filter(each => @village.works.raw.any(block => block.firing == each))
   await sleep(night_length)
-  settled = @village.homes.size
-  @village.end_day()
-  announce(@village.homes[settled..])
+  var morning = copy @village
+  morning.end_day()
+  announce(morning.homes[@village.homes.size..])
+  step_to(morning)
 }
 
-pub live is_night = end_day.running
+fn step_to(next: Village) {
+  begin_gesture()
+  saves.mark_step()
+  saves.keep(next)
+}
+
+// Drops whatever is under way, before another village takes this one's place.
+fn break_off() {
+  end_day.stop()
+  begin_gesture()
+  @complaint = none
+  @in_flight.clear()
+}
+
+// In the night, this only calls the night off.
+pub fn undo() {
+  if not @is_night { saves.go_back() }
+  break_off()
+}
+
+pub fn redo() {
+  break_off()
+  saves.go_forward()
+}
+
+pub fn visit(valley: Valley) {
+  break_off()
+  saves.open(valley)
+}
+
+pub fn start_over() {
+  break_off()
+  step_to(Village(saves.valley))
+}
 
 fn announce(newcomers: [Home]) {
   for home in newcomers {

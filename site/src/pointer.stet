@@ -37,6 +37,7 @@ fn spot_under(event: PointerEvent) -> Spot {
 
 fn act_at(here: Spot) {
   if yard.kiln_at(game.village.works.valley, here) is some(kiln) { game.choose_kiln(kiln) }
+  game.begin_gesture()
   game.play(move_at(game.village.works, here, game.choices) else return)
 }
 

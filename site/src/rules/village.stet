@@ -1,4 +1,5 @@
 // A whole game: the works, the day, and who lives where.
+import json { Json }
 import ./clay { Color, Firing }
 import ./families { Family, bound_for }
 import ./houses { House, is_standing, lowest_house, narrowest_house, survey, vacant_plots }
@@ -27,6 +28,9 @@ pub type Village {
   // Nobody's home is pulled down round them.
   claim every home in @homes { is_standing(@works, home.plot) }
   claim every home in @homes { 0 <= home.family < bound_for(@works.valley).size }
+
+// A saved village that breaks a claim is refused as it's read.
+pub Village is Json
 
 pub fn Village.new(valley: Valley) -> Village {
   Village { works: Works(valley), homes: [], day: 1 }

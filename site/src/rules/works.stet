@@ -1,4 +1,5 @@
 // Where every block is: in the ground, in a kiln or in a wall. Only this file can move one.
+import json { Json }
 import ./clay { Color, Firing, Layer, fired_color }
 import ./valley { Column, Spot, Valley, column_count }
 
@@ -54,6 +55,8 @@ pub type Works {
   claim every stack in @walls { stack.size <= tallest_wall }
   // No wall hangs over a hole.
   claim every column, stack in @walls { stack.is_empty() or @ground.has(@valley.turf(column)) }
+
+pub Works is Json
 
 fn copies(blocks: [Block], origin: Spot, layer: Layer) -> Int {
   blocks.count(block => block.origin == origin and block.layer == layer)

@@ -1,0 +1,92 @@
+import test_tabs { css, wait }
+import ./helpers { build, click, drag, end_day, open_game, open_with_blocks, red, shows, tally }
+
+with test_tabs
+
+test "Undo takes back a whole drag or a night, and skips moves that were refused" {
+  tab = open_game()
+  click(tab, 5, 2)
+  expect tab.is_disabled("Undo")
+  click(tab, 0, 6)
+  drag(tab, [(4, 6), (6, 6)])
+  end_day(tab)
+  tab.click("Undo")
+  expect tab.texts(css(".day")) == ["Day 1"] and tab.count(css(".fired")) == 0
+  tab.click("Undo")
+  expect tally(tab) == [153, 1, 0, 154]
+  tab.click("Redo")
+  expect tally(tab) == [150, 4, 0, 154]
+}
+
+test "a night is called off by Undo, or by leaving the valley" {
+  tab = open_game()
+  click(tab, 0, 6)
+  tab.click(css(".end-day"))
+  tab.click("Undo")
+  wait(5s)
+  expect tab.texts(css(".unfired")) == ["1 orange tomorrow"]
+  tab.click(css(".end-day"))
+  tab.type("Valley", "The Saddle")
+  wait(5s)
+  expect tab.texts(css(".day")) == ["Day 1"]
+}
+
+test "each valley keeps its own village through a reload" {
+  set_time_limit(120s)
+  tab = open_with_blocks()
+  build(tab, 20, ["black", "black", "red", "red"])
+  end_day(tab)
+  tab.type("Valley", "The Saddle")
+  expect tab.is_disabled("Undo")
+  click(tab, 0, 5)
+  tab.reload()
+  expect tally(tab) == [156, 1, 0, 157]
+  tab.type("Valley", "Ochre Combe")
+  expect tally(tab) == [146, 4, 4, 154] and shows(tab, 20.2, 6.12, red)
+  expect tab.texts(css(".score")) == ["2 of 19 wishes"]
+}
+
+test "starting over asks first, and can be undone" {
+  tab = open_game()
+  click(tab, 0, 6)
+  tab.click("Start over")
+  tab.click("Cancel")
+  expect tally(tab) == [153, 1, 0, 154]
+  tab.click("Start over")
+  tab.click("Level the village")
+  expect tally(tab) == [154, 0, 0, 154]
+  tab.click("Undo")
+  expect tally(tab) == [153, 1, 0, 154]
+}
+
+test "a save with a forged block is set aside" {
+  tab = open_game()
+  click(tab, 0, 6)
+  honest = tab.stored(:local, "potters-town") else ""
+  extra = `"fired":[{"origin":{"column":5,"level":6},"layer":"iron","firing":"open"}]`
+  for forged in [
+    honest.replace(`"fired":[]`, extra),
+    honest.replace(`"layer":"ochre"`, `"layer":"blue"`),
+  ] {
+    tab.store(:local, "potters-town", forged)
+    tab.reload()
+    expect tally(tab) == [154, 0, 0, 154]
+  }
+}
+
+test "two tabs dig in one village, and neither can undo the other's work" {
+  (first, second) = (open_game(), open_game())
+  click(first, 0, 6)
+  first.click(css(".end-day"))
+  click(second, 5, 6)
+  expect first.is_disabled("Undo")
+  wait(3s)
+  for tab in [first, second] { expect tab.texts(css(".fired")) == ["1 red", "1 orange"] }
+}
+
+test "the game goes on when the browser won't save it" {
+  tab = open_game()
+  tab.set_storage_full(true)
+  drag(tab, [(0, 6), (2, 6)])
+  expect tally(tab) == [151, 3, 0, 154]
+}

@@ -1,0 +1,16 @@
+header { display: flex; flex-wrap: wrap; align-items: center; gap: 0.25rem 1rem; padding: 0.35rem 1rem; }
+h1 { margin: 0; color: #6e2c17; font-size: 1.4rem; }
+select { width: auto; margin-inline-end: 0.4rem; background-color: var(--tile); }
+
+.tools, .progress, .score { display: flex; align-items: center; }
+.progress { flex: 1 0 auto; justify-content: end; gap: 0.9rem; }
+.day { font: 700 1.05rem var(--font-heading); }
+.score { gap: 0.3rem; }
+.score :global(svg) { fill: currentColor; color: #c8372d; }
+.end-day { min-width: 11.5rem; }
+
+@media (width < 30rem) {
+  header { padding-inline: 0.6rem; }
+  .progress { flex-basis: 100%; flex-wrap: wrap; justify-content: space-between; gap: 0.2rem; }
+  .end-day { min-width: 10.5rem; padding-inline: 0.4rem; }
+}

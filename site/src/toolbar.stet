@@ -1,0 +1,65 @@
+// The bar along the top of the page.
+import icons { Icon }
+import widgets/dialog
+import ./game
+import ./rules/valley { Valley }
+import ./saves
+
+action ask_to_start_over() {
+  skip if running
+
+  detail = "Every block goes back into the ground, and the families leave."
+  if await dialog.confirm(
+    "Start {saves.valley.title} over?",
+    detail: detail,
+    accept: "Level the village",
+    is_destructive: true,
+  ) {
+    game.start_over()
+  }
+}
+
+pub view Toolbar() {
+  <header>
+    <h1>"The Potters Dig Their Town"</h1>
+    <div class="tools">
+      <select aria-label="Valley" value={saves.valley} on.change={game.visit(value)}>
+        for valley in Valley.all { <option value={valley.name}>{valley.title}</option> }
+      </select>
+      <Tool label="Undo" disabled={not saves.can_go_back} on.click={game.undo()}>
+        <Icon name={icons.undo_2}/>
+      </Tool>
+      <Tool label="Redo" disabled={not saves.can_go_forward} on.click={game.redo()}>
+        <Icon name={icons.redo_2}/>
+      </Tool>
+      <Tool label="Start over" on.click={ask_to_start_over()}><Icon name={icons.eraser}/></Tool>
+    </div>
+    <div class="progress">
+      <span class="day">"Day {game.village.day}"</span>
+      <span class="score">
+        <Icon name={icons.heart}/>
+        "{game.village.wishes_met()} of {game.village.wish_count()} wishes"
+      </span>
+      <EndDay/>
+    </div>
+  </header>
+}
+
+view Tool(label: Str, children: view(), ...button) {
+  <button class="ghost icon" aria-label={label} data-tip={label} ...>children()</button>
+}
+
+view EndDay() {
+  live has_clay = not game.village.works.raw.is_empty()
+
+  <button class="primary end-day" on.click={game.end_day()}>
+    <Icon name={if @has_clay { icons.flame } else { icons.moon }}/>
+    if game.is_night {
+      "The night passes…"
+    } else if @has_clay {
+      "Fire, and end the day"
+    } else {
+      "End the day"
+    }
+  </button>
+}
