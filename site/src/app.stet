@@ -2,6 +2,7 @@ import widgets/dialog
 import widgets/toasts
 import widgets/tooltips
 import ./cards { Cards }
+import ./commands
 import ./game
 import ./kilns { Kiln }
 import ./pointer
@@ -11,7 +12,7 @@ import ./toolbar { Toolbar }
 import ./words
 
 view Page() {
-  <main class="game light">
+  <main class="game light" on.keydown={commands.press(event)}>
     <Toolbar/>
     <div class="scene">
       <Stage/>

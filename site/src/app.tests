@@ -29,3 +29,27 @@ test "a kiln can be picked in the picture" {
   point(tab, 5, 6)
   expect remark(tab) == "Dig iron clay. The sawdust pit turns it black."
 }
+
+test "the game can be played by keys alone" {
+  tab = open_game()
+  tab.focus(css("canvas"))
+  for key in ["left", "left", "enter", "2", "down", "space", "f"] { tab.press(key) }
+  wait(3s)
+  expect tab.texts(css(".fired")) == ["1 orange", "1 brown"]
+  for key in ["right", "up", "up", "c"] { tab.press(key) }
+  expect remark(tab) == "Lay one brown block."
+  tab.press("enter")
+  expect tally(tab) == [152, 1, 1, 154]
+  tab.press("ctrl+z")
+  expect tally(tab) == [152, 2, 0, 154]
+}
+
+test "the help explains the wishes, and keeps its keys from the game" {
+  tab = open_game()
+  tab.click("How to play")
+  expect tab.has_text(css("dialog"), "A lane view. Dig a dry, open trench 3 long")
+  tab.press("f")
+  wait(3s)
+  tab.click("Back to the clay")
+  expect tab.count(css("dialog")) == 0 and tab.texts(css(".day")) == ["Day 1"]
+}

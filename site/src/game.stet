@@ -40,6 +40,12 @@ pub live choices = Choices { kiln: @kiln, color: @color }
 pub fn choose_kiln(chosen: Firing) { @kiln = chosen }
 pub fn choose_color(chosen: Color) { @picked_color = chosen }
 
+pub fn choose_next_color() {
+  ready = Color.all.filter(each => @ready_colors.has(each))
+  at = ready.find(@color) else return
+  @picked_color = ready[(at + 1) % ready.size]
+}
+
 // The moves from now until the next gesture are one step for Undo.
 pub fn begin_gesture() { @is_step_open = false }
 

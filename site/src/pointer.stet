@@ -1,13 +1,14 @@
-// Turns the mouse and fingers into moves. A mouse acts as it's pressed and dragged, but a finger
-// only by a tap, since its drags scroll the valley.
+// Turns the mouse, fingers and keys into moves. A mouse acts as it's pressed and dragged, but a
+// finger only by a tap, since its drags scroll the valley.
 import extra/gestures
 import ./game
 import ./picture/camera { Camera }
 import ./picture/marks { Mark }
 import ./picture/yard
 import ./rules/aim { Stroke, move_at }
-import ./rules/valley { Spot }
+import ./rules/valley { Spot, column_count }
 import ./rules/village { Move }
+import ./rules/works { tallest_wall }
 import ./words { Remark }
 
 var spot: Spot? = none
@@ -76,4 +77,26 @@ pub fn cancel(event: PointerEvent) {
 pub fn leave() {
   @spot = none
   @stroke = none
+}
+
+pub fn press_key(event: KeyEvent) {
+  if event.alt or event.ctrl or event.meta { return }
+  match event.key {
+    "ArrowLeft" => step(-1, 0)
+    "ArrowRight" => step(1, 0)
+    "ArrowUp" => step(0, 1)
+    "ArrowDown" => step(0, -1)
+    "Enter" | " " => if @spot is some(here) { act_at(here) } else { step(0, 0) }
+    else => return
+  }
+
+  event.prevent_default()
+}
+
+// The first key only brings the cursor out. After that it keeps to spots that have a move.
+fn step(east: Int, up: Int) {
+  valley = game.village.works.valley
+  goal = @spot?.moved(east, up) else valley.turf(0)
+  column = goal.column.clamp(0, column_count - 1)
+  @spot = Spot { column, level: goal.level.clamp(0, valley.surface(column) + tallest_wall) }
 }

@@ -55,8 +55,10 @@ fn camera_for(canvas: HTMLCanvasElement) -> Camera {
 pub view Stage() {
   <div class="stage">
     <canvas
-      role="img"
-      aria-label="The valley"
+      role="application"
+      tabindex="0"
+      aria-label="The valley. Move with the arrows, and press Enter to dig or build."
+      on.keydown={pointer.press_key(event)}
       on.mount={await animate(element)}
       on.pointerdown={pointer.press(event)}
       on.pointermove={pointer.slide(event)}

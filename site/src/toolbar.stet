@@ -2,6 +2,7 @@
 import icons { Icon }
 import widgets/dialog
 import ./game
+import ./help { Help }
 import ./rules/valley { Valley }
 import ./saves
 
@@ -20,6 +21,8 @@ action ask_to_start_over() {
 }
 
 pub view Toolbar() {
+  var shows_help = false
+
   <header>
     <h1>"The Potters Dig Their Town"</h1>
     <div class="tools">
@@ -33,6 +36,7 @@ pub view Toolbar() {
         <Icon name={icons.redo_2}/>
       </Tool>
       <Tool label="Start over" on.click={ask_to_start_over()}><Icon name={icons.eraser}/></Tool>
+      <button class="ghost" on.click={@shows_help = true}>"How to play"</button>
     </div>
     <div class="progress">
       <span class="day">"Day {game.village.day}"</span>
@@ -43,6 +47,7 @@ pub view Toolbar() {
       <EndDay/>
     </div>
   </header>
+  if @shows_help { <Help on.close={@shows_help = false}/> }
 }
 
 view Tool(label: Str, children: view(), ...button) {

@@ -1,0 +1,47 @@
+import widgets/dialog
+import widgets/shortcuts
+import ./commands
+import ./rules/houses { Sight }
+import ./rules/wishes { Wish }
+import ./rules/works { kiln_capacity, tallest_wall }
+import ./wish_words { advice_on, label_of }
+
+pub view Help(on.close) {
+  <dialog.Dialog class="help" aria-label="How to play" on.close={on.close()}>
+    <h2 tabindex="-1" autofocus>"How to play"</h2>
+    <div class="columns">
+      <ol>
+        <li>
+          <b>"Dig. "</b>
+          "Pick a kiln, and click or drag over clay. Each kiln holds {kiln_capacity} blocks. "
+          "Houses need grass to stand on, so tunnel sideways to spare it."
+        </li>
+        <li>
+          <b>"Fire. "</b>
+          "End the day, and the kilns burn overnight. Until then, click a hole to put its clay back."
+        </li>
+        <li>
+          <b>"Stack. "</b>
+          "Pick a fired color, and click above the grass. A house is two or more stacks side by "
+          "side on one level, each from 2 to {tallest_wall} high. Click a block to take it down."
+        </li>
+        <li>
+          <b>"Welcome. "</b>
+          "Each night, the waiting families take turns to choose the empty house that meets the "
+          "most of their wishes, if that's more than half. They stay for good, so mind their views."
+        </li>
+      </ol>
+      <ul>
+        for at, wish in Sight.all.map(sight => Wish.view_of(sight)) + [Wish.cellar] key at {
+          <li><b>"{label_of(wish)}. "</b>{advice_on(wish)}</li>
+        }
+      </ul>
+    </div>
+    <details>
+      <summary>"Keys"</summary>
+      <p>"Tab to the picture, move with the arrows, and press Enter or Space to dig or build."</p>
+      <shortcuts.Sheet commands={commands.all}/>
+    </details>
+    <footer><button class="primary" on.click={on.close()}>"Back to the clay"</button></footer>
+  </dialog.Dialog>
+}
