@@ -26,3 +26,17 @@
 .scene { position: relative; display: grid; flex: 1; grid-template-columns: minmax(0, 1fr); }
 .guide { position: absolute; inset: 0.8rem 0.6rem auto; width: fit-content; margin: 0 auto; padding: 0.35rem 1rem; border-radius: 1.1rem; background: rgb(255 250 240 / 0.92); font: italic 1.05rem var(--font-heading); text-align: center; pointer-events: none; }
 .toasts { --toasts-inset: 3.6rem 1rem auto auto; }
+
+@media (width < 62rem) {
+  .ledger { flex-direction: column; }
+  .dock { grid-template-columns: repeat(2, minmax(0, 1fr)); grid-template-rows: 12rem 12.5rem; height: auto; }
+  .people { grid-column: 1 / -1; }
+}
+
+@media (width < 36rem) {
+  .ledger, .dock { padding-inline: 0.6rem; }
+  .tile { padding-inline: 0.5rem; }
+
+  /* There's always room for two lines, so that the picture doesn't jump as the words change. */
+  .remark { min-height: 2lh; }
+}

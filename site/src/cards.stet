@@ -1,6 +1,7 @@
 // The cards for the families who are waiting, the empty houses, and the families who have settled.
 import icons { Icon }
 import widgets/tabs
+import ./finale { Finale }
 import ./game
 import ./rules/clay { Color }
 import ./rules/families { Family }
@@ -15,6 +16,13 @@ var group = Group.waiting
 
 live viewings = game.village.viewings()
 live vacant = game.village.vacant_houses()
+
+// The finale mustn't be missed because another tab was open.
+task show_finale {
+  run while game.village.is_complete()
+
+  @group = :waiting
+}
 
 pub view Cards() {
   <section class="people" aria-label="Families and houses">
@@ -50,8 +58,8 @@ view Waiting() {
       <p class="verdict" class.glad={viewing.moves_in}>{verdict(family, viewing)}</p>
     </FamilyCard>
   }
-  if @viewings.is_empty() {
-    <p class="muted">"Nobody is waiting. Every family has a home."</p>
+  if game.village.is_complete() {
+    <Finale/>
   }
 }
 

@@ -16,3 +16,10 @@
 .unfired { display: inline-flex; align-items: center; gap: 0.25rem; padding: 0 0.3rem; border: 1px dashed #b7a384; border-radius: 6px; color: var(--muted-foreground); font-size: 11px; }
 .fired { gap: 0.3rem; min-height: 1.75rem; padding: 0 0.45rem; font-size: 13px; }
 .fired[aria-pressed="true"] { border-color: var(--bedrock); background: #f3dfb4; box-shadow: 0 0 0 1px var(--bedrock); color: var(--bedrock); }
+
+@media (width < 30rem) {
+  .picker strong { font-size: 0.9rem; }
+  .load { font-size: 12px; }
+  .recipes { font-size: 10px; }
+  .change { flex-direction: column; font-size: 0; }
+}

@@ -3,6 +3,7 @@ import icons { Icon }
 import widgets/dialog
 import ./game
 import ./help { Help }
+import ./postcard
 import ./rules/valley { Valley }
 import ./saves
 
@@ -36,6 +37,9 @@ pub view Toolbar() {
         <Icon name={icons.redo_2}/>
       </Tool>
       <Tool label="Start over" on.click={ask_to_start_over()}><Icon name={icons.eraser}/></Tool>
+      <Tool label="Save a postcard" on.click={postcard.download()}>
+        <Icon name={icons.camera}/>
+      </Tool>
       <button class="ghost" on.click={@shows_help = true}>"How to play"</button>
     </div>
     <div class="progress">

@@ -31,7 +31,7 @@ pub fn advice_on(wish: Wish) -> Text {
       "Dig an open pit {narrowest_pond} wide that goes below the blue waterline, {nearby}"
     :view_of(:lane) => "Dig a dry, open trench {shortest_lane} long, {nearby}"
     :storeys(count) => "Make at least one of the house's stacks {count} blocks high."
-    :cellar => "Under the house, dig {narrowest_cellar} blocks side by side, above the waterline, and leave them a floor."
+    :cellar => "Under the house, dig {narrowest_cellar} blocks side by side, above the waterline, and leave them a level floor."
   }
 }
 

@@ -23,6 +23,13 @@ pub fn draw(pen: Pen, village: Village, seconds: F64) {
 
   for pond in hollows.ponds(works) { draw_pond_life(pen, pond, seconds) }
   for home in village.homes { draw_household(pen, works, home, seconds) }
+  if village.is_complete() {
+    for home in village.homes {
+      (x, y) = chimney_of(works, home.plot)
+      pen.at(x, y, () => draw_kite(pen, home.family, seconds))
+    }
+  }
+
   for at, lane in hollows.lanes(works) {
     walker = village.homes.get(at) else break
     draw_walker(pen, works, lane, walker.family, 2, seconds)
@@ -114,4 +121,24 @@ fn draw_boat(pen: Pen) {
   pen.shape("#6b4a38", [(-0.34, 0.12), (0.36, 0.12), (0.22, 0.0), (-0.24, 0.0)])
   pen.shape("#fffdf5", [(0.0, 0.16), (0.0, 0.7), (-0.3, 0.16)])
   pen.shape("#d9704e", [(0.04, 0.16), (0.04, 0.58), (0.28, 0.16)])
+}
+
+// Once everyone has a home, each family flies a kite from its roof.
+fn draw_kite(pen: Pen, family: Int, seconds: F64) {
+  sway = (seconds * 0.7 + F64(family) * 2.0).sin()
+  (x, y) = (0.9 + 0.2 * sway, 1.1 + 0.5 * scatter(family) - 0.1 * sway)
+  pen.line("#fffdf5", 0.018, [(0.0, 0.0), (0.6 * x, 0.4 * y), (x, y)])
+  pen.at(x, y, () => {
+    pen.shape(livery(family), [(0.0, 0.3), (0.24, 0.06), (0.04, -0.36), (-0.24, 0.02)])
+    pen.shape("#fff6e0", [(0.0, 0.3), (0.24, 0.06), (0.01, 0.04)])
+    for bow in 1..=4 {
+      along = F64(bow)
+      pen.dot(
+        livery(family),
+        0.12 * along,
+        -0.4 - 0.06 * along + 0.04 * (seconds * 3.0 + along).sin(),
+        0.04,
+      )
+    }
+  })
 }

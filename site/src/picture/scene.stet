@@ -44,11 +44,11 @@ pub fn paint_still(sheet: HTMLCanvasElement, camera: Camera, village: Village) {
 
 // All that changes from one frame to the next.
 pub data Frame {
-  seconds: F64,
-  darkness: F64,
-  lit_kilns: List<Firing>,
-  mark: Mark?,
-  in_flight: List<Toss>,
+  seconds: F64 = 0.0,
+  darkness: F64 = 0.0,
+  lit_kilns: List<Firing> = [],
+  mark: Mark? = none,
+  in_flight: List<Toss> = [],
 }
 
 pub fn paint_frame(
@@ -59,6 +59,10 @@ pub fn paint_frame(
   frame: Frame,
 ) {
   pen = fresh_pen(canvas, camera) else return
+  draw_world(pen, sheet, camera, village, frame)
+}
+
+fn draw_world(pen: Pen, sheet: HTMLCanvasElement, camera: Camera, village: Village, frame: Frame) {
   pixel = 1.0 / camera.scale()
   pen.placed(camera.left(), camera.top(), pixel, -pixel, () => pen.context.draw_image(sheet, 0, 0))
   life.draw(pen, village, frame.seconds)
@@ -76,4 +80,21 @@ fn draw_lights(pen: Pen, village: Village, frame: Frame) {
   for kiln in frame.lit_kilns {
     yard.draw_fire(pen, village.works.valley, kiln, frame.darkness, frame.seconds)
   }
+}
+
+pub fn paint_postcard(card: HTMLCanvasElement, sheet: HTMLCanvasElement, village: Village) {
+  camera = Camera { width: 1950.0, height: 1000.0 }
+  paint_still(sheet, camera, village)
+  pen = fresh_pen(card, camera) else return
+  draw_world(pen, sheet, camera, village, Frame {})
+  middle = camera.left() + camera.across() / 2.0
+  blocks = village.works.tally().walls.with_noun("block", "blocks")
+  pen.write("#6e2c17", village.works.valley.title, middle, camera.top() - 1.4, 1.3)
+  pen.write(
+    "#3b2a20",
+    "built from {blocks} of the ground beneath it",
+    middle,
+    camera.top() - 2.5,
+    0.5,
+  )
 }

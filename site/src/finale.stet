@@ -1,0 +1,38 @@
+// What's shown in place of the waiting families, once they all have homes.
+import ./game
+import ./postcard
+import ./rules/hollows { cellars, lanes, ponds }
+import ./rules/valley { Valley }
+import ./rules/village { Village }
+
+fn summary(village: Village) -> Text {
+  works = village.works
+  pond_count = ponds(works).size.with_noun("pond", "ponds")
+  lane_count = lanes(works).size.with_noun("sunken lane", "sunken lanes")
+  cellar_count = cellars(works).size.with_noun("cellar", "cellars")
+  "{works.tally().walls} blocks of the ground now stand as walls, and the holes have become "
+    + "{pond_count}, {lane_count} and {cellar_count}."
+}
+
+pub view Finale() {
+  live valley = game.village.works.valley
+  live unmet = game.village.wish_count() - game.village.wishes_met()
+
+  <article class="tile finale">
+    <h2>"{@valley.title} is a village"</h2>
+    <p>{summary(game.village)}</p>
+    <p>
+      if @unmet == 0 {
+        "Every wish is met."
+      } else {
+        "{@unmet.with_noun("wish is", "wishes are")} still unmet, and you can go on building."
+      }
+    </p>
+    <div class="row">
+      <button on.click={postcard.download()}>"Keep a postcard"</button>
+      if Valley.all.get(Int(@valley) + 1) is some(next) {
+        <button on.click={game.visit(next)}>"On to {next.title}"</button>
+      }
+    </div>
+  </article>
+}
