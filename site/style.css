@@ -15,6 +15,7 @@
 
 .ledger { display: flex; justify-content: space-between; gap: 0.15rem 1.5rem; padding: 0 1rem 0.5rem; background: var(--bedrock); color: #f4ead8; }
 .ledger p { margin: 0; }
+.scroll-hint { display: none; }
 .refused { color: #ffb199; }
 .tally { flex: none; color: #cdbba0; font-variant-numeric: tabular-nums; }
 .tally b { color: #fff; }
@@ -29,8 +30,12 @@
 
 @media (width < 62rem) {
   .ledger { flex-direction: column; }
-  .dock { grid-template-columns: repeat(2, minmax(0, 1fr)); grid-template-rows: 12rem 12.5rem; height: auto; }
+  .dock { grid-template-columns: repeat(2, minmax(0, 1fr)); grid-template-rows: 13rem 12.5rem; height: auto; }
   .people { grid-column: 1 / -1; }
+}
+
+@media (width < 58rem) {
+  .scroll-hint { display: inline; }
 }
 
 @media (width < 36rem) {

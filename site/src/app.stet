@@ -35,6 +35,9 @@ view Ledger() {
   <div class="ledger">
     <p class="remark" class.refused={pointer.remark?.is_refusal else false} role="status">
       {pointer.remark?.text else "Click clay to dig it, or the air above the grass to build."}
+      if pointer.remark is none {
+        <span class="scroll-hint">" The valley scrolls sideways."</span>
+      }
     </p>
     <p class="tally">
       <b>"{@tally.ground}"</b>" in the ground + "

@@ -1,5 +1,7 @@
 import test_tabs { css, wait }
-import ./helpers { black, click, drag, end_day, open_game, point, red, remark, shows, tally }
+import ./helpers {
+  black, click, drag, end_day, open_game, pixel_of, point, red, remark, shows, tally,
+}
 
 with test_tabs
 
@@ -52,4 +54,25 @@ test "the help explains the wishes, and keeps its keys from the game" {
   wait(3s)
   tab.click("Back to the clay")
   expect tab.count(css("dialog")) == 0 and tab.texts(css(".day")) == ["Day 1"]
+}
+
+test "the page fits a phone, where a tap digs the right block after a scroll" {
+  tab = open_game()
+  tab.resize(360, 740)
+  expect not tab.overflows_horizontally(css("html"))
+  expect not tab.overflows_horizontally(css(".kiln"))
+  tab.scroll_by(css(".stage"), 600.0, 0.0)
+  (x, y) = pixel_of(tab, 22.5, 4.5)
+  tab.finger_down(css("canvas"), x, y)
+  tab.finger_up()
+  expect tab.texts(css(".unfired")) == ["1 rose tomorrow"]
+}
+
+test "clicking about at random breaks nothing" {
+  set_time_limit(120s)
+  tab = open_game()
+  drag(tab, [(2, 6), (6, 6)])
+  tab.run_random_steps(30)
+  tab.reload()
+  expect tally(tab)[..3].sum() == tally(tab)[3]
 }

@@ -4,7 +4,7 @@
 .cards { display: flex; flex-direction: row; gap: 0.5rem; margin: 0; padding: 0; overflow-x: auto; }
 
 article { display: flex; flex: 0 0 max(13rem, (100% - 1rem) / 3); flex-direction: column; margin: 0; }
-h2 { display: flex; align-items: baseline; justify-content: space-between; gap: 0.4rem; margin: 0 0 0.25rem; font-size: 1.05rem; white-space: nowrap; }
+h2 { display: flex; align-items: baseline; justify-content: space-between; gap: 0.4rem; margin: 0 0 0.25rem; font: 700 1.05rem var(--font-heading); white-space: nowrap; }
 h2 small { font-size: 12px; font-style: italic; font-weight: 400; }
 ul { margin: 0; padding: 0; list-style: none; }
 li { display: flex; align-items: center; gap: 0.35rem; margin: 0; line-height: 1.4; }

@@ -8,7 +8,8 @@ fn guide(tab: BrowserTab) -> Text { tab.texts(css(".guide")).join("") }
 test "the guide leads from the first dig to the first family" {
   tab = open_game()
   expect tab.texts(css(".wish")) == ["Walls at least half red", "A sea view"]
-  expect guide(tab).contains("Click four blocks")
+  expect guide(tab)
+    == "The Ashbys want red walls. Click four blocks of iron clay, for the open kiln."
   drag(tab, [(8, 5), (11, 5)])
   expect guide(tab).contains("Fire it")
   end_day(tab)

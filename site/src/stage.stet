@@ -64,6 +64,7 @@ pub view Stage() {
       on.pointermove={pointer.slide(event)}
       on.pointerup={pointer.lift(event)}
       on.pointercancel={pointer.cancel(event)}
+      on.blur={pointer.leave()}
       on.pointerleave={pointer.leave()}
     ></canvas>
   </div>

@@ -1,5 +1,6 @@
-// What the page says about moves.
-import ./rules/clay { fired_color }
+// What the page says about moves, and about what to do next.
+import ./rules/clay { fired_color, recipe }
+import ./rules/families { Family }
 import ./rules/valley { water_level }
 import ./rules/village { Move, Village }
 import ./rules/works { Refusal, Works, tallest_wall }
@@ -53,7 +54,7 @@ pub fn refusal(why: Refusal) -> Remark {
 pub fn guidance(village: Village) -> Text? {
   works = village.works
   if not village.has_room() {
-    return "Too little level grass is left to house everyone. Undo, and spare more of it."
+    return "Too little level grass is left to house everyone. Undo, or start over."
   }
 
   if not village.homes.is_empty() { return none }
@@ -73,5 +74,11 @@ pub fn guidance(village: Village) -> Text? {
     return "That's enough for a small house. Fire it, and end the day."
   }
 
-  "There are no bricks here but the ground. Click four blocks of clay to dig them."
+  first_errand(village.families()[0])
+}
+
+fn first_errand(family: Family) -> Text? {
+  :walls(color) = family.wishes[0] else return none
+  (layer, kiln) = recipe(color)
+  "The {family.name}s want {color.name} walls. Click four blocks of {layer.label}, for the {kiln.label}."
 }

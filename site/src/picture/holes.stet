@@ -27,9 +27,11 @@ pub fn land_outline(camera: Camera, works: Works) -> List<Point> {
 
 pub fn draw(pen: Pen, works: Works) {
   draw_waterline(pen)
+  cellars = hollows.cellars(works)
   for spot, _ in works.valley.ground() {
     if works.is_hole(spot) {
-      pen.at(F64(spot.column), F64(spot.level), () => draw_hole(pen, works, spot))
+      is_in_cellar = cellars.any(it => it.level == spot.level and it.span.has(spot.column))
+      pen.at(F64(spot.column), F64(spot.level), () => draw_hole(pen, works, spot, is_in_cellar))
     }
   }
 }
@@ -49,9 +51,10 @@ fn draw_waterline(pen: Pen) {
   }
 }
 
-fn draw_hole(pen: Pen, works: Works, spot: Spot) {
+fn draw_hole(pen: Pen, works: Works, spot: Spot, is_in_cellar: Bool) {
   is_open = spot.level >= floor(works, spot.column)
   pen.box(if is_open { "rgb(48 30 24 / 0.6)" } else { "rgb(36 22 18 / 0.8)" }, 0.0, 0.0, 1.0, 1.0)
+  if not is_open and not is_in_cellar { draw_prop(pen, works.ground.has(spot.moved(0, 1))) }
   if spot.level < water_level { draw_water(pen, spot, is_open) }
   if spot == works.valley.turf(spot.column) { pen.box("#7f9f5c", 0.0, 0.9 - bank_drop, 1.0, 0.2) }
 
@@ -59,6 +62,14 @@ fn draw_hole(pen: Pen, works: Works, spot: Spot) {
   if works.ground.has(spot.moved(1, 0)) { pen.box(shadow, 0.82, 0.0, 0.18, 1.0) }
   if works.ground.has(spot.moved(-1, 0)) { pen.box(shadow, 0.0, 0.0, 0.05, 1.0) }
   if works.ground.has(spot.moved(0, 1)) { pen.box(shadow, 0.0, 0.86, 1.0, 0.14) }
+}
+
+// Tunnels never cave in, so they're drawn with props to hold up the clay above them.
+fn draw_prop(pen: Pen, is_under_clay: Bool) {
+  pen.box(timber, 0.46, 0.0, 0.08, 1.0)
+  if not is_under_clay { return }
+  pen.box(timber, 0.12, 0.9, 0.76, 0.1)
+  pen.line(timber, 0.05, [(0.24, 0.92), (0.5, 0.64), (0.76, 0.92)])
 }
 
 fn draw_water(pen: Pen, spot: Spot, is_open: Bool) {

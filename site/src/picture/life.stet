@@ -58,7 +58,7 @@ fn draw_walker(pen: Pen, works: Works, span: Span, family: Int, member: Int, sec
   (x, facing) = pace(span, family * 3 + member, seconds)
   size = if member == 1 { 0.7 } else { 1.0 }
   pen.placed(x, F64(floor(works, x.to_int_clamped())) + 0.04, facing * size, size, () => {
-    draw_person(pen, livery(family), family, stride: 0.06 * (x * 22.0).sin())
+    draw_person(pen, livery(family + member + 1), family, stride: 0.06 * (x * 22.0).sin())
   })
 }
 

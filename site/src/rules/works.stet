@@ -53,7 +53,7 @@ pub type Works {
   }
   claim @walls.size == column_count
   claim every stack in @walls { stack.size <= tallest_wall }
-  // No wall hangs over a hole.
+  // Every wall stands on the top block of its column.
   claim every column, stack in @walls { stack.is_empty() or @ground.has(@valley.turf(column)) }
 
 pub Works is Json
