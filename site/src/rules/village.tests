@@ -1,3 +1,5 @@
+import random
+
 // The Ashbys wish for red walls and a sea view, and the Okafors for black walls, a mountain view
 // and a cellar. All of these (column, level) blocks are iron clay.
 const iron = [
@@ -73,4 +75,61 @@ test "the room for six houses runs out as the grass is dug" {
   expect village.has_room()
   village.play(:dig(Valley.combe.turf(14), :open))
   expect not village.has_room()
+}
+
+// A day of haphazard work. It builds in pairs of columns, or houses would seldom come of it.
+fn potter_about(edit village: Village, edit rng: random.Rng) {
+  for _ in 0..120 {
+    spot = Spot { column: rng.below(column_count), level: rng.below(7) }
+    if spot == village.works.valley.turf(spot.column) and rng.chance(0.85) { continue }
+    village.play(:dig(spot, Firing.all[rng.below(2)])) catch _ { continue }
+  }
+
+  for _ in 0..3 {
+    from = rng.below(column_count - 1)
+    for block in 0..rng.between(4, 6) {
+      color = village.works.fired.first()?.color() else return
+      village.play(:lay(from + block % 2, color)) catch _ { break }
+    }
+  }
+}
+
+// The houses that nobody lives in, found by trying each column as the west end of one.
+fn plainly_vacant(village: Village) -> List<Span> {
+  var plots = List<Span>()
+  for from in 0..column_count {
+    level = village.works.valley.surface(from)
+    var to = from
+    while could_join(village, to, level) { to += 1 }
+    if to - from >= 2 and not could_join(village, from - 1, level) { plots.push(Span { from, to }) }
+  }
+
+  plots
+}
+
+fn could_join(village: Village, column: Int, level: Int) -> Bool {
+  stack = village.works.walls.get(column) else return false
+  stack.size >= 2
+    and village.works.valley.surface(column) == level
+    and village.homes.all(home => column < home.plot.from or column >= home.plot.to)
+}
+
+test "every empty house is on offer, and each night goes as foretold" (valley: Valley, seed: u16) {
+  set_time_limit(120s)
+  var village = Village(valley), rng = random.new(seed)
+  for _ in 0..6 {
+    potter_about(edit village, edit rng)
+    expect village.vacant_houses().map(house => house.plot) == plainly_vacant(village)
+    var foretold = copy village.homes
+    for viewing in village.viewings() {
+      if viewing.moves_in and viewing.house is some(house) {
+        foretold.push(Home { family: viewing.family, plot: house.plot })
+      }
+    }
+
+    village.end_day()
+    expect village.homes == foretold
+  }
+
+  expect json.try_decode<Village>(json.encode(village)) == village
 }
