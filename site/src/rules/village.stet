@@ -20,6 +20,7 @@ pub type Village {
 }
   claim @day >= 1
   // No family has two homes, and no two families share a stack.
+  // allow(slow-guard): A valley has at most eight homes.
   claim every later, home in @homes {
     every earlier in 0..later {
       @homes[earlier].family != home.family and not @homes[earlier].plot.overlaps(home.plot)

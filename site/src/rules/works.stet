@@ -48,7 +48,7 @@ pub type Works {
         + @walls.sum(stack => copies(stack, spot, layer))
       == 1
   }
-  claim every kiln: Firing {
+  claim every kiln in Firing.all {
     count_in(@raw, kiln) + count_in(@fired, kiln) <= kiln_capacity
   }
   claim @walls.size == column_count
