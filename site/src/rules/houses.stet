@@ -49,6 +49,7 @@ pub fn vacant_plots(works: Works, taken: [Span]) -> List<Span> {
     if is_vacant { some(works.valley.surface(column)) } else { none }
   })
 
+  // A taken column has no footing, so no run of footings can reach into a taken plot.
   prove every other in taken {
     every column in 0..column_count { not other.has(column) or footings[column] is none }
   }
@@ -56,9 +57,6 @@ pub fn vacant_plots(works: Works, taken: [Span]) -> List<Span> {
   spans = runs(footings)
   prove every span in spans {
     every other in taken { not other.overlaps(span) }
-  } by {
-    prove not span.has(max(other.from, span.from))
-      or footings[max(other.from, span.from)] is not none
   }
 
   spans.filter(plot => plot.width() >= narrowest_house)

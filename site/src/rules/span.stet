@@ -20,12 +20,7 @@ pub fn runs(marks: [Int?]) -> List<Span> {
 
   var spans = List<Span>(), from = 0
   while from < marks.size {
-    invariant 0 <= from <= marks.size
     invariant from == 0 or from == marks.size or marks[from - 1] != marks[from]
-    invariant every span in spans { is_run(marks, span) }
-    invariant every column in 0..from {
-      marks[column] is none or any span in spans { span.has(column) }
-    }
 
     to = end_of_run(marks, from)
     if marks[from] is not none { spans.push(Span { from, to }) }

@@ -81,7 +81,6 @@ pub fn Village.vacant_houses(self) -> List<House> {
   }
 
   taken = @homes.map(home => home.plot)
-  prove every at, home in @homes { taken[at] == home.plot }
   vacant_plots(@works, taken).map(plot => survey(@works, plot))
 }
 

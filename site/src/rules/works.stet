@@ -129,6 +129,10 @@ pub fn Works.dig(edit self, spot: Spot, kiln: Firing) {
 pub fn Works.put_back(edit self, spot: Spot) {
   claim if fails { identical(self, old self) }
   claim identical(self, Works { ..old self, ground: @ground, raw: @raw })
+  claim if succeeds {
+    @ground.has(spot)
+      and any at, block in old @raw { block.origin == spot and @raw == (old @raw).without(at) }
+  }
 
   if not @is_hole(spot) { fail Refusal.no_clay }
   at = @raw.find_where(block => block.origin == spot) else fail Refusal.already_fired
@@ -149,8 +153,10 @@ pub fn Works.lay(edit self, column: Column, color: Color) {
   claim identical(self, Works { ..old self, fired: @fired, walls: @walls })
   claim every other in 0..column_count { other == column or @walls[other] == (old @walls)[other] }
   claim if succeeds {
-    any block in old @fired {
-      block.color() == color and @walls[column] == (old @walls)[column] + [block]
+    any at, block in old @fired {
+      block.color() == color
+        and @fired == (old @fired).without(at)
+        and @walls[column] == (old @walls)[column] + [block]
     }
   }
 
