@@ -6,6 +6,7 @@ import ./game
 import ./rules/clay { Color }
 import ./rules/families { Family }
 import ./rules/houses { House, survey }
+import ./rules/village { most_waiting }
 import ./rules/wishes { Wish }
 import ./swatches { Brick }
 import ./wish_words { address, advice_on, label_of, verdict }
@@ -52,11 +53,16 @@ pub view Cards() {
 }
 
 view Waiting() {
+  live to_come = game.village.families().size - game.village.homes.size - @viewings.size
+
   for viewing in @viewings {
     family = game.village.families()[viewing.family]
     <FamilyCard family={family} house={viewing.house}>
       <p class="verdict" class.glad={viewing.moves_in}>{verdict(family, viewing)}</p>
     </FamilyCard>
+  }
+  if @to_come > 0 and @viewings.size < most_waiting {
+    <p class="to-come">"{@to_come} more families are on the road."</p>
   }
   if game.village.is_complete() {
     <Finale/>
@@ -111,7 +117,7 @@ view FamilyCard(family: Family, house: House?, children: view()) {
 }
 
 view WishLine(wish: Wish, is_met: Bool) {
-  <li class="wish" class.met={is_met} tabindex="0" data-tip={advice_on(wish)} data-tip-side="top">
+  <li class="wish" class.met={is_met} tabindex="0" data-tip={advice_on(wish)} data-tip-side="left">
     <span role="img" aria-label={if is_met { "Met" } else { "Not met" }}>
       <Icon name={icons.heart}/>
     </span>

@@ -1,4 +1,4 @@
-import test_tabs { BrowserTab, css }
+import test_tabs { BrowserTab, css, wait }
 import ./helpers { build, click, drag, end_day, open_game, open_with_blocks, remark, shows }
 
 with test_tabs
@@ -32,6 +32,7 @@ test "each card foretells its family's choice" {
   build(tab, 20, ["red", "red", "black", "black"])
   expect tab.texts(css(".verdict"))[0] == "They'll move into No. 21 tonight."
   tab.click("Empty houses (2)")
+  expect tab.texts(css(".cards h2 small")) == ["2 storeys", "2 storeys"]
   expect tab.texts(css(".cards li")) == [
     "1 red", "3 black", "A mountain view", "A sea view", "A lane view", "2 red", "2 black",
     "A sea view",
@@ -69,4 +70,16 @@ test "there's a wagon on the road for each waiting family" {
   expect [-1.1, -2.65, -4.2].map(x => shows(tab, x, 9.55, canopy)) == [true, false, false]
   end_day(tab)
   expect [-1.1, -2.65, -4.2].map(x => shows(tab, x, 9.55, canopy)) == [true, true, false]
+  expect tab.texts(css(".to-come")) == ["4 more families are on the road."]
+}
+
+test "the kilns and the wishes say how each color is made" {
+  tab = open_game()
+  expect tab.texts(css(".recipes")) == [
+    "ochre › orange iron › red chalk › white blue › rose green › yellow",
+    "ochre › brown iron › black chalk › gray blue › slate green › black",
+  ]
+  tab.hover(css(".wish", text: "Walls at least half red"))
+  wait(1s)
+  expect tab.is_visible("For red, fire iron clay in the open kiln.")
 }

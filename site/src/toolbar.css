@@ -12,7 +12,8 @@ select { width: auto; margin-inline-end: 0.4rem; background-color: var(--tile); 
 @media (width < 30rem) {
   header { padding-inline: 0.6rem; }
   .tools { flex-wrap: wrap; }
-  .tools > button:last-child { padding-inline: 0.2rem; }
+  .tools > button:last-child { padding-inline: 0.5rem; }
   .progress { flex-basis: 100%; flex-wrap: wrap; justify-content: space-between; gap: 0.2rem; }
-  .end-day { min-width: 10.5rem; padding-inline: 0.4rem; }
+  .end-day { min-width: 9rem; padding-inline: 0.4rem; }
+  .end-day :global(svg) { display: none; }
 }

@@ -40,7 +40,9 @@ pub view Toolbar() {
       <Tool label="Save a postcard" on.click={postcard.download()}>
         <Icon name={icons.camera}/>
       </Tool>
-      <button class="ghost" on.click={@shows_help = true}>"How to play"</button>
+      <button class="ghost" aria-label="How to play" on.click={@shows_help = true}>
+        <Icon name={icons.book_open}/><span class="wide-only">"How to play"</span>
+      </button>
     </div>
     <div class="progress">
       <span class="day">"Day {game.village.day}"</span>

@@ -8,7 +8,7 @@ import ./valley { Column, Spot, Valley, column_count }
 import ./wishes { count_met, favorite, is_good_enough }
 import ./works { Refusal, Works }
 
-const most_waiting = 3
+pub const most_waiting = 3
 
 // `family` is a position in the valley's list of families.
 pub data Home { family: Int, plot: Span }
