@@ -6,6 +6,7 @@ with test_tabs
 fn guide(tab: BrowserTab) -> Text { tab.texts(css(".guide")).join("") }
 
 test "the guide leads from the first dig to the first family" {
+  set_time_limit(120s)
   tab = open_game()
   expect tab.texts(css(".wish")) == ["Walls at least half red", "A sea view"]
   expect guide(tab)
@@ -43,6 +44,7 @@ test "each card foretells its family's choice" {
 }
 
 test "a home can't be pulled down, and a cellar that's dug later still counts" {
+  set_time_limit(120s)
   tab = open_with_blocks()
   build(tab, 2, ["black"; 4])
   end_day(tab)

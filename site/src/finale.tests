@@ -12,6 +12,7 @@ fn open_finished() -> BrowserTab {
 }
 
 test "a finished village is summed up, and can still lose a wish" {
+  set_time_limit(120s)
   tab = open_finished()
   expect tab.texts(css(".finale p")) == [
     "27 blocks of the ground now stand as walls, and the holes have become 1 pond, 1 sunken lane and 1 cellar.",

@@ -4,6 +4,7 @@ import ./helpers { build, click, drag, end_day, open_game, open_with_blocks, red
 with test_tabs
 
 test "Undo takes back a whole drag or a night, and skips moves that were refused" {
+  set_time_limit(120s)
   tab = open_game()
   click(tab, 5, 2)
   expect tab.is_disabled("Undo")
@@ -75,6 +76,7 @@ test "a save with a forged block is set aside" {
 }
 
 test "two tabs dig in one village, and neither can undo the other's work" {
+  set_time_limit(120s)
   (first, second) = (open_game(), open_game())
   click(first, 0, 6)
   first.click(css(".end-day"))

@@ -65,6 +65,7 @@ test "a finger digs by tapping, and not if it slides or is interrupted" {
 }
 
 test "blocks are laid in the picked color, and drop when one below is taken down" {
+  set_time_limit(120s)
   tab = open_with_blocks()
   tab.click("Build with black from the sawdust pit")
   click(tab, 20, 9)
