@@ -29,6 +29,11 @@ pub data House {
 
 // Whether there's a house's worth of wall on this plot.
 pub fn is_standing(works: Works, plot: Span) -> Bool {
+  claim result
+    == (0 <= plot.from
+      and plot.from + 2 <= plot.to <= works.walls.size
+      and every column in plot.from..plot.to { works.walls[column].size >= 2 })
+
   0 <= plot.from
     and plot.to <= column_count
     and plot.from < plot.to

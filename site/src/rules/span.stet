@@ -7,6 +7,8 @@ pub fn Span.width(self) -> Int { @to - @from }
 pub fn Span.has(self, column: Int) -> Bool { @from <= column < @to }
 
 pub fn Span.overlaps(self, other: Span) -> Bool {
+  claim result == any column in @from..@to { other.from <= column < other.to }
+
   first_shared = max(@from, other.from)
   @has(first_shared) and other.has(first_shared)
 }
@@ -14,6 +16,11 @@ pub fn Span.overlaps(self, other: Span) -> Bool {
 // The longest runs of equal marks, from west to east. A column with no mark is in no run.
 pub fn runs(marks: [Int?]) -> List<Span> {
   claim every span in result { is_run(marks, span) }
+  claim every span: Span {
+    if is_run(marks, span) { result.has(span) }
+  }
+
+  claim is_west_to_east(result)
   claim every column, mark in marks {
     mark is none or any span in result { span.has(column) }
   }
@@ -48,6 +55,12 @@ pub spec fn is_run(marks: [Int?], span: Span) -> Bool {
     and (every column in span.from..span.to { marks[column] == marks[span.from] })
     and (span.from == 0 or marks[span.from - 1] != marks[span.from])
     and (span.to == marks.size or marks[span.to] != marks[span.from])
+}
+
+pub spec fn is_west_to_east(spans: [Span]) -> Bool {
+  every later, span in spans {
+    every earlier in 0..later { spans[earlier].to <= span.from }
+  }
 }
 
 expect runs([]).is_empty()

@@ -82,6 +82,8 @@ pub fn Valley.ground(self) -> read Map<Spot, Layer> {
 // The level just above the grass, where the first block of a wall goes.
 pub fn Valley.surface(self, column: Int) -> Int {
   claim 0 <= result <= ground_levels
+  claim result == 0 or @ground().has(Spot { column, level: result - 1 })
+  claim every level in result..ground_levels { not @ground().has(Spot { column, level }) }
 
   for level in reverse 0..ground_levels {
     if @ground().has(Spot { column, level }) { return level + 1 }
