@@ -1,9 +1,11 @@
 // Which walls make a house, and what a family would find in it.
 import ./clay { Color }
 import ./hollows
+import ./rulebook
 import ./span { Span, runs }
 import ./valley { column_count }
-import ./works { Works }
+import ./wishes { Wish }
+import ./works { Block, Works }
 
 pub const narrowest_house = 2
 pub const lowest_house = 2
@@ -69,21 +71,65 @@ pub fn vacant_plots(works: Works, taken: [Span]) -> List<Span> {
 
 pub fn survey(works: Works, plot: Span) -> House {
   claim result.plot == plot
+  claim if rulebook.is_built(works, plot) {
+    every wish: Wish { wish.is_met_by(result) == rulebook.meets(works, plot, wish) }
+  }
 
   stacks = works.walls[plot.from..plot.to]
-  storeys = stacks.map(stack => stack.size).max() else 0
-  roof = works.valley.surface(plot.from) + storeys
+  storeys = storeys_of(works, plot)
   House {
     plot,
-    colors: stacks.flat_map(stack => stack.map(block => block.color())),
+    colors: colors_of(stacks),
     storeys,
-    sights: Sight.all.filter(sight => can_see(works, plot, roof, sight)),
-    has_cellar: hollows.cellars(works).any(cellar => cellar.span.overlaps(plot)),
+    sights: sights_from(works, plot, works.valley.surface(plot.from) + storeys),
+    has_cellar: has_cellar(works, plot),
   }
+}
+
+fn colors_of(stacks: [List<Block>]) -> List<Color> {
+  claim result.size == stacks.sum(stack => stack.size)
+  claim every color: Color {
+    result.count(each => each == color) == rulebook.blocks_of(stacks, color)
+  }
+
+  var colors = List<Color>()
+  for at, stack in stacks {
+    invariant every color: Color {
+      colors.count(each => each == color) == rulebook.blocks_of(stacks[..at], color)
+    }
+
+    colors += stack.map(block => block.color())
+  }
+
+  colors
+}
+
+fn storeys_of(works: Works, plot: Span) -> Int {
+  require 0 <= plot.from < plot.to <= column_count
+  claim every column in plot.from..plot.to { works.walls[column].size <= result }
+  claim any column in plot.from..plot.to { works.walls[column].size == result }
+
+  works.walls[plot.from..plot.to].map(stack => stack.size).max() else 0
+}
+
+fn has_cellar(works: Works, plot: Span) -> Bool {
+  claim if rulebook.is_in_valley(plot) { result == rulebook.has_cellar(works, plot) }
+
+  hollows.cellars(works).any(cellar => cellar.span.overlaps(plot))
+}
+
+fn sights_from(works: Works, plot: Span, roof: Int) -> List<Sight> {
+  claim if is_roof(works, plot, roof) {
+    every sight: Sight { result.has(sight) == rulebook.has_view(works, plot, sight) }
+  }
+
+  Sight.all.filter(sight => can_see(works, plot, roof, sight))
 }
 
 // People look out from the top storey, so a view is blocked by anything as high as the `roof`.
 fn can_see(works: Works, plot: Span, roof: Int, sight: Sight) -> Bool {
+  claim if is_roof(works, plot, roof) { result == rulebook.has_view(works, plot, sight) }
+
   match sight {
     :mountains => is_lower(works, Span { from: 0, to: plot.from }, roof)
     :sea => is_lower(works, Span { from: plot.to, to: column_count }, roof)
@@ -93,14 +139,27 @@ fn can_see(works: Works, plot: Span, roof: Int, sight: Sight) -> Bool {
 }
 
 fn overlooks(works: Works, plot: Span, roof: Int, hollow: Span) -> Bool {
+  claim if is_roof(works, plot, roof) and rulebook.is_in_valley(hollow) {
+    result == rulebook.looks_onto(works, plot, hollow)
+  }
+
   between = Span { from: min(plot.to, hollow.to), to: max(plot.from, hollow.from) }
   between.width() <= farthest_view and is_lower(works, between, roof)
 }
 
 fn is_lower(works: Works, span: Span, roof: Int) -> Bool {
+  require 0 <= span.from, span.to <= column_count
+  claim result == every column in span.from..span.to { rulebook.skyline(works, column) < roof }
+
   for column in span.from..span.to {
     if works.valley.surface(column) + works.walls[column].size >= roof { return false }
   }
 
   true
+}
+
+spec fn is_roof(works: Works, plot: Span, roof: Int) -> Bool {
+  rulebook.is_in_valley(plot)
+    and (every column in plot.from..plot.to { rulebook.skyline(works, column) <= roof })
+    and any column in plot.from..plot.to { rulebook.skyline(works, column) == roof }
 }

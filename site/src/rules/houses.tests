@@ -37,6 +37,12 @@ test "a wall as high as the roof blocks a view, and a lower one doesn't" {
   expect survey(works, plot(2, 4)).sights.is_empty()
 }
 
+test "the stack right next to a house blocks the view on that side alone" {
+  expect survey(built(1, [1, 2, 2, 1]), plot(2, 4)).sights == [:mountains, :sea]
+  expect survey(built(1, [2, 2, 2, 1]), plot(2, 4)).sights == [:sea]
+  expect survey(built(1, [1, 2, 2, 2]), plot(2, 4)).sights == [:mountains]
+}
+
 test "a hill hides the mountains from a low house" {
   expect survey(built(18, [2, 2]), plot(18, 20)).sights == [:sea]
   expect survey(built(18, [2, 3]), plot(18, 20)).sights == [:mountains, :sea]
@@ -48,6 +54,14 @@ test "a pond is seen across three columns, from either side, but not across four
     stack(edit works, from, [2, 2])
     expect survey(works, plot(from, from + 2)).sights.has(:pond) == is_seen
   }
+}
+
+test "a well is no pond view, until it's widened" {
+  var works = dug([(19, 4), (19, 3)])
+  stack(edit works, 16, [2, 2])
+  expect survey(works, plot(16, 18)).sights == [:sea]
+  for depth in 0..2 { works.dig(works.valley.turf(20).moved(0, -depth), :open) }
+  expect survey(works, plot(16, 18)).sights == [:sea, :pond]
 }
 
 test "a neighbor hides a lane, until the house is raised above it" {

@@ -2,9 +2,12 @@
 //
 // It's written from "How to play", and it has its own copy of each number. Don't have it call the
 // code that it judges, or one slip would change both.
+import ./clay { Color, fired_color }
+import ./houses { Sight }
 import ./span { Span }
 import ./valley { Spot, column_count, ground_levels }
-import ./works { Works }
+import ./wishes { Wish }
+import ./works { Block, Works }
 
 // The highest level at which a hole fills with water.
 const wet_level = 3
@@ -69,4 +72,80 @@ pub spec fn is_cellar(works: Works, span: Span, level: Int) -> Bool {
     and (every column in span.from..span.to { is_vaulted(works, column, level) })
     and not is_vaulted(works, span.from - 1, level)
     and not is_vaulted(works, span.to, level)
+}
+
+// Two or more stacks side by side on one level, each at least two high.
+pub spec fn is_built(works: Works, plot: Span) -> Bool {
+  is_in_valley(plot) and plot.to - plot.from >= 2 and every column in plot.from..plot.to {
+    works.walls[column].size >= 2
+      and works.valley.surface(column) == works.valley.surface(plot.from)
+  }
+}
+
+// The level just above a column's wall, or above its grass. A pit doesn't lower it, since the hill
+// still stands behind the pit.
+pub spec fn skyline(works: Works, column: Int) -> Int {
+  require 0 <= column < column_count
+
+  works.valley.surface(column) + works.walls[column].size
+}
+
+// Whether a house's top block is above every wall and hill in these columns.
+pub spec fn sees_over(works: Works, plot: Span, from: Int, to: Int) -> Bool {
+  require is_in_valley(plot), 0 <= from, to <= column_count
+
+  every column in from..to {
+    any own in plot.from..plot.to { skyline(works, column) < skyline(works, own) }
+  }
+}
+
+// Whether a house sees a hollow across at most three columns, to its west or to its east.
+pub spec fn looks_onto(works: Works, plot: Span, hollow: Span) -> Bool {
+  require is_in_valley(plot), is_in_valley(hollow)
+
+  if hollow.to <= plot.from {
+    plot.from - hollow.to <= 3 and sees_over(works, plot, hollow.to, plot.from)
+  } else {
+    hollow.from - plot.to <= 3 and sees_over(works, plot, plot.to, hollow.from)
+  }
+}
+
+pub spec fn has_view(works: Works, plot: Span, sight: Sight) -> Bool {
+  opaque
+
+  require is_in_valley(plot)
+
+  match sight {
+    :mountains => sees_over(works, plot, 0, plot.from)
+    :sea => sees_over(works, plot, plot.to, column_count)
+    :pond => any pond: Span { is_pond(works, pond) and looks_onto(works, plot, pond) }
+    :lane => any lane: Span { is_lane(works, lane) and looks_onto(works, plot, lane) }
+  }
+}
+
+pub spec fn has_cellar(works: Works, plot: Span) -> Bool {
+  opaque
+
+  any level in 0..ground_levels {
+    any room: Span {
+      is_cellar(works, room, level) and room.from < plot.to and plot.from < room.to
+    }
+  }
+}
+
+pub spec fn blocks_of(stacks: [List<Block>], color: Color) -> Int {
+  stacks.sum(stack => stack.count(block => fired_color(block.layer, block.firing) == color))
+}
+
+// Whether the house on this plot meets a wish, going by the blocks themselves.
+pub spec fn meets(works: Works, plot: Span, wish: Wish) -> Bool {
+  if not is_in_valley(plot) { return false }
+  stacks = works.walls[plot.from..plot.to]
+  match wish {
+    :walls(color) => 2 * blocks_of(stacks, color) >= stacks.sum(stack => stack.size)
+    :trim(color) => blocks_of(stacks, color) >= 2
+    :view_of(sight) => has_view(works, plot, sight)
+    :storeys(count) => any column in plot.from..plot.to { works.walls[column].size >= count }
+    :cellar => has_cellar(works, plot)
+  }
 }
