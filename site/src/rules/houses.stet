@@ -2,7 +2,7 @@
 import ./clay { Color }
 import ./hollows
 import ./rulebook
-import ./span { Span, runs }
+import ./span { Span, is_west_to_east, runs }
 import ./valley { column_count }
 import ./wishes { Wish }
 import ./works { Block, Works }
@@ -29,23 +29,24 @@ pub data House {
   has_cellar: Bool,
 }
 
-// Whether there's a house's worth of wall on this plot.
+// Whether there's a house's worth of wall on this plot, all on one level.
 pub fn is_standing(works: Works, plot: Span) -> Bool {
-  claim result
-    == (0 <= plot.from
-      and plot.from + 2 <= plot.to <= works.walls.size
-      and every column in plot.from..plot.to { works.walls[column].size >= 2 })
+  claim result == rulebook.is_built(works, plot)
 
-  0 <= plot.from
-    and plot.to <= column_count
-    and plot.from < plot.to
-    and plot.width() >= narrowest_house
-    and works.walls[plot.from..plot.to].all(stack => stack.size >= lowest_house)
+  if not (0 <= plot.from < plot.to <= column_count) { return false }
+  for column in plot.from..plot.to {
+    is_level = works.valley.surface(column) == works.valley.surface(plot.from)
+    if not is_level or works.walls[column].size < lowest_house { return false }
+  }
+
+  plot.width() >= narrowest_house
 }
 
 // The plots of the houses outside those that are `taken`, from west to east. Stacks that touch make
 // one house if they stand on the same level.
 pub fn vacant_plots(works: Works, taken: [Span]) -> List<Span> {
+  claim every plot: Span { result.has(plot) == rulebook.is_vacant(works, taken, plot) }
+  claim is_west_to_east(result)
   claim every plot in result { is_standing(works, plot) }
   claim every plot in result {
     every other in taken { not other.overlaps(plot) }

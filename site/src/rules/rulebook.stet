@@ -82,6 +82,24 @@ pub spec fn is_built(works: Works, plot: Span) -> Bool {
   }
 }
 
+// Whether this stack could be part of a new house whose walls start at this level.
+pub spec fn could_join(works: Works, taken: [Span], column: Int, level: Int) -> Bool {
+  0 <= column < column_count
+    and works.walls[column].size >= 2
+    and works.valley.surface(column) == level
+    and every home in taken { column < home.from or home.to <= column }
+}
+
+// Whether this is the whole of a house that nobody lives in.
+pub spec fn is_vacant(works: Works, taken: [Span], plot: Span) -> Bool {
+  if not is_in_valley(plot) { return false }
+  level = works.valley.surface(plot.from)
+  plot.to - plot.from >= 2
+    and (every column in plot.from..plot.to { could_join(works, taken, column, level) })
+    and not could_join(works, taken, plot.from - 1, level)
+    and not could_join(works, taken, plot.to, level)
+}
+
 // The level just above a column's wall, or above its grass. A pit doesn't lower it, since the hill
 // still stands behind the pit.
 pub spec fn skyline(works: Works, column: Int) -> Int {

@@ -3,6 +3,7 @@ import json { Json }
 import ./clay { Color, Firing }
 import ./families { Family, bound_for }
 import ./houses { House, is_standing, lowest_house, narrowest_house, survey, vacant_plots }
+import ./rulebook
 import ./span { Span, runs }
 import ./valley { Column, Spot, Valley, column_count }
 import ./wishes { count_met, favorite, is_good_enough }
@@ -75,6 +76,14 @@ pub fn Village.waiting(self) -> List<Int> {
 }
 
 pub fn Village.vacant_houses(self) -> List<House> {
+  spec taken_plots = @homes.map(home => home.plot)
+  claim every house in result { rulebook.is_vacant(@works, taken_plots, house.plot) }
+  claim every plot: Span {
+    if rulebook.is_vacant(@works, taken_plots, plot) {
+      any house in result { house.plot == plot }
+    }
+  }
+
   claim every house in result { is_standing(@works, house.plot) }
   claim every house in result {
     every home in @homes { not home.plot.overlaps(house.plot) }

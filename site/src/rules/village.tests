@@ -69,6 +69,18 @@ test "a home can be altered but not pulled down, and its wishes are counted afre
   expect village.wishes_met() == 1 and addresses(village) == [(0, 20)]
 }
 
+test "a saved home that straddles a step in the ground is refused" {
+  var village = with_blocks(8, 0)
+  for from in [14, 16] { build(edit village, from, [:red; 4]) }
+  village.end_day()
+  saved = json.encode(village)
+  expect addresses(village) == [(0, 14)]
+  for (from, is_read) in [(14, true), (15, false), (16, true), (17, false)] {
+    moved = saved.replace(`"from":14,"to":16`, "\"from\":{from},\"to\":{from + 2}")
+    expect (json.try_decode<Village>(moved) is not none) == is_read
+  }
+}
+
 test "the room for six houses runs out as the grass is dug" {
   var village = Village(:combe)
   for column in [1, 3, 5, 7, 9, 11, 13] { village.play(:dig(Valley.combe.turf(column), :open)) }
