@@ -157,6 +157,8 @@ pub spec fn blocks_of(stacks: [List<Block>], color: Color) -> Int {
 
 // Whether the house on this plot meets a wish, going by the blocks themselves.
 pub spec fn meets(works: Works, plot: Span, wish: Wish) -> Bool {
+  opaque
+
   if not is_in_valley(plot) { return false }
   stacks = works.walls[plot.from..plot.to]
   match wish {
@@ -166,4 +168,10 @@ pub spec fn meets(works: Works, plot: Span, wish: Wish) -> Bool {
     :storeys(count) => any column in plot.from..plot.to { works.walls[column].size >= count }
     :cellar => has_cellar(works, plot)
   }
+}
+
+pub spec fn score(works: Works, plot: Span, wishes: [Wish]) -> Int {
+  opaque
+
+  wishes.count(wish => meets(works, plot, wish))
 }

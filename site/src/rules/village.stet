@@ -5,8 +5,9 @@ import ./families { Family, bound_for }
 import ./houses { House, is_standing, lowest_house, narrowest_house, survey, vacant_plots }
 import ./rulebook
 import ./span { Span, runs }
+import ./turns { is_best, is_on_offer, took_turn, took_turns, would_do }
 import ./valley { Column, Spot, Valley, column_count }
-import ./wishes { count_met, favorite, is_good_enough }
+import ./wishes { Wish, count_met, favorite, is_good_enough }
 import ./works { Refusal, Works }
 
 pub const most_waiting = 3
@@ -67,6 +68,14 @@ fn Village.is_housed(self, family: Int) -> Bool { @homes.any(home => home.family
 // The families at the gate, longest wait first. One comes each day until there are three, and
 // after that others take the places of those who have moved in.
 pub fn Village.waiting(self) -> List<Int> {
+  spec homeless =
+    range_list(0, @families().size).filter(family => every home in @homes { home.family != family })
+  claim result == homeless[..min(homeless.size, min(@day, 3))]
+  claim every family in result { 0 <= family < @families().size and not @is_housed(family) }
+  claim every later, family in result {
+    every earlier in 0..later { result[earlier] < family }
+  }
+
   var waiting = List<Int>()
   for family in 0..@families().size {
     if not @is_housed(family) and waiting.size < min(@day, most_waiting) { waiting.push(family) }
@@ -76,11 +85,20 @@ pub fn Village.waiting(self) -> List<Int> {
 }
 
 pub fn Village.vacant_houses(self) -> List<House> {
-  spec taken_plots = @homes.map(home => home.plot)
-  claim every house in result { rulebook.is_vacant(@works, taken_plots, house.plot) }
+  claim every house in result { is_on_offer(@works, @homes, house.plot) }
   claim every plot: Span {
-    if rulebook.is_vacant(@works, taken_plots, plot) {
+    if is_on_offer(@works, @homes, plot) {
       any house in result { house.plot == plot }
+    }
+  }
+
+  claim every later, house in result {
+    every earlier in 0..later { result[earlier].plot.from < house.plot.from }
+  }
+
+  claim every house in result {
+    every wish: Wish {
+      wish.is_met_by(house) == rulebook.meets(@works, house.plot, wish)
     }
   }
 
@@ -96,19 +114,10 @@ pub fn Village.vacant_houses(self) -> List<House> {
 // This is the only way that a family comes by a home.
 fn Village.let_choose(edit self, family: Int) {
   require 0 <= family < @families().size
-  spec wished = (old self).families()[family].wishes
-  spec vacant = (old self).vacant_houses()
+  proved require not @is_housed(family)
   claim identical(self, Village { ..old self, homes: @homes })
-  claim if not (old self).is_housed(family) and vacant.any(house => is_good_enough(wished, house)) {
-    any chosen in vacant {
-      @homes == old @homes + [Home { family, plot: chosen.plot }]
-        and every other in vacant { count_met(wished, other) <= count_met(wished, chosen) }
-    }
-  } else {
-    @homes == old @homes
-  }
+  claim took_turn(@works, family, old @homes, @homes)
 
-  if @is_housed(family) { return }
   viewing = @viewing_for(family)
   if viewing.house is some(house) and viewing.moves_in {
     @homes.push(Home { family, plot: house.plot })
@@ -119,8 +128,29 @@ fn Village.let_choose(edit self, family: Int) {
 pub data Viewing { key family: Int, house: House?, moves_in: Bool }
 
 fn Village.viewing_for(self, family: Int) -> Viewing {
+  require 0 <= family < @families().size
+  spec wishes = @families()[family].wishes
+  claim if result.house is some(best) {
+    is_on_offer(@works, @homes, best.plot)
+      and is_best(@works, @homes, wishes, best.plot)
+      and result.moves_in == would_do(@works, @homes, wishes, best.plot)
+  } else {
+    not result.moves_in and every plot: Span { not is_on_offer(@works, @homes, plot) }
+  }
+
   wished = @families()[family].wishes
-  house = favorite(wished, @vacant_houses())
+  vacant = @vacant_houses()
+  prove every each in vacant {
+    count_met(wished, each) == rulebook.score(@works, each.plot, wished)
+  }
+
+  house = favorite(wished, vacant)
+  prove if house is some(best) {
+    every other in vacant {
+      count_met(wished, other) < count_met(wished, best) or best.plot.from <= other.plot.from
+    }
+  }
+
   Viewing { family, house, moves_in: house is some(best) and is_good_enough(wished, best) }
 }
 
@@ -137,10 +167,21 @@ pub fn Village.viewings(self) -> List<Viewing> {
 
 // The waiting families choose in turn, and the kilns burn through the night.
 pub fn Village.end_day(edit self) {
+  claim took_turns(old @works, (old self).waiting(), old @homes, @homes)
   claim every home in old @homes { @homes.has(home) }
   claim @works.walls == old @works.walls and @works.fired == old @works.fired + old @works.raw
 
-  for family in @waiting() { @let_choose(family) }
+  queue = @waiting()
+  for turn, family in queue {
+    invariant identical(self, Village { ..old self, homes: @homes })
+    invariant every later in turn..queue.size { not @is_housed(queue[later]) }
+    invariant took_turns(@works, queue[..turn], old @homes, @homes)
+
+    spec before = @homes
+    @let_choose(family)
+    prove @homes[..before.size] == before
+  }
+
   @works.fire()
   @day += 1
 }

@@ -42,6 +42,13 @@ test "a family passes over the first house for a better one" {
   expect (village.wishes_met(), village.wish_count()) == (4, 19)
 }
 
+test "of two houses that are as good, a family takes the westmost" {
+  var village = with_blocks(8, 0)
+  for from in [20, 14] { build(edit village, from, [:red; 4]) }
+  village.end_day()
+  expect addresses(village) == [(0, 14)]
+}
+
 test "when two families want one house, the one that came first gets it" {
   var village = with_blocks(2, 2)
   build(edit village, 0, [:red, :red, :black, :black])

@@ -33,6 +33,14 @@ pub fn fewest_accepted(wishes: [Wish]) -> Int { wishes.size / 2 + 1 }
 pub fn favorite(wishes: [Wish], houses: [House]) -> House? {
   claim (result is none) == houses.is_empty()
   claim if result is some(chosen) {
+    any at, house in houses {
+      house == chosen and every earlier in 0..at {
+        count_met(wishes, houses[earlier]) < count_met(wishes, chosen)
+      }
+    }
+  }
+
+  claim if result is some(chosen) {
     houses.has(chosen)
       and every other in houses { count_met(wishes, other) <= count_met(wishes, chosen) }
   }
