@@ -53,3 +53,27 @@ pub spec fn took_turns(works: Works, queue: [Int], before: [Home], after: [Home]
       and took_turn(works, family, after[..count], after)
   }
 }
+
+// Whether no vacant house meets more of a family's wishes than their home does.
+pub spec fn has_no_regret(works: Works, homes: [Home], home: Home) -> Bool {
+  wishes = bound_for(works.valley).get(home.family)?.wishes else return false
+  every plot: Span {
+    if is_on_offer(works, homes, plot) {
+      score(works, plot, wishes) <= score(works, home.plot, wishes)
+    }
+  }
+}
+
+// Whether no vacant house would do for a family.
+pub spec fn has_nowhere(works: Works, homes: [Home], family: Int) -> Bool {
+  wishes = bound_for(works.valley).get(family)?.wishes else return false
+  every plot: Span { not would_do(works, homes, wishes, plot) }
+}
+
+// A family takes the whole of a house, so no part of it is left over to become another.
+pub proof fn moving_in_frees_no_house(works: Works, homes: [Home], home: Home) {
+  require is_on_offer(works, homes, home.plot)
+  claim every plot: Span {
+    if is_on_offer(works, homes + [home], plot) { is_on_offer(works, homes, plot) }
+  }
+}

@@ -5,7 +5,10 @@ import ./families { Family, bound_for }
 import ./houses { House, is_standing, lowest_house, narrowest_house, survey, vacant_plots }
 import ./rulebook
 import ./span { Span, runs }
-import ./turns { is_best, is_on_offer, took_turn, took_turns, would_do }
+import ./turns {
+  has_no_regret, has_nowhere, is_best, is_on_offer, moving_in_frees_no_house, took_turn, took_turns,
+  would_do,
+}
 import ./valley { Column, Spot, Valley, column_count }
 import ./wishes { Wish, count_met, favorite, is_good_enough }
 import ./works { Refusal, Works }
@@ -117,9 +120,13 @@ fn Village.let_choose(edit self, family: Int) {
   proved require not @is_housed(family)
   claim identical(self, Village { ..old self, homes: @homes })
   claim took_turn(@works, family, old @homes, @homes)
+  claim every plot: Span {
+    if is_on_offer(@works, @homes, plot) { is_on_offer(@works, old @homes, plot) }
+  }
 
   viewing = @viewing_for(family)
   if viewing.house is some(house) and viewing.moves_in {
+    proof moving_in_frees_no_house(@works, @homes, Home { family, plot: house.plot })
     @homes.push(Home { family, plot: house.plot })
   }
 }
@@ -168,6 +175,17 @@ pub fn Village.viewings(self) -> List<Viewing> {
 // The waiting families choose in turn, and the kilns burn through the night.
 pub fn Village.end_day(edit self) {
   claim took_turns(old @works, (old self).waiting(), old @homes, @homes)
+
+  // Nobody is left at the gate while a house that would suit them stands empty.
+  claim every family in (old self).waiting() {
+    @is_housed(family) or has_nowhere(old @works, @homes, family)
+  }
+
+  // No newcomer wakes to see a house standing empty that would have suited them better.
+  claim every home in @homes {
+    (old @homes).has(home) or has_no_regret(old @works, @homes, home)
+  }
+
   claim every home in old @homes { @homes.has(home) }
   claim @works.walls == old @works.walls and @works.fired == old @works.fired + old @works.raw
 
@@ -176,6 +194,13 @@ pub fn Village.end_day(edit self) {
     invariant identical(self, Village { ..old self, homes: @homes })
     invariant every later in turn..queue.size { not @is_housed(queue[later]) }
     invariant took_turns(@works, queue[..turn], old @homes, @homes)
+    invariant every done in 0..turn {
+      @is_housed(queue[done]) or has_nowhere(@works, @homes, queue[done])
+    }
+
+    invariant every home in @homes {
+      (old @homes).has(home) or has_no_regret(@works, @homes, home)
+    }
 
     spec before = @homes
     @let_choose(family)
