@@ -50,13 +50,14 @@ pub fn refusal(why: Refusal) -> Remark {
   Remark { text, is_refusal: true }
 }
 
-// The next thing to do, until the first family is housed, and a warning if the game can't be won.
-pub fn guidance(village: Village) -> Text? {
-  works = village.works
-  if not village.has_room() {
-    return "Too little level grass is left to house everyone. Undo, or start over."
-  }
+const too_little_grass = "Too little level grass is left to house everyone. Undo, or start over."
 
+// The next thing to do, until the first family is housed, and a warning if the grass runs out.
+pub fn guidance(village: Village) -> Text? {
+  claim (result == too_little_grass) == not village.has_room()
+
+  works = village.works
+  if not village.has_room() { return too_little_grass }
   if not village.homes.is_empty() { return none }
   if village.viewings().any(viewing => viewing.moves_in) {
     return "They like it! End the day, and they'll move in."

@@ -4,7 +4,7 @@
 // code that it judges, or one slip would change both.
 import ./clay { Color, fired_color }
 import ./houses { Sight }
-import ./span { Span }
+import ./span { Span, is_west_to_east }
 import ./valley { Spot, column_count, ground_levels }
 import ./wishes { Wish }
 import ./works { Block, Works }
@@ -98,6 +98,22 @@ pub spec fn is_vacant(works: Works, taken: [Span], plot: Span) -> Bool {
     and (every column in plot.from..plot.to { could_join(works, taken, column, level) })
     and not could_join(works, taken, plot.from - 1, level)
     and not could_join(works, taken, plot.to, level)
+}
+
+// Two or more columns of level grass where nobody lives. Any walls there could be taken down.
+pub spec fn is_site(works: Works, taken: [Span], plot: Span) -> Bool {
+  if not is_in_valley(plot) { return false }
+  level = works.valley.surface(plot.from)
+  plot.to - plot.from >= 2 and every column in plot.from..plot.to {
+    works.valley.surface(column) == level
+      and works.ground.has(Spot { column, level: level - 1 })
+      and every home in taken { column < home.from or home.to <= column }
+  }
+}
+
+// Whether a new house could stand on each of these plots, all at once.
+pub spec fn is_layout(works: Works, taken: [Span], plots: [Span]) -> Bool {
+  is_west_to_east(plots) and every plot in plots { is_site(works, taken, plot) }
 }
 
 // The level just above a column's wall, or above its grass. A pit doesn't lower it, since the hill

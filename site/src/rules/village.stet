@@ -2,14 +2,15 @@
 import json { Json }
 import ./clay { Color, Firing }
 import ./families { Family, bound_for }
-import ./houses { House, is_standing, lowest_house, narrowest_house, survey, vacant_plots }
+import ./houses { House, is_standing, lowest_house, survey, vacant_plots }
+import ./room { spare_plots }
 import ./rulebook
-import ./span { Span, runs }
+import ./span { Span }
 import ./turns {
   has_no_regret, has_nowhere, is_best, is_on_offer, moving_in_frees_no_house, took_turn, took_turns,
   would_do,
 }
-import ./valley { Column, Spot, Valley, column_count }
+import ./valley { Column, Spot, Valley }
 import ./wishes { Wish, count_met, favorite, is_good_enough }
 import ./works { Refusal, Works }
 
@@ -222,10 +223,10 @@ pub fn Village.wishes_met(self) -> Int {
 
 // Whether enough level grass is left to house everyone who's still to come.
 pub fn Village.has_room(self) -> Bool {
-  footings = List.filled_by(column_count, column => {
-    is_free = @works.has_turf(column) and not @homes.any(home => home.plot.has(column))
-    if is_free { some(@works.valley.surface(column)) } else { none }
-  })
+  claim result == any plots: List<Span> {
+    rulebook.is_layout(@works, @homes.map(home => home.plot), plots)
+      and @homes.size + plots.size >= @families().size
+  }
 
-  @homes.size + runs(footings).sum(run => run.width() / narrowest_house) >= @families().size
+  @homes.size + spare_plots(@works, @homes.map(home => home.plot)).size >= @families().size
 }

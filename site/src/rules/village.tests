@@ -1,4 +1,5 @@
 import random
+import ./valley { column_count }
 
 // The Ashbys wish for red walls and a sea view, and the Okafors for black walls, a mountain view
 // and a cellar. All of these (column, level) blocks are iron clay.
@@ -94,6 +95,27 @@ test "the room for six houses runs out as the grass is dug" {
   expect village.has_room()
   village.play(:dig(Valley.combe.turf(14), :open))
   expect not village.has_room()
+}
+
+test "the grass under a home is no room for anyone else, but that under an empty house is" {
+  var village = with_blocks(4, 0)
+  build(edit village, 24, [:red; 4])
+  for column in [1, 3, 5, 7, 13] { village.play(:dig(Valley.combe.turf(column), :open)) }
+  expect village.has_room()
+  village.end_day()
+  expect addresses(village) == [(0, 24)] and village.has_room()
+  village.play(:dig(Valley.combe.turf(14), :open))
+  expect not village.has_room()
+}
+
+test "a home in the middle of a field wastes the odd column on each side of it" {
+  for (from, has_room) in [(18, true), (19, false)] {
+    var village = with_blocks(4, 0)
+    build(edit village, from, [:red; 4])
+    for column in [1, 3, 5, 7, 13] { village.play(:dig(Valley.combe.turf(column), :open)) }
+    village.end_day()
+    expect addresses(village) == [(0, from)] and village.has_room() == has_room
+  }
 }
 
 // A day of haphazard work. It builds in pairs of columns, or houses would seldom come of it.
