@@ -2,10 +2,11 @@
 //
 // It's written from "How to play", and it has its own copy of each number. Don't have it call the
 // code that it judges, or one slip would change both.
-import ./clay { Color, fired_color }
+import ./clay { Color, Firing, fired_color }
 import ./houses { Sight }
 import ./span { Span, is_west_to_east }
 import ./valley { Spot, column_count, ground_levels }
+import ./village { Move }
 import ./wishes { Wish }
 import ./works { Block, Works }
 
@@ -190,4 +191,60 @@ pub spec fn score(works: Works, plot: Span, wishes: [Wish]) -> Int {
   opaque
 
   wishes.count(wish => meets(works, plot, wish))
+}
+
+pub spec fn is_hole(works: Works, column: Int, level: Int) -> Bool {
+  any spot, _ in works.valley.ground() {
+    spot.column == column and spot.level == level and not works.ground.has(spot)
+  }
+}
+
+pub spec fn holds_a_wall(works: Works, column: Int, level: Int) -> Bool {
+  0 <= column < column_count
+    and works.walls[column].size > 0
+    and level == works.valley.surface(column) - 1
+}
+
+// Whether a block is open to the air or to a hole, or is under a wall's hatch.
+pub spec fn is_in_reach(works: Works, column: Int, level: Int) -> Bool {
+  (every spot, _ in works.ground { spot.column != column or spot.level != level + 1 })
+    or holds_a_wall(works, column, level + 1)
+    or is_hole(works, column - 1, level)
+    or is_hole(works, column + 1, level)
+    or is_hole(works, column, level - 1)
+}
+
+pub spec fn has_space(works: Works, kiln: Firing) -> Bool {
+  (works.raw + works.fired).count(block => block.firing == kiln) < 12
+}
+
+// Whether a move can be made, if nobody lives there.
+pub spec fn allows(works: Works, move: Move) -> Bool {
+  opaque
+
+  match move {
+    :dig(spot, kiln) => works.ground.has(spot)
+      and not holds_a_wall(works, spot.column, spot.level)
+      and is_in_reach(works, spot.column, spot.level)
+      and has_space(works, kiln)
+    :put_back(spot) => is_hole(works, spot.column, spot.level)
+      and any block in works.raw { block.origin == spot }
+    :lay(column, color) => works.walls[column].size < 5
+      and works.ground.has(Spot { column, level: works.valley.surface(column) - 1 })
+      and any block in works.fired { fired_color(block.layer, block.firing) == color }
+    :take_down(column, height) =>
+      works.walls[column].get(height) is some(block) and has_space(works, block.firing)
+  }
+}
+
+pub spec fn is_fired(works: Works, block: Block) -> Bool {
+  works.fired.has(block) or any stack in works.walls { stack.has(block) }
+}
+
+// Whether each block that had been fired is still in a kiln or a wall, with its layer and its
+// firing.
+pub spec fn keeps_fired_blocks(before: Works, after: Works) -> Bool {
+  every block: Block {
+    if is_fired(before, block) { is_fired(after, block) }
+  }
 }

@@ -12,7 +12,7 @@ import ./turns {
 }
 import ./valley { Column, Spot, Valley }
 import ./wishes { Wish, count_met, favorite, is_good_enough }
-import ./works { Refusal, Works }
+import ./works { Block, Refusal, Works }
 
 pub const most_waiting = 3
 
@@ -35,6 +35,13 @@ pub type Village {
   // Nobody's home is pulled down round them.
   claim every home in @homes { is_standing(@works, home.plot) }
   claim every home in @homes { 0 <= home.family < bound_for(@works.valley).size }
+  // Families stay for good.
+  claim every method {
+    every home in old @homes { @homes.has(home) }
+  }
+  claim every method {
+    @works.valley == old @works.valley and rulebook.keeps_fired_blocks(old @works, @works)
+  }
 
 // A saved village that breaks a claim is refused as it's read.
 pub Village is Json
@@ -50,6 +57,17 @@ pub type Move =
   | take_down(column: Column, height: Int)
 
 pub fn Village.play(edit self, move: Move) {
+  spec pulls_down_a_home = move is :take_down(column, _)
+    and (old @works).walls[column].size <= 2
+    and any home in old @homes { home.plot.from <= column < home.plot.to }
+  claim succeeds == (rulebook.allows(old @works, move) and not pulls_down_a_home)
+  claim if succeeds and move is :dig(spot, kiln) {
+    (old @works).ground.get(spot) is some(layer)
+      and @works.raw == old @works.raw + [Block { origin: spot, layer, firing: kiln }]
+  } else {
+    every block in @works.raw { (old @works).raw.has(block) }
+  }
+
   claim if fails { identical(self, old self) }
   claim @homes == old @homes and @works.valley == old @works.valley
 

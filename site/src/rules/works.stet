@@ -1,6 +1,7 @@
 // Where every block is: in the ground, in a kiln or in a wall. Only this file can move one.
 import json { Json }
 import ./clay { Color, Firing, Layer, fired_color }
+import ./rulebook
 import ./valley { Column, Spot, Valley, column_count }
 
 pub const kiln_capacity = 12
@@ -55,6 +56,10 @@ pub type Works {
   claim every stack in @walls { stack.size <= tallest_wall }
   // Every wall stands on the top block of its column.
   claim every column, stack in @walls { stack.is_empty() or @ground.has(@valley.turf(column)) }
+  // Nothing changes the starting number, or the color of a block that has been fired.
+  claim every method {
+    @valley == old @valley and rulebook.keeps_fired_blocks(old self, self)
+  }
 
 pub Works is Json
 
@@ -109,6 +114,7 @@ fn Works.holds_a_wall(self, spot: Spot) -> Bool {
 
 // Moves a block from the ground to a kiln.
 pub fn Works.dig(edit self, spot: Spot, kiln: Firing) {
+  claim succeeds == rulebook.allows(old self, :dig(spot, kiln))
   claim if fails { identical(self, old self) }
   claim identical(self, Works { ..old self, ground: @ground, raw: @raw })
   claim if succeeds {
@@ -127,6 +133,7 @@ pub fn Works.dig(edit self, spot: Spot, kiln: Firing) {
 
 // Returns a block to the hole that it left, as long as it hasn't been fired.
 pub fn Works.put_back(edit self, spot: Spot) {
+  claim succeeds == rulebook.allows(old self, :put_back(spot))
   claim if fails { identical(self, old self) }
   claim identical(self, Works { ..old self, ground: @ground, raw: @raw })
   claim if succeeds {
@@ -149,6 +156,7 @@ pub fn Works.fire(edit self) {
 
 // Moves a fired block of this color from its kiln to the top of a stack.
 pub fn Works.lay(edit self, column: Column, color: Color) {
+  claim succeeds == rulebook.allows(old self, :lay(column, color))
   claim if fails { identical(self, old self) }
   claim identical(self, Works { ..old self, fired: @fired, walls: @walls })
   claim every other in 0..column_count { other == column or @walls[other] == (old @walls)[other] }
@@ -169,6 +177,7 @@ pub fn Works.lay(edit self, column: Column, color: Color) {
 
 // Moves a block from a stack back to the kiln that fired it. Any blocks above it drop down.
 pub fn Works.take_down(edit self, column: Column, height: Int) {
+  claim succeeds == rulebook.allows(old self, :take_down(column, height))
   claim if fails { identical(self, old self) }
   claim identical(self, Works { ..old self, fired: @fired, walls: @walls })
   claim every other in 0..column_count { other == column or @walls[other] == (old @walls)[other] }
