@@ -134,11 +134,12 @@ pub fn Village.vacant_houses(self) -> List<House> {
 }
 
 // This is the only way that a family comes by a home.
-fn Village.let_choose(edit self, family: Int) {
+fn Village.let_choose(edit self, family: Int) -> Viewing {
   require 0 <= family < @families().size
   proved require not @is_housed(family)
   claim identical(self, Village { ..old self, homes: @homes })
   claim took_turn(@works, family, old @homes, @homes)
+  claim result.family == family and @homes == old @homes + [result].filter_map(home_foretold)
   claim every plot: Span {
     if is_on_offer(@works, @homes, plot) { is_on_offer(@works, old @homes, plot) }
   }
@@ -148,6 +149,8 @@ fn Village.let_choose(edit self, family: Int) {
     proof moving_in_frees_no_house(@works, @homes, Home { family, plot: house.plot })
     @homes.push(Home { family, plot: house.plot })
   }
+
+  viewing
 }
 
 // The vacant house that a family likes best, and whether they like it well enough.
@@ -182,13 +185,28 @@ fn Village.viewing_for(self, family: Int) -> Viewing {
 
 // What each waiting family would do if the day ended now.
 pub fn Village.viewings(self) -> List<Viewing> {
+  claim result.map(viewing => viewing.family) == @waiting()
+  claim took_turns(@works, @waiting(), @homes, @homes + result.filter_map(home_foretold))
+
+  queue = @waiting()
   var rehearsal = copy self, viewings = List<Viewing>()
-  for family in @waiting() {
-    viewings.push(rehearsal.viewing_for(family))
-    rehearsal.let_choose(family)
+  for turn, family in queue {
+    invariant identical(rehearsal.works, @works)
+    invariant every later in turn..queue.size { not rehearsal.is_housed(queue[later]) }
+    invariant took_turns(@works, queue[..turn], @homes, rehearsal.homes)
+    invariant rehearsal.homes == @homes + viewings.filter_map(home_foretold)
+
+    spec before = rehearsal.homes
+    viewings.push(rehearsal.let_choose(family))
+    prove rehearsal.homes[..before.size] == before
   }
 
   viewings
+}
+
+spec fn home_foretold(viewing: Viewing) -> Home? {
+  if not viewing.moves_in { return none }
+  Home { family: viewing.family, plot: (try viewing.house).plot }
 }
 
 // The waiting families choose in turn, and the kilns burn through the night.
@@ -207,6 +225,7 @@ pub fn Village.end_day(edit self) {
 
   claim every home in old @homes { @homes.has(home) }
   claim @works.walls == old @works.walls and @works.fired == old @works.fired + old @works.raw
+  claim @works.ground == old @works.ground and @day == old @day + 1
 
   queue = @waiting()
   for turn, family in queue {
@@ -222,7 +241,7 @@ pub fn Village.end_day(edit self) {
     }
 
     spec before = @homes
-    @let_choose(family)
+    _ = @let_choose(family)
     prove @homes[..before.size] == before
   }
 
@@ -236,7 +255,17 @@ pub fn Village.wish_count(self) -> Int { @families().sum(family => family.wishes
 
 // This counts the homes as they are now, so a new neighbor who blocks a view takes a wish away.
 pub fn Village.wishes_met(self) -> Int {
-  @homes.sum(home => count_met(@families()[home.family].wishes, survey(@works, home.plot)))
+  claim result
+    == @homes.sum(home => rulebook.score(@works, home.plot, @families()[home.family].wishes))
+
+  @homes.sum(home => @wishes_met_in(home))
+}
+
+fn Village.wishes_met_in(self, home: Home) -> Int {
+  proved require @homes.has(home)
+  claim result == rulebook.score(@works, home.plot, @families()[home.family].wishes)
+
+  count_met(@families()[home.family].wishes, survey(@works, home.plot))
 }
 
 // Whether enough level grass is left to house everyone who's still to come.
