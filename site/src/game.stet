@@ -70,7 +70,11 @@ pub action end_day() {
 
   @complaint = none
   @lit_kilns = Firing.all.filter(each => @village.works.raw.any(block => block.firing == each))
+  valley_at_dusk = saves.valley
   await sleep(night_length)
+
+  // Another tab may have opened a different valley, whose day nobody has ended.
+  if saves.valley != valley_at_dusk { return }
   var morning = copy @village
   morning.end_day()
   announce(morning.homes[@village.homes.size..])

@@ -86,6 +86,21 @@ test "two tabs dig in one village, and neither can undo the other's work" {
   for tab in [first, second] { expect tab.texts(css(".fired")) == ["1 red", "1 orange"] }
 }
 
+test "a night is called off if another tab leaves the valley" {
+  set_time_limit(120s)
+  (first, second) = (open_game(), open_game())
+  second.type("Valley", "The Saddle")
+  click(second, 0, 5)
+  second.type("Valley", "Ochre Combe")
+  first.click(css(".end-day"))
+  second.type("Valley", "The Saddle")
+  wait(3s)
+  for tab in [first, second] {
+    expect tab.texts(css(".day")) == ["Day 1"]
+    expect tab.texts(css(".unfired")) == ["1 orange tomorrow"]
+  }
+}
+
 test "the game goes on when the browser won't save it" {
   tab = open_game()
   tab.set_storage_full(true)
