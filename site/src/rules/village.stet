@@ -249,7 +249,14 @@ pub fn Village.end_day(edit self) {
   @day += 1
 }
 
-pub fn Village.is_complete(self) -> Bool { @homes.size == @families().size }
+pub fn Village.is_complete(self) -> Bool {
+  claim if result {
+    every family in 0..@families().size { @is_housed(family) }
+  }
+
+  proof pigeonhole_in_range(@homes, home => home.family, 0, @families().size)
+  @homes.size == @families().size
+}
 
 pub fn Village.wish_count(self) -> Int { @families().sum(family => family.wishes.size) }
 
