@@ -66,6 +66,18 @@ test "the page warns that too much grass has gone while it can still be put back
   expect guide(tab).contains("Fire it")
 }
 
+test "a house's card gains a pond view only when the well beside it is widened" {
+  set_time_limit(120s)
+  tab = open_with_blocks()
+  build(tab, 16, ["black"; 4])
+  expect guide(tab).starts_with("That's a house, but it meets too few wishes.")
+  tab.click("Empty houses (1)")
+  drag(tab, [(19, 4), (19, 3)])
+  expect tab.texts(css(".cards li")) == ["4 black", "A sea view", "A lane view"]
+  drag(tab, [(20, 4), (20, 3)])
+  expect tab.texts(css(".cards li")) == ["4 black", "A sea view", "A pond view", "A lane view"]
+}
+
 test "there's a wagon on the road for each waiting family" {
   tab = open_game()
   canopy = (251, 243, 223)

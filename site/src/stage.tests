@@ -1,7 +1,11 @@
+import json
 import test_tabs { css }
 import ./helpers {
   black, click, drag, open_game, open_with_blocks, pixel_of, point, red, remark, shows, tally,
 }
+import ./rules/clay { Firing }
+import ./rules/valley { Spot }
+import ./rules/village { Village }
 
 with test_tabs
 
@@ -34,6 +38,13 @@ test "a second click puts the clay back, but a drag that doubles back doesn't" {
   expect tally(tab) == [151, 3, 0, 154]
   click(tab, 2, 6)
   expect tally(tab) == [152, 2, 0, 154] and shows(tab, 2.5, 6.4, (210, 162, 86))
+}
+
+test "a drag that begins on a hole puts clay back, and digs none" {
+  tab = open_game()
+  drag(tab, [(1, 6), (3, 6)])
+  drag(tab, [(2, 6), (5, 6)])
+  expect tally(tab) == [153, 1, 0, 154]
 }
 
 test "a refused dig says why" {
@@ -77,6 +88,40 @@ test "blocks are laid in the picked color, and drop when one below is taken down
   expect remark(tab) == "Take down this black block: iron clay, from the sawdust pit."
   click(tab, 20, 5)
   expect shows(tab, 20.2, 5.12, red) and tab.texts(css(".fired")) == ["2 red", "5 black"]
+}
+
+const orange = (232, 122, 48)
+const yellow = (238, 203, 79)
+const rose = (227, 145, 156)
+const white = (247, 240, 227)
+const gray = (158, 153, 148)
+const slate = (74, 96, 130)
+const brown = (119, 78, 49)
+
+// Columns 2 and 3 each go down through ochre, iron, more iron, chalk, blue and green. One is dug
+// for each kiln, and its blocks are laid in a row from column 16, with the sawdust pit's on top.
+fn with_every_color() -> Village {
+  var village = Village(:combe)
+  for (column, kiln) in [(2, Firing.open), (3, Firing.sawdust)] {
+    for level in reverse 1..7 { village.play(:dig(Spot { column, level }, kiln)) }
+    village.end_day()
+    for along in 16..22 { village.play(:lay(along, village.works.fired[0].color())) }
+  }
+
+  village
+}
+
+test "a wall is painted in the color that each clay takes in each kiln" {
+  set_time_limit(120s)
+  tab = open_game()
+  tab.store(:local, "potters-town", json.fill(`{"villages": [?]}`, with_every_color()))
+  for at, color in [orange, red, red, white, rose, yellow] {
+    expect shows(tab, 16.2 + F64(at), 5.12, color)
+  }
+
+  for at, color in [brown, black, black, gray, slate, black] {
+    expect shows(tab, 16.2 + F64(at), 6.12, color)
+  }
 }
 
 test "a drag that runs out of its color doesn't go on in another" {
