@@ -94,13 +94,7 @@ fn colors_of(stacks: [List<Block>]) -> List<Color> {
   }
 
   var colors = List<Color>()
-  for at, stack in stacks {
-    invariant every color: Color {
-      colors.count(each => each == color) == rulebook.blocks_of(stacks[..at], color)
-    }
-
-    colors += stack.map(block => block.color())
-  }
+  for stack in stacks { colors += stack.map(block => block.color()) }
 
   colors
 }

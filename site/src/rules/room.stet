@@ -15,7 +15,8 @@ pub fn spare_plots(works: Works, taken: [Span]) -> List<Span> {
   var plots = List<Span>(), from = 0
   while from + narrowest_house <= column_count {
     invariant 0 <= from <= column_count and every plot in plots { plot.to <= from }
-    invariant is_layout(works, taken, plots)
+
+    // Any site that has been passed over holds the east end of a plot that was picked.
     invariant every site: Span {
       if is_site(works, taken, site) and site.from < from { holds_an_end(site, plots) }
     }
@@ -63,5 +64,4 @@ proof fn stays_ahead(ours: [Span], other: [Span], at: Int) {
   claim at < ours.size and ours[at].to <= other[at].to
 
   if at > 0 { stays_ahead(ours, other, at - 1) }
-  prove holds_an_end(other[at], ours)
 }

@@ -191,8 +191,6 @@ pub fn Village.viewings(self) -> List<Viewing> {
   queue = @waiting()
   var rehearsal = copy self, viewings = List<Viewing>()
   for turn, family in queue {
-    invariant identical(rehearsal.works, @works)
-    invariant every later in turn..queue.size { not rehearsal.is_housed(queue[later]) }
     invariant took_turns(@works, queue[..turn], @homes, rehearsal.homes)
     invariant rehearsal.homes == @homes + viewings.filter_map(home_foretold)
 
@@ -229,15 +227,18 @@ pub fn Village.end_day(edit self) {
 
   queue = @waiting()
   for turn, family in queue {
-    invariant identical(self, Village { ..old self, homes: @homes })
     invariant every later in turn..queue.size { not @is_housed(queue[later]) }
-    invariant took_turns(@works, queue[..turn], old @homes, @homes)
-    invariant every done in 0..turn {
-      @is_housed(queue[done]) or has_nowhere(@works, @homes, queue[done])
-    }
 
+    // What's claimed of the whole queue is true of those who have had their turn.
+    invariant took_turns(@works, queue[..turn], old @homes, @homes)
+
+    // A later turn can't give them cause for regret, since it only takes a house off offer.
     invariant every home in @homes {
       (old @homes).has(home) or has_no_regret(@works, @homes, home)
+    }
+
+    invariant every done in 0..turn {
+      @is_housed(queue[done]) or has_nowhere(@works, @homes, queue[done])
     }
 
     spec before = @homes
