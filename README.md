@@ -11,6 +11,13 @@ It's written in Stet, whose pages are experimental. This one has been tried only
     stet test           # runs the tests, of which the page's need Chromium
     stet prove          # proves the claims
 
+## Open questions
+
+- The brief's "most of their wishes" could mean the greatest number or the majority, so a family
+  insists on both.
+- Should the page warn when a clay runs out? It warns only about grass, so a player who fires all of
+  the iron clay black isn't told that the Ashbys will never have their red walls.
+
 ## How to play
 
 1. Pick a kiln, and click or drag over clay to dig it. Each kiln's card shows the colors it makes.
@@ -24,37 +31,62 @@ as the last reload, change of valley or move in another tab.
 
 ## The rules that it keeps
 
-These are proved, of the code in site/src/rules.
+### Proved
 
 - **The blocks in the ground, in the kilns and in walls add up to the starting number.** Each block
   that the valley began with is in exactly one of those places, and is still of its own layer.
 - **A block's color depends only on its layer and firing.** A block takes the firing of the kiln
-  that it's dug for, and no later move alters it in a kiln or a wall. The open kiln makes nothing
-  black, the sawdust pit makes nothing red, and every color can be made.
-- **A family chooses the vacant house that meets the most of its wishes.** At its turn it moves in
-  exactly when one of the houses that were found meets more than half of them, and none of the
-  others meets more than the one that it takes. Finding every house, and judging whether a house
-  meets a wish, are only tested.
+  that it's dug for, and once it's fired no move or night alters it. The open kiln makes nothing
+  black, the sawdust pit makes nothing red, and every color has a clay and a kiln that make it.
+- **A family chooses the vacant house that meets the most of its wishes.** When a day ends, each
+  waiting family has one turn, longest wait first. It moves in exactly when a vacant house meets
+  more than half of its wishes. It takes the one that meets the most, and the westmost in a tie.
+  - Every vacant house is found, and every wish is judged rightly from the blocks themselves:
+    colors, storeys, cellars and all four views. The count of wishes met goes by the same judgment.
+  - Just the right ponds, wells, lanes and cellars are found.
+  - By morning, no family that had a turn is outside while a house that would do stands empty, and
+    no newcomer could have done better in a house that's still empty.
+  - Those waiting are the first in the valley's list who have no home: one on the first day, two on
+    the second, and then three. The forecast of who moves where obeys the same rule as the night.
 - No family has two homes, no two homes overlap, and no move or night turns a family out or leaves
-  its home less than two blocks wide and two high.
-- A kiln holds at most 12 blocks and a stack at most 5, and the block under a wall is never dug.
-- A move that's refused changes nothing.
+  its home less than two blocks wide and two high. No village is finished while a family has no home.
+- The guide's advice is the warning about grass exactly when no layout of houses on the free, level
+  grass could hold everyone who has no home. Grass that's dug but not yet fired counts as gone.
+- A move is refused exactly when the rulebook forbids it or it would pull down a home, and then it
+  changes nothing. A kiln holds at most 12 blocks and a stack at most 5, and the block under a wall
+  is never dug.
 
-The brief's "most of their wishes" could mean the greatest number or the majority, so a family
-insists on both. Those who have waited longest choose first, and a tie goes to the westmost house.
+### Where the proofs stop
 
-These are only tested.
+- "Rightly" means as site/src/rules/rulebook.stet and turns.stet define it. They share none of the
+  game's searches, and have their own copy of each rule's numbers. They do share its data: the maps
+  and their size, the families' wishes and the table of colors. That they say what "How to play"
+  says is for a reader to check, with the help of the tests' examples.
+- The claims are about calls that return. None says that the game never panics.
+- No claim covers the page: which move a press means, that "End the day" ends it once, which village
+  Undo or a reload brings back, or anything that's drawn.
+- Having enough grass doesn't mean that a valley can still be finished.
 
-- Which moves are allowed, and which color each clay takes in each kiln.
-- What counts as a pond, a lane, a cellar or a view.
-- The order in which families come and choose, ties, and that each card foretells the choice.
+### Checked as it runs
+
+A saved village is checked as it's read, and set aside if its blocks don't add up, a kiln or a stack
+is too full, a wall has no footing, or a home is shared, too small or not level. The check can't tell
+whether fair play led to it.
+
+### Only tested
+
+- Which color each clay takes in each kiln.
+- That `Village.play` lays, takes down or puts back the very block that was asked for. That's proved
+  only of the methods that it calls.
 - That every wish can be met. A test plays each valley to a perfect end.
-- The page: its figures and cards, sample pixels of the picture, the mouse, touch and keys, Undo,
-  saving, and setting aside a save that breaks the rules. The rest of the picture was judged by eye.
+- The page: its figures and cards, the mouse, touch and keys, Undo, saving, and two tabs at once.
+- Sample pixels of the picture, including each clay in the ground and each color in a wall. Bricks
+  are mottled a little lighter or darker than their color. The rest was judged by eye.
 
 ## The code
 
-- site/src/rules has the game, with no vars or views. Begin with works.stet and village.stet.
+- site/src/rules has the game, with no vars or views. Begin with works.stet and village.stet. To
+  change a rule, change it both in the code and in rulebook.stet or turns.stet.
 - site/src/picture paints the canvas, from scene.stet down.
 - site/src has the state (game, saves and pointer), the words and the views.
 

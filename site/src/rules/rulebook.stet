@@ -1,7 +1,7 @@
 // What the game's words mean, for claims to be stated in. None of this is ever run.
 //
-// It's written from "How to play", and it has its own copy of each number. Don't have it call the
-// code that it judges, or one slip would change both.
+// It's written from "How to play", and it has its own copy of each rule's numbers. Don't have it
+// call the code that it judges, or one slip would change both.
 import ./clay { Color, Firing, fired_color }
 import ./houses { Sight }
 import ./span { Span, is_west_to_east }
