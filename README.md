@@ -49,7 +49,8 @@ as the last reload, change of valley or move in another tab.
   - Those waiting are the first in the valley's list who have no home: one on the first day, two on
     the second, and then three. The forecast of who moves where obeys the same rule as the night.
 - No family has two homes, no two homes overlap, and no move or night turns a family out or leaves
-  its home less than two blocks wide and two high. No village is finished while a family has no home.
+  its home less than two blocks wide and two high.
+- A village is finished exactly when every family has a home.
 - The guide's advice is the warning about grass exactly when no layout of houses on the free, level
   grass could hold everyone who has no home. Grass that's dug but not yet fired counts as gone.
 - A move is refused exactly when the rulebook forbids it or it would pull down a home, and then it

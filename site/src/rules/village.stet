@@ -251,11 +251,16 @@ pub fn Village.end_day(edit self) {
 }
 
 pub fn Village.is_complete(self) -> Bool {
-  claim if result {
-    every family in 0..@families().size { @is_housed(family) }
+  claim result == every family in 0..@families().size { @is_housed(family) }
+
+  // No family has two homes, so it's enough to count them.
+  proof {
+    pigeonhole_in_range(@homes, home => home.family, 0, @families().size)
+    if every family in 0..@families().size { @is_housed(family) } {
+      pigeonhole(range_list(0, @families().size), family => family, @homes.map(home => home.family))
+    }
   }
 
-  proof pigeonhole_in_range(@homes, home => home.family, 0, @families().size)
   @homes.size == @families().size
 }
 
