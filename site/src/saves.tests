@@ -101,6 +101,27 @@ test "a night is called off if another tab leaves the valley" {
   }
 }
 
+test "a yes to starting one valley over doesn't level the one that another tab has opened" {
+  set_time_limit(120s)
+  (first, second) = (open_game(), open_game())
+  first.click("Start over")
+  second.type("Valley", "The Saddle")
+  click(second, 0, 5)
+  expect first.has_text(css("dialog"), "Start Ochre Combe over?")
+  first.click("Level the village")
+  expect tally(second) == [156, 1, 0, 157]
+}
+
+test "a day that two tabs end has only one night" {
+  set_time_limit(120s)
+  (first, second) = (open_game(), open_game())
+  first.click(css(".end-day"))
+  wait(1s)
+  second.click(css(".end-day"))
+  wait(3s)
+  for tab in [first, second] { expect tab.texts(css(".day")) == ["Day 2"] }
+}
+
 test "the game goes on when the browser won't save it" {
   tab = open_game()
   tab.set_storage_full(true)
