@@ -1,13 +1,12 @@
-import json
 import test_tabs { BrowserTab, becomes_true, css }
-import ./helpers { click, open_game, tally }
+import ./helpers { click, open_game, save_elsewhere, tally }
 import ./rules/solutions { solved }
 
 with test_tabs
 
 fn open_finished() -> BrowserTab {
   tab = open_game()
-  tab.store(:local, "potters-town", json.fill(`{"villages": [?]}`, solved(:combe)))
+  save_elsewhere(tab, solved(:combe))
   tab
 }
 

@@ -1,9 +1,17 @@
+import json
 import test_tabs { BrowserTab, css, open_tab, wait }
+import ./rules/village { Village }
 
 pub fn open_game() -> BrowserTab {
   tab = open_tab("/")
   tab.set_frame_rate(2)
   tab
+}
+
+// Saves a village and opens its valley, as another tab would.
+pub fn save_elsewhere(tab: BrowserTab, village: Village) {
+  saved = json.fill(`{"valley": ?, "villages": [?]}`, village.works.valley.name, village)
+  tab.store(:local, "potters-town", saved)
 }
 
 // Where a point of the valley is on the canvas. The valley is 32.5 blocks by 13.25, its middle is

@@ -1,5 +1,7 @@
 import test_tabs { css, wait }
-import ./helpers { build, click, drag, end_day, open_game, open_with_blocks, red, shows, tally }
+import ./helpers {
+  build, click, drag, end_day, open_game, open_with_blocks, red, save_elsewhere, shows, tally,
+}
 
 with test_tabs
 
@@ -120,6 +122,36 @@ test "a day that two tabs end has only one night" {
   second.click(css(".end-day"))
   wait(3s)
   for tab in [first, second] { expect tab.texts(css(".day")) == ["Day 2"] }
+}
+
+// A village on this day, with one block that's waiting to be fired.
+fn begun(place: Valley, day: Int) -> Village {
+  var made = Village(place)
+  for _ in 1..day { made.end_day() }
+  made.play(:dig(place.turf(0), :open))
+  made
+}
+
+// The orders that are carried out some time after they're given.
+type Order = night | fresh_start
+
+test "an order that waits is carried out only on the village that it was given for" {
+  set_time_limit(120s)
+  order = each(Order.night, Order.fresh_start)
+  (place, day) = each((Valley.combe, 1), (Valley.combe, 2), (Valley.combe, 3), (Valley.saddle, 2))
+  tab = open_game()
+  save_elsewhere(tab, begun(:combe, 2))
+  tab.click(if order == :night { "Fire, and end the day" } else { "Start over" })
+  save_elsewhere(tab, begun(place, day))
+  if order == :night { wait(3s) } else { tab.click("Level the village") }
+
+  (new_day, unfired) = match (order, place, day) {
+    (:night, :combe, 2) => (3, 0)
+    (:fresh_start, :combe, _) => (1, 0)
+    else => (day, 1)
+  }
+
+  expect tab.texts(css(".day")) == ["Day {new_day}"] and tab.count(css(".unfired")) == unfired
 }
 
 test "the game goes on when the browser won't save it" {

@@ -1,7 +1,7 @@
-import json
 import test_tabs { css }
 import ./helpers {
-  black, click, drag, open_game, open_with_blocks, pixel_of, point, red, remark, shows, tally,
+  black, click, drag, open_game, open_with_blocks, pixel_of, point, red, remark, save_elsewhere,
+  shows, tally,
 }
 import ./rules/clay { Firing }
 import ./rules/valley { Spot }
@@ -114,7 +114,7 @@ fn with_every_color() -> Village {
 test "a wall is painted in the color that each clay takes in each kiln" {
   set_time_limit(120s)
   tab = open_game()
-  tab.store(:local, "potters-town", json.fill(`{"villages": [?]}`, with_every_color()))
+  save_elsewhere(tab, with_every_color())
   for at, color in [orange, red, red, white, rose, yellow] {
     expect shows(tab, 16.2 + F64(at), 5.12, color)
   }
