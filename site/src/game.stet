@@ -70,11 +70,11 @@ pub action end_day() {
 
   @complaint = none
   @lit_kilns = Firing.all.filter(each => @village.works.raw.any(block => block.firing == each))
-  valley_at_dusk = saves.valley
+  dusk = (saves.valley, @village.day)
   await sleep(night_length)
 
-  // Another tab may have opened a different valley, whose day nobody has ended.
-  if saves.valley != valley_at_dusk { return }
+  // Another tab may have gone to a different valley or day, which nobody has asked to end.
+  if (saves.valley, @village.day) != dusk { return }
   var morning = copy @village
   morning.end_day()
   announce(morning.homes[@village.homes.size..])
@@ -111,9 +111,11 @@ pub fn visit(valley: Valley) {
   saves.open(valley)
 }
 
-pub fn start_over() {
+pub fn start_over(valley: Valley) {
+  // Another tab may have opened a different valley while the player was being asked.
+  if saves.valley != valley { return }
   break_off()
-  step_to(Village(saves.valley))
+  step_to(Village(valley))
 }
 
 fn announce(newcomers: [Home]) {

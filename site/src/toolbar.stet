@@ -10,14 +10,15 @@ import ./saves
 action ask_to_start_over() {
   skip if running
 
+  valley = saves.valley
   detail = "Every block goes back into the ground, and the families leave."
   if await dialog.confirm(
-    "Start {saves.valley.title} over?",
+    "Start {valley.title} over?",
     detail: detail,
     accept: "Level the village",
     is_destructive: true,
   ) {
-    game.start_over()
+    game.start_over(valley)
   }
 }
 
