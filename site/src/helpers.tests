@@ -8,10 +8,10 @@ pub fn open_game() -> BrowserTab {
   tab
 }
 
-// Saves a village and opens its valley, as another tab would.
-pub fn save_elsewhere(tab: BrowserTab, village: Village) {
+// Saves a village and opens its valley, as another tab would. A frozen tab doesn't hear of that.
+pub fn save_elsewhere(tab: BrowserTab, village: Village, is_heard: Bool = true) {
   saved = json.fill(`{"valley": ?, "villages": [?]}`, village.works.valley.name, village)
-  tab.store(:local, "potters-town", saved)
+  tab.store(:local, "potters-town", saved, is_heard: is_heard)
 }
 
 // Where a point of the valley is on the canvas. The valley is 32.5 blocks by 13.25, its middle is

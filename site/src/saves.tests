@@ -154,6 +154,20 @@ test "an order that waits is carried out only on the village that it was given f
   expect tab.texts(css(".day")) == ["Day {new_day}"] and tab.count(css(".unfired")) == unfired
 }
 
+test "a tab that slept through another's work catches up, and doesn't save over it" {
+  set_time_limit(120s)
+  tab = open_game()
+  tab.focus(css("canvas"))
+  for key in ["left", "enter", "right", "enter", "ctrl+z"] { tab.press(key) }
+  save_elsewhere(tab, begun(:combe, 9), is_heard: false)
+  tab.press(each("enter", "f", "ctrl+z", "ctrl+shift+z"))
+  wait(3s)
+  expect tab.texts(css(".day")) == ["Day 9"] and tab.is_disabled("Undo") and tab.is_disabled("Redo")
+  click(tab, 5, 6)
+  tab.reload()
+  expect tab.texts(css(".day")) == ["Day 9"] and tally(tab) == [152, 2, 0, 154]
+}
+
 test "the game goes on when the browser won't save it" {
   tab = open_game()
   tab.set_storage_full(true)
