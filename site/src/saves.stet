@@ -1,12 +1,9 @@
 // Each valley's village, kept in the browser, and the steps that Undo goes back through.
-import json { Json }
 import storage
 import extra/undo
+import ./rules/saved { Saved }
 import ./rules/valley { Valley }
 import ./rules/village { Village }
-
-data Saved { valley: Valley = :combe, villages: List<Village> = [] }
-Saved is Json
 
 var history = undo.History<Village>.new()
 
@@ -15,8 +12,7 @@ live saved = storage.slot("potters-town", Saved {}, on.outside_change: @history.
 
 pub live valley = @saved.value.valley
 
-pub live village =
-  @saved.value.villages.first_where(it => it.works.valley == @valley) else Village(@valley)
+pub live village = @saved.value.village_in(@valley)
 
 pub live can_go_back = @history.can_undo()
 pub live can_go_forward = @history.can_redo()
@@ -25,10 +21,8 @@ pub live can_go_forward = @history.can_redo()
 pub fn mark_step() { @history.record(@village) }
 
 pub fn keep(changed: Village) {
-  @saved.change(it => {
-    it.villages.retain(other => other.works.valley != changed.works.valley)
-    it.villages.push(changed)
-  })
+  shown = copy @village
+  _ = @saved.change(it => it.keep(shown, changed))
 }
 
 pub fn go_back() {

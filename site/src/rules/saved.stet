@@ -1,0 +1,30 @@
+// What the browser keeps: each valley's village, and which valley is open.
+import json { Json }
+import ./valley { Valley }
+import ./village { Village }
+
+pub data Saved { valley: Valley = :combe, villages: List<Village> = [] }
+pub Saved is Json
+
+pub fn Saved.village_in(self, valley: Valley) -> Village {
+  claim result.works.valley == valley
+
+  @villages.first_where(it => it.works.valley == valley) else Village(valley)
+}
+
+// Keeps what the player has made of the village that they were `shown`, unless that was out of
+// date.
+pub fn Saved.keep(edit self, shown: Village, changed: Village) -> Bool {
+  spec place = changed.works.valley
+  claim result == ((old self).village_in(place) == shown)
+  claim if result { @village_in(place) == changed } else { identical(self, old self) }
+
+  // No village is lost but the one that the player was looking at.
+  claim every other: Valley {
+    (old self).village_in(other) == shown or @village_in(other) == (old self).village_in(other)
+  }
+
+  @villages.retain(other => other.works.valley != changed.works.valley)
+  @villages.push(changed)
+  true
+}
