@@ -20,9 +20,10 @@ pub live can_go_forward = @history.can_redo()
 // Undo will bring back the village as it is now.
 pub fn mark_step() { @history.record(@village) }
 
+// A tab that has missed another's saves drops this change, and shows their village instead.
 pub fn keep(changed: Village) {
   shown = copy @village
-  _ = @saved.change(it => it.keep(shown, changed))
+  if not @saved.change(it => it.keep(shown, changed)) { @history.clear() }
 }
 
 pub fn go_back() {

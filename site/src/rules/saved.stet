@@ -24,6 +24,7 @@ pub fn Saved.keep(edit self, shown: Village, changed: Village) -> Bool {
     (old self).village_in(other) == shown or @village_in(other) == (old self).village_in(other)
   }
 
+  if @village_in(changed.works.valley) != shown { return false }
   @villages.retain(other => other.works.valley != changed.works.valley)
   @villages.push(changed)
   true
