@@ -77,6 +77,26 @@ test "a save with a forged block is set aside" {
   }
 }
 
+test "a damaged village is reported and set aside, and doesn't take the others with it" {
+  set_time_limit(120s)
+  tab = open_game()
+  click(tab, 5, 6)
+  tab.type("Valley", "The Saddle")
+  click(tab, 0, 5)
+  notice = "A saved village couldn't be read, so its valley begins again."
+  expect not tab.is_visible(notice)
+  damaged =
+    (tab.stored(:local, "potters-town") else "").replace(`"ochre","firing"`, `"blue","firing"`)
+  tab.store(:local, "potters-town", damaged)
+  tab.reload()
+  expect tally(tab) == [157, 0, 0, 157]
+  tab.type("Valley", "Ochre Combe")
+  expect tally(tab) == [153, 1, 0, 154] and tab.is_visible(notice)
+  tab.reload()
+  expect tally(tab) == [153, 1, 0, 154] and not tab.is_visible(notice)
+  expect tab.stored(:local, "potters-town.unread") == damaged
+}
+
 test "two tabs dig in one village, and neither can undo the other's work" {
   set_time_limit(120s)
   (first, second) = (open_game(), open_game())
