@@ -29,3 +29,6 @@ pub fn Saved.keep(edit self, shown: Village, changed: Village) -> Bool {
   @villages.push(changed)
   true
 }
+
+// Each village that can still be read, from a save that may be damaged.
+pub fn salvage(text: Str) -> Saved { json.try_decode<Saved>(text) else Saved {} }

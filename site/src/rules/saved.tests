@@ -1,0 +1,35 @@
+fn begun(place: Valley) -> Village {
+  var made = Village(place)
+  made.play(:dig(place.turf(0), :open))
+  made
+}
+
+// Each is some text in a village's JSON, and what it's changed to.
+const harms = [
+  (`"day":1`, `"day":0`),
+  (`"firing":"open"`, `"firing":"gas"`),
+  (`"origin":{"column":0`, `"origin":{"column":1`),
+  (`"homes":[]`, `"homes":[{"family":0,"plot":{"from":2,"to":4}}]`),
+  (`"works"`, `"yard"`),
+]
+
+test "just the sound villages are salvaged, whichever are damaged and however" {
+  (sound, damaged) = harms[each(0..harms.size)]
+  var texts = List<Text>(), spared = List<Village>()
+  for place in Valley.all {
+    text = json.encode(begun(place))
+    if each(false, true) {
+      texts.push(text.replace(sound, damaged))
+    } else {
+      texts.push(text)
+      spared.push(begun(place))
+    }
+  }
+
+  expect salvage("\{\"valley\": \"saddle\", \"villages\": [{texts.join(",")}]}")
+    == Saved { valley: :saddle, villages: spared }
+}
+
+test "text that holds no village leaves a new game" {
+  expect salvage(each("", "[", "null", `{"valley": "moon", "villages": 7}`)) == Saved {}
+}
