@@ -1,14 +1,31 @@
 // Each valley's village, kept in the browser, and the steps that Undo goes back through.
 import storage
 import extra/undo
-import ./rules/saved { Saved }
+import widgets/toasts
+import ./rules/saved { Saved, salvage }
 import ./rules/valley { Valley }
 import ./rules/village { Village }
 
+const slot_name = "potters-town"
+
 var history = undo.History<Village>.new()
 
-// Undo mustn't erase what another tab has built.
-live saved = storage.slot("potters-town", Saved {}, on.outside_change: @history.clear())
+// This stands in for a save that can't be read whole.
+var remains = salvage(Storage.get(:local, slot_name) else "")
+
+live saved = storage.slot(slot_name, @remains, on.outside_change: forget_old_copies())
+
+// Undo mustn't erase what another tab has built, and a save that's been cleared mustn't come back.
+fn forget_old_copies() {
+  @history.clear()
+  @remains = Saved {}
+}
+
+task report_damage {
+  if not @saved.is_unreadable { return }
+  notice = "A saved village couldn't be read, so its valley begins again."
+  toasts.show(notice, kind: :error, duration: 0s)
+}
 
 pub live valley = @saved.value.valley
 

@@ -97,6 +97,14 @@ test "a damaged village is reported and set aside, and doesn't take the others w
   expect tab.stored(:local, "potters-town.unread") == damaged
 }
 
+test "clearing the browser's data begins a new game" {
+  tab = open_game()
+  click(tab, 5, 6)
+  tab.reload()
+  tab.store(:local, "potters-town", none)
+  expect tally(tab) == [154, 0, 0, 154]
+}
+
 test "two tabs dig in one village, and neither can undo the other's work" {
   set_time_limit(120s)
   (first, second) = (open_game(), open_game())

@@ -31,4 +31,11 @@ pub fn Saved.keep(edit self, shown: Village, changed: Village) -> Bool {
 }
 
 // Each village that can still be read, from a save that may be damaged.
-pub fn salvage(text: Str) -> Saved { json.try_decode<Saved>(text) else Saved {} }
+pub fn salvage(text: Str) -> Saved {
+  doc = json.parse_object(text) else return Saved {}
+  villages = doc.at("villages").as_list() else json.no_items
+  Saved {
+    valley: Valley.from_name(doc.at("valley").as_text() else "") else Valley.combe,
+    villages: villages.filter_map(item => json.try_decode<Village>(item.json())),
+  }
+}
