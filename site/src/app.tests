@@ -1,4 +1,4 @@
-import test_tabs { css, wait }
+import test_tabs { BrowserTab, css, wait }
 import ./helpers {
   black, click, drag, end_day, open_game, pixel_of, point, red, remark, shows, tally,
 }
@@ -44,6 +44,33 @@ test "the game can be played by keys alone" {
   expect tally(tab) == [152, 1, 1, 154]
   tab.press("ctrl+z")
   expect tally(tab) == [152, 2, 0, 154]
+}
+
+fn is_in_sight(tab: BrowserTab, column: Int) -> Bool {
+  (west, width) = (tab.bounding_box(css("canvas")).x, tab.bounding_box(css(".stage")).width)
+  [column, column + 1].all(edge => 0.0 <= west + pixel_of(tab, F64(edge), 0.0).0 <= width)
+}
+
+test "in a narrow window, the valley scrolls to keep the keys' cursor in sight" {
+  set_time_limit(120s)
+  tab = open_game()
+  tab.resize(each(320, 640), 740)
+
+  // The mouse is left on the picture, and mustn't take the cursor as that slides under it.
+  point(tab, 0, 6)
+  tab.focus(css("canvas"))
+  for column in 1..26 {
+    tab.press("right")
+    expect is_in_sight(tab, column)
+  }
+
+  for column in reverse 0..25 {
+    tab.press("left")
+    wait(1s)
+    expect is_in_sight(tab, column)
+  }
+
+  expect remark(tab) == "Dig ochre clay. The open kiln turns it orange."
 }
 
 test "the help explains the wishes, and keeps its keys from the game" {
