@@ -53,7 +53,7 @@ fn camera_for(canvas: HTMLCanvasElement) -> Camera {
 }
 
 pub view Stage() {
-  <div class="stage">
+  <div id="stage" class="stage">
     <canvas
       role="application"
       tabindex="0"

@@ -27,6 +27,9 @@ pub fn Camera.spot_at(self, x: F64, y: F64) -> Spot {
   }
 }
 
+// How many pixels the middle of a column is from the canvas's left edge.
+pub fn Camera.x_of(self, column: Int) -> F64 { (F64(column) + 0.5 - @left()) * @scale() }
+
 test "the valley is centered, and rests on the bottom of the canvas" {
   wide = Camera { width: 1500.0, height: 530.0 }
   expect wide.spot_at(301.0, 519.0) == Spot { column: 0, level: 0 }
