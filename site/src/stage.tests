@@ -1,7 +1,7 @@
 import test_tabs { css }
 import ./helpers {
-  black, click, drag, open_game, open_with_blocks, pixel_of, point, red, remark, save_elsewhere,
-  shows, tally,
+  black, click, drag, end_day, open_game, open_with_blocks, pixel_of, point, red, remark,
+  save_elsewhere, shows, tally,
 }
 import ./rules/clay { Firing }
 import ./rules/valley { Spot }
@@ -121,6 +121,17 @@ test "a wall is painted in the color that each clay takes in each kiln" {
 
   for at, color in [brown, black, black, gray, slate, black] {
     expect shows(tab, 16.2 + F64(at), 6.12, color)
+  }
+}
+
+test "the color in hand doesn't change until it runs out" {
+  set_time_limit(120s)
+  tab = open_game()
+  for (column, level) in [(0, 6), (13, 5), (1, 6), (2, 6)] { click(tab, column, level) }
+  end_day(tab)
+  for in_hand in ["3 orange", "2 orange", "1 orange", "1 white"] {
+    expect tab.texts(css(".fired[aria-pressed=true]")) == [in_hand]
+    click(tab, 20, 10)
   }
 }
 
