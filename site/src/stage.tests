@@ -1,7 +1,7 @@
 import test_tabs { css }
 import ./helpers {
-  black, click, drag, end_day, open_game, open_with_blocks, pixel_of, point, red, remark,
-  save_elsewhere, shows, tally,
+  black, click, drag, open_game, open_with_blocks, pixel_of, point, red, remark, save_elsewhere,
+  shows, tally,
 }
 import ./rules/clay { Firing }
 import ./rules/valley { Spot }
@@ -124,12 +124,24 @@ test "a wall is painted in the color that each clay takes in each kiln" {
   }
 }
 
-test "the color in hand doesn't change until it runs out" {
+test "the color in hand doesn't change until it runs out, in whatever order the clay was dug" {
   set_time_limit(120s)
+
+  // The grass grows on ochre in columns 0 and 1, on iron in 4, and on chalk in 13 and 14.
+  var columns: List<Int> = [0, 13, 14]
+  var hands: List<Text> = ["2 orange", "1 orange", "2 white", "1 white"]
+  columns.insert(each(1..4), 1)
+  if each(false, true) {
+    columns.push(4)
+    hands.insert(0, "1 red")
+  }
+
+  var village = Village(:combe)
+  for column in columns { village.play(:dig(village.works.valley.turf(column), :open)) }
+  village.end_day()
   tab = open_game()
-  for (column, level) in [(0, 6), (13, 5), (1, 6), (2, 6)] { click(tab, column, level) }
-  end_day(tab)
-  for in_hand in ["3 orange", "2 orange", "1 orange", "1 white"] {
+  save_elsewhere(tab, village)
+  for in_hand in hands {
     expect tab.texts(css(".fired[aria-pressed=true]")) == [in_hand]
     click(tab, 20, 10)
   }
