@@ -26,7 +26,7 @@ var is_step_open = false
 var kiln = Firing.open
 var picked_color = Color.red
 
-// When the picked color runs out, another that's ready takes its place.
+// When the picked color runs out, another that's ready takes its place. Laying that picks it.
 live ready_colors = @village.works.fired.map(block => block.color())
 
 live color = if @ready_colors.has(@picked_color) {
@@ -58,6 +58,7 @@ pub fn play(move: Move) {
   }
 
   @complaint = none
+  if move is :lay(_, laid) { @picked_color = laid }
   if toss_for(@village.works, move) is some(toss) { @in_flight.push(toss) }
   if not @is_step_open { saves.mark_step() }
   @is_step_open = true
