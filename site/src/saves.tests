@@ -34,6 +34,17 @@ test "a night is called off by Undo, or by leaving the valley" {
   expect tab.texts(css(".day")) == ["Day 1"]
 }
 
+test "no shortcut but Undo calls off a night, if there's nothing to redo" {
+  set_time_limit(120s)
+  tab = open_game()
+  for nights, key in ["1", "2", "c", "f", "ctrl+shift+z"] {
+    tab.press("f")
+    tab.press(key)
+    wait(3s)
+    expect tab.texts(css(".day")) == ["Day {nights + 2}"]
+  }
+}
+
 test "each valley keeps its own village through a reload" {
   set_time_limit(120s)
   tab = open_with_blocks()
