@@ -103,6 +103,7 @@ pub fn undo() {
 }
 
 pub fn redo() {
+  if not saves.can_go_forward { return }
   break_off()
   saves.go_forward()
 }
