@@ -62,6 +62,8 @@ test "the page warns that too much grass has gone while it can still be put back
   tab.click("Dig for the sawdust pit")
   drag(tab, [(8, 5), (12, 5)])
   expect guide(tab).starts_with("Too little level grass")
+  tab.reload()
+  expect tab.is_disabled("Undo") and guide(tab).contains("Put back any that isn't fired")
   click(tab, 12, 5)
   expect guide(tab).contains("Fire it")
 }

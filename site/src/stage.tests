@@ -53,6 +53,7 @@ test "a refused dig says why" {
   expect remark(tab).starts_with("That clay is buried.")
   drag(tab, [(25, 4), (10, 4)])
   expect remark(tab).starts_with("The open kiln is full.") and tally(tab) == [142, 12, 0, 154]
+  expect tab.count(css(".fired")) == 0 and remark(tab).contains("Once its blocks are fired")
 }
 
 test "water fills a hole up to the waterline" {
