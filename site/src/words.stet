@@ -37,7 +37,7 @@ pub fn refusal(why: Refusal) -> Remark {
     :no_clay => "There's no clay here."
     :buried => "That clay is buried. Dig down to it, or tunnel in from a hole."
     :holds_a_wall => "That block holds up a wall. For a cellar, dig the one below it."
-    :kiln_full(kiln) => "The {kiln.label} is full. Build with its fired blocks to make room."
+    :kiln_full(kiln) => "The {kiln.label} is full. Once its blocks are fired, build with them."
     :already_fired => "The clay from this hole has been fired, so the hole is here to stay."
     :nothing_fired => "There's nothing to build with. Dig some clay, and end the day to fire it."
     :out_of(color) => "There are no fired {color.name} blocks left."
@@ -50,7 +50,7 @@ pub fn refusal(why: Refusal) -> Remark {
   Remark { text, is_refusal: true }
 }
 
-const too_little_grass = "Too little level grass is left to house everyone. Undo, or start over."
+const too_little_grass = "Too little level grass is left to house everyone. Put back any that isn't fired, undo, or start over."
 
 // The next thing to do, until the first family is housed, and a warning if the grass runs out.
 pub fn guidance(village: Village) -> Text? {
