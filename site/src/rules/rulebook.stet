@@ -237,6 +237,40 @@ pub spec fn allows(works: Works, move: Move) -> Bool {
   }
 }
 
+// Whether a move took the block that was asked for to where it was asked for, and left the rest of
+// the kilns and the walls alone. The ground follows, since every block is in just one place.
+pub spec fn carries_out(before: Works, move: Move, after: Works) -> Bool {
+  opaque
+
+  match move {
+    :dig(spot, kiln) => after.fired == before.fired
+      and after.walls == before.walls
+      and before.ground.get(spot) is some(layer)
+      and after.raw == before.raw + [Block { origin: spot, layer, firing: kiln }]
+    :put_back(spot) => after.fired == before.fired
+      and after.walls == before.walls
+      and any at, block in before.raw {
+        block.origin == spot and after.raw == before.raw.without(at)
+      }
+    :lay(column, color) => after.raw == before.raw
+      and keeps_other_stacks(before, column, after)
+      and any at, block in before.fired {
+        fired_color(block.layer, block.firing) == color
+          and after.fired == before.fired.without(at)
+          and after.walls[column] == before.walls[column] + [block]
+      }
+    :take_down(column, height) => after.raw == before.raw
+      and keeps_other_stacks(before, column, after)
+      and before.walls[column].get(height) is some(block)
+      and after.walls[column] == before.walls[column].without(height)
+      and after.fired == before.fired + [block]
+  }
+}
+
+spec fn keeps_other_stacks(before: Works, column: Int, after: Works) -> Bool {
+  every other in 0..column_count { other == column or after.walls[other] == before.walls[other] }
+}
+
 pub spec fn is_fired(works: Works, block: Block) -> Bool {
   works.fired.has(block) or any stack in works.walls { stack.has(block) }
 }

@@ -39,6 +39,8 @@ pub type Village {
   claim every method {
     every home in old @homes { @homes.has(home) }
   }
+  // Only a night brings a family in.
+  claim every method except [end_day, let_choose] { @homes == old @homes }
   claim every method {
     @works.valley == old @works.valley and rulebook.keeps_fired_blocks(old @works, @works)
   }
@@ -47,6 +49,9 @@ pub type Village {
 pub Village is Json
 
 pub fn Village.new(valley: Valley) -> Village {
+  claim result.works.valley == valley and result.works.ground == valley.ground()
+  claim result.homes.is_empty() and result.day == 1
+
   Village { works: Works(valley), homes: [], day: 1 }
 }
 
@@ -61,15 +66,9 @@ pub fn Village.play(edit self, move: Move) {
     and (old @works).walls[column].size <= 2
     and any home in old @homes { home.plot.from <= column < home.plot.to }
   claim succeeds == (rulebook.allows(old @works, move) and not pulls_down_a_home)
-  claim if succeeds and move is :dig(spot, kiln) {
-    (old @works).ground.get(spot) is some(layer)
-      and @works.raw == old @works.raw + [Block { origin: spot, layer, firing: kiln }]
-  } else {
-    every block in @works.raw { (old @works).raw.has(block) }
-  }
-
+  claim if succeeds { rulebook.carries_out(old @works, move, @works) }
   claim if fails { identical(self, old self) }
-  claim @homes == old @homes and @works.valley == old @works.valley
+  claim @homes == old @homes and @day == old @day and @works.valley == old @works.valley
 
   match move {
     :dig(spot, kiln) => @works.dig(spot, kiln)

@@ -80,6 +80,7 @@ pub data Tally { ground: Int, kilns: Int, walls: Int }
 
 pub fn Works.tally(self) -> Tally {
   claim result.ground + result.kilns + result.walls == @valley.ground().size
+  claim result.ground == @ground.size and result.kilns == @raw.size + @fired.size
 
   Tally {
     ground: @ground.size,
