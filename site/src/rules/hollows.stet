@@ -1,4 +1,6 @@
 // What the holes have become. This follows from their shapes, so nothing about it is stored.
+must only panic explicitly
+
 import ./rulebook
 import ./span { Span, runs }
 import ./valley { Spot, column_count, ground_levels, water_level }

@@ -1,4 +1,6 @@
 // Which walls make a house, and what a family would find in it.
+must only panic explicitly
+
 import ./clay { Color }
 import ./hollows
 import ./rulebook
@@ -71,6 +73,7 @@ pub fn vacant_plots(works: Works, taken: [Span]) -> List<Span> {
 }
 
 pub fn survey(works: Works, plot: Span) -> House {
+  require 0 <= plot.from < plot.to <= column_count
   claim result.plot == plot
   claim if rulebook.is_built(works, plot) {
     every wish: Wish { wish.is_met_by(result) == rulebook.meets(works, plot, wish) }
@@ -114,6 +117,7 @@ fn has_cellar(works: Works, plot: Span) -> Bool {
 }
 
 fn sights_from(works: Works, plot: Span, roof: Int) -> List<Sight> {
+  require 0 <= plot.from < plot.to <= column_count
   claim if is_roof(works, plot, roof) {
     every sight: Sight { result.has(sight) == rulebook.has_view(works, plot, sight) }
   }
@@ -123,6 +127,7 @@ fn sights_from(works: Works, plot: Span, roof: Int) -> List<Sight> {
 
 // People look out from the top storey, so a view is blocked by anything as high as the `roof`.
 fn can_see(works: Works, plot: Span, roof: Int, sight: Sight) -> Bool {
+  require 0 <= plot.from < plot.to <= column_count
   claim if is_roof(works, plot, roof) { result == rulebook.has_view(works, plot, sight) }
 
   match sight {
@@ -134,6 +139,7 @@ fn can_see(works: Works, plot: Span, roof: Int, sight: Sight) -> Bool {
 }
 
 fn overlooks(works: Works, plot: Span, roof: Int, hollow: Span) -> Bool {
+  require 0 <= plot.from < plot.to <= column_count, 0 <= hollow.from < hollow.to <= column_count
   claim if is_roof(works, plot, roof) and rulebook.is_in_valley(hollow) {
     result == rulebook.looks_onto(works, plot, hollow)
   }

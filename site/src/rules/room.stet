@@ -1,4 +1,6 @@
 // How many more homes the grass has room for.
+must only panic explicitly
+
 import ./houses { narrowest_house }
 import ./rulebook { is_layout, is_site }
 import ./span { Span, is_west_to_east }

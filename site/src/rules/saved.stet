@@ -1,4 +1,6 @@
 // What the browser keeps: each valley's village, and which valley is open.
+must only panic explicitly
+
 import json { Json }
 import ./valley { Valley }
 import ./village { Village }

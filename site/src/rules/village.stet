@@ -1,4 +1,6 @@
 // A whole game: the works, the day, and who lives where.
+must only panic explicitly
+
 import json { Json }
 import ./clay { Color, Firing }
 import ./families { Family, bound_for }
@@ -270,11 +272,14 @@ pub fn Village.wishes_met(self) -> Int {
   claim result
     == @homes.sum(home => rulebook.score(@works, home.plot, @families()[home.family].wishes))
 
+  // There are too few homes for the sum to overflow.
+  proof pigeonhole_in_range(@homes, home => home.family, 0, @families().size)
   @homes.sum(home => @wishes_met_in(home))
 }
 
 fn Village.wishes_met_in(self, home: Home) -> Int {
   proved require @homes.has(home)
+  claim 0 <= result <= @families()[home.family].wishes.size
   claim result == rulebook.score(@works, home.plot, @families()[home.family].wishes)
 
   count_met(@families()[home.family].wishes, survey(@works, home.plot))

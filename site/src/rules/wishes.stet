@@ -1,4 +1,6 @@
 // What families wish for, and how they choose among houses.
+must only panic explicitly
+
 import ./clay { Color }
 import ./houses { House, Sight }
 

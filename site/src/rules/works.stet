@@ -1,4 +1,6 @@
 // Where every block is: in the ground, in a kiln or in a wall. Only this file can move one.
+must only panic explicitly
+
 import json { Json }
 import ./clay { Color, Firing, Layer, fired_color }
 import ./rulebook
@@ -94,6 +96,8 @@ pub fn Works.load(self, kiln: Firing) -> Int { count_in(@raw, kiln) + count_in(@
 pub fn Works.has_turf(self, column: Int) -> Bool { @ground.has(@valley.turf(column)) }
 
 pub fn Works.wall_spot(self, column: Int, height: Int) -> Spot {
+  require 0 <= height <= tallest_wall
+
   Spot { column, level: @valley.surface(column) + height }
 }
 
