@@ -228,6 +228,7 @@ pub fn Village.end_day(edit self) {
 
   queue = @waiting()
   for turn, family in queue {
+    // A turn houses nobody else, so those still to choose have no home yet.
     invariant every later in turn..queue.size { not @is_housed(queue[later]) }
 
     // What's claimed of the whole queue is true of those who have had their turn.
