@@ -15,8 +15,12 @@ It's written in Stet, whose pages are experimental. This one has been tried only
 
 - The brief's "most of their wishes" could mean the greatest number or the majority, so a family
   insists on both.
-- Should the page warn when a clay runs out? It warns only about grass, so a player who fires all of
-  the iron clay black isn't told that the Ashbys will never have their red walls.
+- Should the page warn when a clay runs out? It warns only about grass, so a player who fires 31 of
+  Ochre Combe's 32 iron blocks black isn't told that the Ashbys can never move in.
+- Should digging a hill away open a view? It doesn't, since the hill still stands behind the pit,
+  and "How to play" doesn't say so.
+- Should each tab keep its own valley? They all show the one that was last opened, so a look at
+  another valley in a second tab takes the first there too, and empties its Undo.
 
 ## How to play
 
@@ -27,14 +31,16 @@ It's written in Stet, whose pages are experimental. This one has been tried only
 
 Point at a wish to see how to meet it, or at a block in a wall to see the hole that it left. "How to
 play" has the rest, and the keys. The browser keeps a village for each valley. Undo goes back as far
-as the last reload, change of valley or move in another tab.
+as the last reload, change of valley or move in another tab. A tab that has slept through another's
+moves drops its own next move, and catches up. A browser that crashes may lose the last minute.
 
 ## The rules that it keeps
 
 ### Proved
 
 - **The blocks in the ground, in the kilns and in walls add up to the starting number.** Each block
-  that the valley began with is in exactly one of those places, and is still of its own layer.
+  that the valley began with is in exactly one of those places, and is still of its own layer. The
+  tally counts each place rightly, and a new village has every block in the ground.
 - **A block's color depends only on its layer and firing.** A block takes the firing of the kiln
   that it's dug for, and once it's fired no move or night alters it. The open kiln makes nothing
   black, the sawdust pit makes nothing red, and every color has a clay and a kiln that make it.
@@ -50,12 +56,17 @@ as the last reload, change of valley or move in another tab.
     the second, and then three. The forecast of who moves where obeys the same rule as the night.
 - No family has two homes, no two homes overlap, and no move or night turns a family out or leaves
   its home less than two blocks wide and two high.
+- Only a night brings a family in.
 - A village is finished exactly when every family has a home.
 - The guide's advice is the warning about grass exactly when no layout of houses on the free, level
   grass could hold everyone who has no home. Grass that's dug but not yet fired counts as gone.
 - A move is refused exactly when the rulebook forbids it or it would pull down a home, and then it
   changes nothing. A kiln holds at most 12 blocks and a stack at most 5, and the block under a wall
   is never dug.
+- A move that's allowed shifts the block that was asked for, to the place that was asked for. It
+  fires nothing, and leaves the day alone.
+- Saving a village replaces only the one that it was made from, and is refused exactly when that's
+  no longer the one that's saved. That the page saves this way is only tested.
 
 ### Where the proofs stop
 
@@ -63,7 +74,9 @@ as the last reload, change of valley or move in another tab.
   game's searches, and have their own copy of each rule's numbers. They do share its data: the maps
   and their size, the families' wishes and the table of colors. That they say what "How to play"
   says is for a reader to check, with the help of the tests' examples.
-- The claims are about calls that return. None says that the game never panics.
+- The claims are about calls that return. Indexes and sums are proved safe in the files that begin
+  `must only panic explicitly`, but for the count of days, which a forged save can overflow. Nothing
+  rules out a panic in the other files.
 - No claim covers the page: which move a press means, that "End the day" ends it once, which village
   Undo or a reload brings back, or anything that's drawn.
 - Having enough grass doesn't mean that a valley can still be finished.
@@ -72,13 +85,14 @@ as the last reload, change of valley or move in another tab.
 
 A saved village is checked as it's read, and set aside if its blocks don't add up, a kiln or a stack
 is too full, a wall has no footing, or a home is shared, too small or not level. The check can't tell
-whether fair play led to it.
+whether fair play led to it. The player is told, the other valleys keep their villages, and the next
+save copies the damaged text to the browser's key "potters-town.unread".
 
 ### Only tested
 
 - Which color each clay takes in each kiln.
-- That `Village.play` lays, takes down or puts back the very block that was asked for. That's proved
-  only of the methods that it calls.
+- Which house is named on the card of a family that won't move in.
+- That the sound villages in a damaged save are kept.
 - That every wish can be met. A test plays each valley to a perfect end.
 - The page: its figures and cards, the mouse, touch and keys, Undo, saving, and two tabs at once.
 - Sample pixels of the picture, including each clay in the ground and each color in a wall. Bricks
