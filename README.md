@@ -11,17 +11,6 @@ It's written in Stet, whose pages are experimental. This one has been tried only
     stet test           # runs the tests, of which the page's need Chromium
     stet prove          # proves the claims
 
-## Open questions
-
-- The brief's "most of their wishes" could mean the greatest number or the majority, so a family
-  insists on both.
-- Should the page warn when a clay runs out? It warns only about grass, so a player who fires 31 of
-  Ochre Combe's 32 iron blocks black isn't told that the Ashbys can never move in.
-- Should digging a hill away open a view? It doesn't, since the hill still stands behind the pit,
-  and "How to play" doesn't say so.
-- Should each tab keep its own valley? They all show the one that was last opened, so a look at
-  another valley in a second tab takes the first there too, and empties its Undo.
-
 ## How to play
 
 1. Pick a kiln, and click or drag over clay to dig it. Each kiln's card shows the colors it makes.
@@ -33,6 +22,22 @@ Point at a wish to see how to meet it, or at a block in a wall to see the hole t
 play" has the rest, and the keys. The browser keeps a village for each valley. Undo goes back as far
 as the last reload, change of valley or move in another tab. A tab that has slept through another's
 moves drops its own next move, and catches up. A browser that crashes may lose the last minute.
+
+## Rules beyond the brief
+
+- A family takes the house that meets the greatest number of its wishes, and only if that's more
+  than half.
+- Digging a hill away opens no view, since the hill still stands behind the pit.
+- Every tab shows the valley that was last opened.
+- The page warns exactly when a family with no home, waiting or still on the road, wishes for a
+  color that's short, whether for its walls or for two blocks. The warning about grass comes first.
+  - A color's supply is the blocks in the ground whose clay makes it in either kiln, and the blocks
+    in kilns and in any wall that have it, or will take it tonight. It's short when that's under two.
+  - The warning names the first such family to arrive, and the color of its first such wish.
+  - If putting back unfired clay would end that shortage, it says to put it back. Otherwise it says
+    that the wish can't be met, and offers Undo or starting over.
+  - It refuses no move, and changes no family's choice.
+  - Each wish is judged alone, so families that compete for the last of a clay get no warning.
 
 ## The rules that it keeps
 
