@@ -1,5 +1,5 @@
 import test_tabs { css, wait }
-import ./helpers { build, end_day, open_with_blocks }
+import ./helpers { build, end_day, open_game, open_with_blocks }
 
 with test_tabs
 
@@ -18,4 +18,23 @@ test "on a phone, the next day can be ended while a notice shows" {
   tab.tap("End the day")
   wait(3s)
   expect tab.texts(css(".day")) == ["Day 4"]
+}
+
+test "at any width, a notice is in sight and covers neither the toolbar nor the guide" {
+  set_time_limit(120s)
+  tab = open_game()
+
+  // The notice of a damaged save stays until it's dismissed.
+  tab.store(:local, "potters-town", "[")
+  tab.reload()
+  for width in 320..=1400 by 40 {
+    tab.resize(width, 480)
+    for down in [-1000.0, 30.0, 1000.0] {
+      tab.scroll_by(css(".stage"), 0.0, down)
+      notice = tab.bounding_box(css(".toast"))
+      expect 0.0 <= notice.x <= F64(width) - notice.width
+      expect 0.0 <= notice.y <= 480.0 - notice.height
+      expect not tab.bounding_boxes(css("header, .guide")).any(box => box.overlaps(notice))
+    }
+  }
 }
