@@ -25,8 +25,13 @@
 
 
 .scene { position: relative; display: grid; flex: 1; grid-template-columns: minmax(0, 1fr); }
-.guide { position: absolute; inset: 0.8rem 0.6rem auto; width: fit-content; margin: 0 auto; padding: 0.35rem 1rem; border-radius: 1.1rem; background: rgb(255 250 240 / 0.92); font: italic 1.05rem var(--font-heading); text-align: center; pointer-events: none; }
-.toasts { --toasts-inset: 3.6rem 1rem auto auto; }
+.guide { position: absolute; inset: 0.8rem 0.6rem auto; width: fit-content; margin: 0 auto; padding: 0.35rem 1rem; border-radius: 1.1rem; background: rgb(255 250 240 / 0.92); font: italic 1.05rem var(--font-heading); text-align: center; pointer-events: none; anchor-name: --guide; }
+
+/* Notices hang below the toolbar and the guide, which both grow as they wrap. A browser that can't
+   measure those leaves them in the window's bottom corner. */
+@supports (top: anchor-size(--toolbar height)) {
+  .toasts { --toasts-inset: calc(anchor-size(--toolbar height) + anchor-size(--guide height, 0px) + 0.8rem) 1rem auto auto; }
+}
 
 @media (width < 62rem) {
   .ledger { flex-direction: column; }

@@ -1,4 +1,4 @@
-header { display: flex; flex-wrap: wrap; align-items: center; gap: 0.25rem 1rem; padding: 0.35rem 1rem; }
+header { display: flex; flex-wrap: wrap; align-items: center; gap: 0.25rem 1rem; padding: 0.35rem 1rem; anchor-name: --toolbar; }
 h1 { margin: 0; color: #6e2c17; font-size: 1.4rem; }
 select { width: auto; margin-inline-end: 0.4rem; background-color: var(--tile); }
 
