@@ -87,6 +87,7 @@ pub fn press_key(event: KeyEvent) {
     "ArrowRight" => step(1, 0)
     "ArrowUp" => step(0, 1)
     "ArrowDown" => step(0, -1)
+    "Enter" | " " if event.repeat => {}
     "Enter" | " " => if @spot is some(here) { act_at(here) } else { step(0, 0) }
     else => return
   }
