@@ -1,5 +1,5 @@
 import test_tabs { BrowserTab, css }
-import ./helpers { open_game, open_with_blocks, tally }
+import ./helpers { open_game, open_with_blocks, remark, tally }
 
 with test_tabs
 
@@ -50,4 +50,14 @@ test "a held Enter or Space makes one move at most, of any kind, but a held arro
   expect_held(tab, key, [146, 6, 2])
   hold(tab, "down", 2)
   expect_held(tab, key, [146, 7, 1])
+}
+
+test "after tabbing away and back, the first key finds the cursor on the same hole" {
+  tab = open_game()
+  press_on_picture(tab, ["right"; 5])
+  hold(tab, "enter", 3)
+  for key in ["tab", "shift+tab", "right"] { tab.press(key) }
+  expect remark(tab) == "Put this hole's clay back." and tally(tab) == [153, 1, 0, 154]
+  tab.press("enter")
+  expect tally(tab) == [154, 0, 0, 154]
 }
