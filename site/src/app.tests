@@ -1,6 +1,6 @@
-import test_tabs { BrowserTab, css, wait }
+import test_tabs { css, wait }
 import ./helpers {
-  black, click, drag, end_day, open_game, pixel_of, point, red, remark, shows, tally,
+  black, click, drag, end_day, is_in_sight, open_game, pixel_of, point, red, remark, shows, tally,
 }
 
 with test_tabs
@@ -44,11 +44,6 @@ test "the game can be played by keys alone" {
   expect tally(tab) == [152, 1, 1, 154]
   tab.press("ctrl+z")
   expect tally(tab) == [152, 2, 0, 154]
-}
-
-fn is_in_sight(tab: BrowserTab, column: Int) -> Bool {
-  (west, width) = (tab.bounding_box(css("canvas")).x, tab.bounding_box(css(".stage")).width)
-  [column, column + 1].all(edge => 0.0 <= west + pixel_of(tab, F64(edge), 0.0).0 <= width)
 }
 
 test "in a narrow window, the valley scrolls to keep the keys' cursor in sight" {

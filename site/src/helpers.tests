@@ -22,6 +22,11 @@ pub fn pixel_of(tab: BrowserTab, x: F64, y: F64) -> (F64, F64) {
   (box.width / 2.0 + (x - 11.25) * scale, box.height - (y + 0.25) * scale)
 }
 
+pub fn is_in_sight(tab: BrowserTab, column: Int) -> Bool {
+  (west, width) = (tab.bounding_box(css("canvas")).x, tab.bounding_box(css(".stage")).width)
+  [column, column + 1].all(edge => 0.0 <= west + pixel_of(tab, F64(edge), 0.0).0 <= width)
+}
+
 // Whether the picture has about this red, green and blue at a point. Clay and bricks are mottled.
 pub fn shows(tab: BrowserTab, x: F64, y: F64, color: (Int, Int, Int)) -> Bool {
   wait(1s)
