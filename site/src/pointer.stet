@@ -10,11 +10,22 @@ import ./rules/aim { Stroke, move_at }
 import ./rules/valley { Spot, column_count }
 import ./rules/village { Move }
 import ./rules/works { tallest_wall }
+import ./saves
 import ./words { Remark }
 
 var spot: Spot? = none
 var stroke: Stroke? = none
 var fingers = gestures.Pointers.new()
+
+// Where the next key will bring the cursor out, if it has been put away.
+var left_at: Spot? = none
+
+task start_afresh {
+  restart on saves.valley
+
+  leave()
+  @left_at = none
+}
 
 // What a press would do now, and what there is to say about that.
 live move: Move? = if @spot is some(here) and not game.is_night {
@@ -80,6 +91,16 @@ pub fn leave() {
   @stroke = none
 }
 
+pub fn lose_focus() {
+  if @spot is some(here) { @left_at = here }
+  leave()
+}
+
+// A mouse that has only strayed onto the picture meanwhile doesn't get to move the keys' cursor.
+pub fn gain_focus() {
+  if @left_at is not none and @stroke is none { @spot = none }
+}
+
 pub fn press_key(event: KeyEvent) {
   if event.alt or event.ctrl or event.meta { return }
   match event.key {
@@ -98,9 +119,10 @@ pub fn press_key(event: KeyEvent) {
 // The first key only brings the cursor out. After that it keeps to spots that have a move.
 fn step(east: Int, up: Int) {
   valley = game.village.works.valley
-  goal = @spot?.moved(east, up) else valley.turf(0)
+  goal = @spot?.moved(east, up) else @left_at else valley.turf(0)
   column = goal.column.clamp(0, column_count - 1)
   @spot = Spot { column, level: goal.level.clamp(0, valley.surface(column) + tallest_wall) }
+  @left_at = @spot
   scroll_to(column)
 }
 

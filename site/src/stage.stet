@@ -64,7 +64,8 @@ pub view Stage() {
       on.pointermove={pointer.slide(event)}
       on.pointerup={pointer.lift(event)}
       on.pointercancel={pointer.cancel(event)}
-      on.blur={pointer.leave()}
+      on.focus={pointer.gain_focus()}
+      on.blur={pointer.lose_focus()}
       on.pointerleave={pointer.leave()}
     ></canvas>
   </div>
