@@ -1,3 +1,4 @@
+import json
 import test_tabs { css, wait }
 import ./helpers {
   build, click, drag, end_day, open_game, open_with_blocks, red, save_elsewhere, shows, tally,
@@ -212,4 +213,22 @@ test "the game goes on when the browser won't save it" {
   tab.set_storage_full(true)
   drag(tab, [(0, 6), (2, 6)])
   expect tally(tab) == [151, 3, 0, 154]
+}
+
+// A save that's open at Ochre Combe, on this day, and has The Saddle on day 2.
+fn save_on_day(day: Int) -> Text {
+  honest = json.encode(Saved { villages: [begun(:combe, 1), begun(:saddle, 2)] })
+  honest.replace(`"day":1`, "\"day\":{day}")
+}
+
+test "a village on the largest possible day is set aside, and the day can be ended" {
+  set_time_limit(120s)
+  tab = open_game()
+  tab.store(:local, "potters-town", save_on_day(9223372036854775807))
+  tab.reload()
+  expect tab.texts(css(".day")) == ["Day 1"] and tab.has_text(css(".toast"), "couldn't be read")
+  end_day(tab)
+  expect tab.texts(css(".day")) == ["Day 2"] and tally(tab) == [154, 0, 0, 154]
+  tab.type("Valley", "The Saddle")
+  expect tally(tab) == [156, 1, 0, 157]
 }
