@@ -2,7 +2,7 @@
 import storage
 import extra/undo
 import widgets/toasts
-import ./rules/saved { Saved, salvage }
+import ./rules/saved { Saved, read_whole, salvage }
 import ./rules/valley { Valley }
 import ./rules/village { Village }
 
@@ -13,7 +13,8 @@ var history = undo.History<Village>.new()
 // This stands in for a save that can't be read whole.
 var remains = salvage(Storage.get(:local, slot_name) else "")
 
-live saved = storage.slot(slot_name, @remains, on.outside_change: forget_old_copies())
+live saved =
+  storage.slot(slot_name, @remains, from_text: read_whole, on.outside_change: forget_old_copies())
 
 // Undo mustn't erase what another tab has built, and a save that's been cleared mustn't come back.
 fn forget_old_copies() {

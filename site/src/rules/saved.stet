@@ -32,8 +32,23 @@ pub fn Saved.keep(edit self, shown: Village, changed: Village) -> Bool {
   true
 }
 
+// The whole of a save, unless any of it is damaged.
+pub fn read_whole(text: Str) -> Saved? {
+  spec decoded = json.try_decode<Saved>(text)
+  claim (result is not none) == (decoded is some(saved) and has_fair_days(saved))
+  claim result is none or identical(result, decoded)
+
+  json.try_decode<Saved>(text)
+}
+
+spec fn has_fair_days(saved: Saved) -> Bool {
+  every village in saved.villages { village.day <= 1_000_000_000 }
+}
+
 // Each village that can still be read, from a save that may be damaged.
 pub fn salvage(text: Str) -> Saved {
+  claim has_fair_days(result)
+
   doc = json.parse_object(text) else return Saved {}
   villages = doc.at("villages").as_list() else json.no_items
   Saved {

@@ -7,6 +7,7 @@ fn begun(place: Valley) -> Village {
 // Each is some text in a village's JSON, and what it's changed to.
 const harms = [
   (`"day":1`, `"day":0`),
+  (`"day":1`, `"day":1000000001`),
   (`"firing":"open"`, `"firing":"gas"`),
   (`"origin":{"column":0`, `"origin":{"column":1`),
   (`"homes":[]`, `"homes":[{"family":0,"plot":{"from":2,"to":4}}]`),
@@ -32,4 +33,12 @@ test "just the sound villages are salvaged, whichever are damaged and however" {
 
 test "text that holds no village leaves a new game" {
   expect salvage(each("", "[", "null", `{"valley": "moon", "villages": 7}`)) == Saved {}
+}
+
+test "a save is read up to day 1,000,000,000, and no further" {
+  day = each(1, 1_000_000_000, 1_000_000_001, Int.max_value())
+  text = json.encode(Saved { villages: [begun(:combe)] }).replace(`"day":1`, "\"day\":{day}")
+  kept: List<Int> = if day <= 1_000_000_000 { [day] } else { [] }
+  expect salvage(text).villages.map(village => village.day) == kept
+  expect read_whole(text) == if kept.is_empty() { none } else { salvage(text) }
 }
