@@ -232,3 +232,18 @@ test "a village on the largest possible day is set aside, and the day can be end
   tab.type("Valley", "The Saddle")
   expect tally(tab) == [156, 1, 0, 157]
 }
+
+test "day 1,000,000,000 ends like any other, and then only its village is lost to a reload" {
+  set_time_limit(120s)
+  tab = open_game()
+  tab.store(:local, "potters-town", save_on_day(1_000_000_000))
+  tab.reload()
+  end_day(tab)
+  expect tab.texts(css(".day")) == ["Day 1000000001"] and tab.count(css(".toast")) == 0
+  tab.type("Valley", "The Saddle")
+  click(tab, 1, 5)
+  tab.reload()
+  expect tally(tab) == [155, 2, 0, 157] and tab.has_text(css(".toast"), "couldn't be read")
+  tab.type("Valley", "Ochre Combe")
+  expect tab.texts(css(".day")) == ["Day 1"]
+}

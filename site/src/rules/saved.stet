@@ -5,6 +5,10 @@ import json { Json }
 import ./valley { Valley }
 import ./village { Village }
 
+// Nobody plays for longer, so a later day is damage. This can't be a claim of Village, since a
+// night adds one to any day.
+const last_fair_day = 1_000_000_000
+
 pub data Saved { valley: Valley = :combe, villages: List<Village> = [] }
 pub Saved is Json
 
@@ -38,8 +42,11 @@ pub fn read_whole(text: Str) -> Saved? {
   claim (result is not none) == (decoded is some(saved) and has_fair_days(saved))
   claim result is none or identical(result, decoded)
 
-  json.try_decode<Saved>(text)
+  saved = try json.try_decode<Saved>(text)
+  if saved.villages.all(has_fair_day) { saved } else { none }
 }
+
+fn has_fair_day(village: Village) -> Bool { village.day <= last_fair_day }
 
 spec fn has_fair_days(saved: Saved) -> Bool {
   every village in saved.villages { village.day <= 1_000_000_000 }
@@ -53,6 +60,8 @@ pub fn salvage(text: Str) -> Saved {
   villages = doc.at("villages").as_list() else json.no_items
   Saved {
     valley: Valley.from_name(doc.at("valley").as_text() else "") else Valley.combe,
-    villages: villages.filter_map(item => json.try_decode<Village>(item.json())),
+    villages: villages
+      .filter_map(item => json.try_decode<Village>(item.json()))
+      .filter(has_fair_day),
   }
 }
