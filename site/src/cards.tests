@@ -99,3 +99,18 @@ test "the kilns and the wishes say how each color is made" {
   wait(1s)
   expect tab.is_visible("For red, fire iron clay in the open kiln.")
 }
+
+test "the wishes and the help say that digging a hill away opens no view" {
+  tab = open_game()
+  end_day(tab)
+  for (wish, side) in [("A mountain view", "left"), ("A sea view", "right")] {
+    advice = "The house's top block must be above every wall and hill to its {side}. "
+      + "Digging a hill away opens no view, since it still stands behind the pit."
+    tab.hover(css(".wish", text: wish))
+    wait(1s)
+    expect tab.is_visible(advice)
+    tab.click("How to play")
+    expect tab.has_text(css("dialog"), "{wish}. {advice}")
+    tab.click("Back to the clay")
+  }
+}
