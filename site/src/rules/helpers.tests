@@ -1,4 +1,6 @@
-import ./valley { Spot }
+import ./clay { Firing, Layer }
+import ./valley { Spot, Valley, column_count }
+import ./village { Village }
 import ./works { Works, kiln_capacity }
 
 // Ochre Combe after these (column, level) blocks are dug. The open kiln is filled first.
@@ -26,4 +28,39 @@ fn mine(edit works: Works) {
   seam = works.ground.keys().filter(spot => spot.column == 25 or spot.level <= 1)
   works.dig(seam.max_by(spot => (spot.column, spot.level)) else panic("mined out"), :sawdust)
   works.fire()
+}
+
+// Digs this many blocks of a clay in Ochre Combe, from the top down. Whenever the kiln is full it's
+// fired and emptied, so the last blocks are left unfired.
+pub fn quarry(edit village: Village, clay: Layer, count: Int, kiln: Firing) {
+  var seam = Valley.combe.ground().keys().filter(spot => village.works.ground.get(spot) == clay)
+
+  // Any that's under grass goes first, before a stack can be laid on it.
+  seam.sort_by(spot => spot != Valley.combe.turf(spot.column))
+
+  // This leads down to the green clay and the lower iron.
+  shaft = [4, 3, 2].map(level => Spot { column: 25, level })
+  while seam.count(spot => village.works.is_hole(spot)) < count {
+    if village.works.load(kiln) == kiln_capacity { fire_and_stow(edit village) }
+    dig_first(edit village, seam + shaft, kiln)
+  }
+}
+
+fn dig_first(edit village: Village, spots: [Spot], kiln: Firing) {
+  for spot in spots {
+    village.play(:dig(spot, kiln)) catch _ { continue }
+    return
+  }
+
+  panic("nothing is within reach")
+}
+
+// Ends the day, and lays every block in a stack that stands alone, where nobody can live.
+fn fire_and_stow(edit village: Village) {
+  village.end_day()
+  for column in 0..column_count by 2 {
+    while village.works.fired.first()?.color() is some(color) {
+      village.play(:lay(column, color)) catch _ { break }
+    }
+  }
 }

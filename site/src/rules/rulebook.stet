@@ -2,11 +2,12 @@
 //
 // It's written from "How to play", and it has its own copy of each rule's numbers. Don't have it
 // call the code that it judges, or one slip would change both.
-import ./clay { Color, Firing, fired_color }
+import ./clay { Color, Firing, Layer, fired_color }
+import ./families { bound_for }
 import ./houses { Sight }
 import ./span { Span, is_west_to_east }
 import ./valley { Spot, column_count, ground_levels }
-import ./village { Move }
+import ./village { Move, Village }
 import ./wishes { Wish }
 import ./works { Block, Works }
 
@@ -281,4 +282,46 @@ pub spec fn keeps_fired_blocks(before: Works, after: Works) -> Bool {
   every block: Block {
     if is_fired(before, block) { is_fired(after, block) }
   }
+}
+
+spec fn makes(layer: Layer, color: Color) -> Bool {
+  fired_color(layer, :open) == color or fired_color(layer, :sawdust) == color
+}
+
+// The blocks in the ground whose clay makes a color in either kiln, and the fired ones that have it.
+spec fn supply_but_for_raw(works: Works, color: Color) -> Int {
+  works.ground.values().count(layer => makes(layer, color))
+    + works.fired.count(block => fired_color(block.layer, block.firing) == color)
+    + blocks_of(works.walls, color)
+}
+
+pub spec fn supply(works: Works, color: Color) -> Int {
+  supply_but_for_raw(works, color)
+    + works.raw.count(block => fired_color(block.layer, block.firing) == color)
+}
+
+// What the supply would be with all of the unfired clay back in the ground.
+pub spec fn supply_if_put_back(works: Works, color: Color) -> Int {
+  supply_but_for_raw(works, color) + works.raw.count(block => makes(block.layer, color))
+}
+
+// Whether this is a wish for a color that's short.
+pub spec fn is_short(works: Works, wish: Wish) -> Bool {
+  wish is :walls(color) | :trim(color) and supply(works, color) < 2
+}
+
+// Whether the first of these wishes that's for a short color is for this one.
+pub spec fn is_first_short(works: Works, wishes: [Wish], color: Color) -> Bool {
+  any at, wish in wishes {
+    (wish == :walls(color) or wish == :trim(color))
+      and is_short(works, wish)
+      and every earlier in 0..at { not is_short(works, wishes[earlier]) }
+  }
+}
+
+// Whether a family has no home, and wishes for a color that's short.
+pub spec fn goes_without(village: Village, family: Int) -> Bool {
+  wishes = bound_for(village.works.valley).get(family)?.wishes else return false
+  (every home in village.homes { home.family != family })
+    and any wish in wishes { is_short(village.works, wish) }
 }

@@ -86,7 +86,7 @@ pub fn Village.play(edit self, move: Move) {
 
 pub fn Village.families(self) -> [Family] { bound_for(@works.valley) }
 
-fn Village.is_housed(self, family: Int) -> Bool { @homes.any(home => home.family == family) }
+pub fn Village.is_housed(self, family: Int) -> Bool { @homes.any(home => home.family == family) }
 
 // The families at the gate, longest wait first. One comes each day until there are three, and
 // after that others take the places of those who have moved in.
