@@ -1,9 +1,7 @@
-import test_tabs { BrowserTab, css, wait }
-import ./helpers { build, click, drag, end_day, open_game, open_with_blocks, remark, shows }
+import test_tabs { css, wait }
+import ./helpers { build, click, drag, end_day, guide, open_game, open_with_blocks, remark, shows }
 
 with test_tabs
-
-fn guide(tab: BrowserTab) -> Text { tab.texts(css(".guide")).join("") }
 
 test "the guide leads from the first dig to the first family" {
   set_time_limit(120s)

@@ -53,6 +53,8 @@ pub fn drag(tab: BrowserTab, spots: [(Int, Int)]) {
 
 pub fn click(tab: BrowserTab, column: Int, level: Int) { drag(tab, [(column, level)]) }
 
+pub fn guide(tab: BrowserTab) -> Text { tab.texts(css(".guide")).join("") }
+
 pub fn remark(tab: BrowserTab) -> Text { tab.texts(css(".remark"))[0] }
 
 // The blocks in the ground, in kilns and in walls, and the starting number.

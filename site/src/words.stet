@@ -1,6 +1,8 @@
 // What the page says about moves, and about what to do next.
 import ./rules/clay { fired_color, recipe }
 import ./rules/families { Family }
+import ./rules/rulebook
+import ./rules/shortage { Shortage, first_shortage }
 import ./rules/valley { water_level }
 import ./rules/village { Move, Village }
 import ./rules/works { Refusal, Works, tallest_wall }
@@ -52,12 +54,28 @@ pub fn refusal(why: Refusal) -> Remark {
 
 const too_little_grass = "Too little level grass is left to house everyone. Put back any that isn't fired, undo, or start over."
 
-// The next thing to do, until the first family is housed, and a warning if the grass runs out.
+const running_out = "There's too little "
+
+fn color_warning(village: Village, short: Shortage) -> Text {
+  lack = "{running_out}{short.color.name} left for the {village.families()[short.family].name}s"
+  if short.ends_if_put_back {
+    "{lack}. Put back the unfired clay that could make it."
+  } else {
+    "{lack}, so their wish can't be met. Undo, or start over."
+  }
+}
+
+// The next thing to do, until the first family is housed, and a warning if the grass or a color
+// runs out.
 pub fn guidance(village: Village) -> Text? {
   claim (result == too_little_grass) == not village.has_room()
+  claim (result is some(advice) and advice.starts_with(running_out))
+    == (village.has_room()
+      and any family in 0..village.families().size { rulebook.goes_without(village, family) })
 
   works = village.works
   if not village.has_room() { return too_little_grass }
+  if first_shortage(village) is some(short) { return color_warning(village, short) }
   if not village.homes.is_empty() { return none }
   if village.viewings().any(viewing => viewing.moves_in) {
     return "They like it! End the day, and they'll move in."

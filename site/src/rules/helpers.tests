@@ -46,6 +46,12 @@ pub fn quarry(edit village: Village, clay: Layer, count: Int, kiln: Firing) {
   }
 }
 
+pub fn quarried(clay: Layer, count: Int, kiln: Firing) -> Village {
+  var village = Village(:combe)
+  quarry(edit village, clay, count, kiln)
+  village
+}
+
 fn dig_first(edit village: Village, spots: [Spot], kiln: Firing) {
   for spot in spots {
     village.play(:dig(spot, kiln)) catch _ { continue }

@@ -1,16 +1,10 @@
-import ./helpers { quarry }
+import ./helpers { quarried, quarry }
 import ./valley { Valley }
 
 const ashbys = 0
 const linds = 2
 const morels = 3
 const tanakas = 4
-
-fn quarried(clay: Layer, count: Int, kiln: Firing) -> Village {
-  var village = Village(:combe)
-  quarry(edit village, clay, count, kiln)
-  village
-}
 
 fn short_of(color: Color, family: Int, ends_if_put_back: Bool = false) -> Shortage {
   Shortage { family, color, ends_if_put_back }
