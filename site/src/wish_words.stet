@@ -26,8 +26,10 @@ pub fn advice_on(wish: Wish) -> Text {
   hills_stay = "Digging a hill away opens no view, since it still stands behind the pit."
   match wish {
     :walls(color) | :trim(color) => how_to_make(color)
-    :view_of(:mountains) => "The house's top block must be above every wall and hill to its left. {hills_stay}"
-    :view_of(:sea) => "The house's top block must be above every wall and hill to its right. {hills_stay}"
+    :view_of(:mountains) =>
+      "The house's top block must be above every wall and hill to its left. {hills_stay}"
+    :view_of(:sea) =>
+      "The house's top block must be above every wall and hill to its right. {hills_stay}"
     :view_of(:pond) =>
       "Dig an open pit {narrowest_pond} wide that goes below the blue waterline, {nearby}"
     :view_of(:lane) => "Dig a dry, open trench {shortest_lane} long, {nearby}"
