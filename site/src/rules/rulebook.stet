@@ -288,7 +288,7 @@ spec fn makes(layer: Layer, color: Color) -> Bool {
   fired_color(layer, :open) == color or fired_color(layer, :sawdust) == color
 }
 
-// The blocks in the ground whose clay makes a color in either kiln, and the fired ones that have it.
+// The blocks in the ground whose clay makes a color, and the fired ones that have it.
 spec fn supply_but_for_raw(works: Works, color: Color) -> Int {
   works.ground.values().count(layer => makes(layer, color))
     + works.fired.count(block => fired_color(block.layer, block.firing) == color)

@@ -3,6 +3,7 @@ must only panic explicitly
 
 import ./clay { Color, Firing, Layer, fired_color }
 import ./rulebook { goes_without }
+import ./span { Span }
 import ./village { Village }
 import ./wishes { Wish }
 import ./works { Block, Works }
@@ -71,4 +72,17 @@ fn supply_if_put_back(works: Works, color: Color) -> Int {
 
 fn can_make(layer: Layer, color: Color) -> Bool {
   Firing.all.any(kiln => fired_color(layer, kiln) == color)
+}
+
+// Nobody is told to give up on a wish that they could still meet: no house meets it now, and Works
+// claims that no move or night raises this supply.
+pub proof fn no_house_meets_a_lost_wish(works: Works, plot: Span, color: Color) {
+  require rulebook.supply_if_put_back(works, color) < 2, rulebook.is_built(works, plot)
+  claim not rulebook.meets(works, plot, :walls(color))
+  claim not rulebook.meets(works, plot, :trim(color))
+
+  // A house has at least four blocks, so half of it is at least two.
+  stacks = works.walls[plot.from..plot.to]
+  prove stacks[..2].sum(stack => stack.size) >= 4
+  prove stacks.sum(stack => stack.size) >= 4
 }

@@ -62,6 +62,12 @@ pub type Works {
   claim every method {
     @valley == old @valley and rulebook.keeps_fired_blocks(old self, self)
   }
+  // A color that's gone is gone for good.
+  claim every method {
+    every color: Color {
+      rulebook.supply_if_put_back(self, color) <= rulebook.supply_if_put_back(old self, color)
+    }
+  }
 
 pub Works is Json
 
