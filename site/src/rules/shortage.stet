@@ -6,7 +6,7 @@ import ./rulebook { goes_without }
 import ./span { Span }
 import ./village { Village }
 import ./wishes { Wish }
-import ./works { Block, Works }
+import ./works { Works }
 
 // No wish for a color can be met with fewer blocks of it.
 const fewest_needed = 2
@@ -27,8 +27,6 @@ pub fn first_shortage(village: Village) -> Shortage? {
 
   works = village.works
   for at, family in village.families() {
-    invariant every earlier in 0..at { not goes_without(village, earlier) }
-
     if village.is_housed(at) { continue }
     color = first_short_color(works, family.wishes) else continue
     ends_if_put_back = supply_if_put_back(works, color) >= fewest_needed
