@@ -23,6 +23,10 @@ play" has the rest, and the keys. The browser keeps a village for each valley. U
 as the last reload, change of valley or move in another tab. A tab that has slept through another's
 moves drops its own next move, and catches up. A browser that crashes may lose the last minute.
 
+One press of Enter or Space makes one move at most, though a held arrow repeats. After you've left
+the picture, the first key only brings the cursor out where it was. A change of valley or a reload
+starts it afresh. Notices appear below the toolbar and the guide.
+
 ## Rules beyond the brief
 
 - A family takes the house that meets the greatest number of its wishes, and only if that's more
@@ -65,6 +69,11 @@ moves drops its own next move, and catches up. A browser that crashes may lose t
 - A village is finished exactly when every family has a home.
 - The guide's advice is the warning about grass exactly when no layout of houses on the free, level
   grass could hold everyone who has no home. Grass that's dug but not yet fired counts as gone.
+- While there's grass enough, the advice is a warning about a color exactly when a family with no
+  home wishes for one that's short.
+  - The first such family and its first such wish are found, and so is whether the supply would
+    reach two with the unfired clay put back. Putting those into words is only tested.
+  - If it wouldn't, then no house meets that wish, and no move or night brings the color back.
 - A move is refused exactly when the rulebook forbids it or it would pull down a home, and then it
   changes nothing. A kiln holds at most 12 blocks and a stack at most 5, and the block under a wall
   is never dug.
@@ -72,6 +81,8 @@ moves drops its own next move, and catches up. A browser that crashes may lose t
   fires nothing, and leaves the day alone.
 - Saving a village replaces only the one that it was made from, and is refused exactly when that's
   no longer the one that's saved. That the page saves this way is only tested.
+- No village that's read from a save has a day over 1,000,000,000, and that limit turns away no
+  other save. That the page reads this way is only tested.
 
 ### Where the proofs stop
 
@@ -80,26 +91,29 @@ moves drops its own next move, and catches up. A browser that crashes may lose t
   and their size, the families' wishes and the table of colors. That they say what "How to play"
   says is for a reader to check, with the help of the tests' examples.
 - The claims are about calls that return. Indexes and sums are proved safe in the files that begin
-  `must only panic explicitly`, but for the count of days, which a forged save can overflow. Nothing
-  rules out a panic in the other files.
+  `must only panic explicitly`, but for the count of days, which starts far too low to overflow.
+  Nothing rules out a panic in the other files.
 - No claim covers the page: which move a press means, that "End the day" ends it once, which village
   Undo or a reload brings back, or anything that's drawn.
-- Having enough grass doesn't mean that a valley can still be finished.
+- Having no warning doesn't mean that a valley can still be finished.
 
 ### Checked as it runs
 
 A saved village is checked as it's read, and set aside if its blocks don't add up, a kiln or a stack
-is too full, a wall has no footing, or a home is shared, too small or not level. The check can't tell
-whether fair play led to it. The player is told, the other valleys keep their villages, and the next
-save copies the damaged text to the browser's key "potters-town.unread".
+is too full, a wall has no footing, a home is shared, too small or not level, or its day is under 1
+or over 1,000,000,000. The check can't tell whether fair play led to it. The player is told, the other
+valleys keep their villages, and the next save copies the damaged text to the browser's key
+"potters-town.unread".
 
 ### Only tested
 
 - Which color each clay takes in each kiln.
 - Which house is named on the card of a family that won't move in.
+- What the warning about a color says, and that putting the clay back ends it.
 - That the sound villages in a damaged save are kept.
 - That every wish can be met. A test plays each valley to a perfect end.
 - The page: its figures and cards, the mouse, touch and keys, Undo, saving, and two tabs at once.
+- That a notice clears the toolbar, at widths from 320 to 1400.
 - Sample pixels of the picture, including each clay in the ground and each color in a wall. Bricks
   are mottled a little lighter or darker than their color. The rest was judged by eye.
 
