@@ -3,7 +3,7 @@
 A building game on a 2D canvas, in which the only bricks are the ground. You dig blocks from banded
 clay, fire them in an open kiln or a sawdust pit, and stack them into houses for families who wish
 for certain colors and views. The holes become ponds, wells, cellars and sunken lanes. There are
-three valleys, and in each of them every wish can be met.
+three named valleys and a hundred numbered ones, and three stars can be won in each.
 
 It's written in Stet, whose pages are experimental. This one has been tried only in Chromium.
 
@@ -42,6 +42,23 @@ starts it afresh. Notices appear below the toolbar and the guide.
     that the wish can't be met, and offers Undo or starting over.
   - It refuses no move, and changes no family's choice.
   - Each wish is judged alone, so families that compete for the last of a clay get no warning.
+- Valley 1 to Valley 100 follow the named three, and each ending but the last offers the next.
+  - A number always gives the same land and families. Valleys 1 to 25 have five families, and each
+    further 25 have one more.
+  - Each has its own outline of hills and all five clays, and asks for a pond, a lane and a cellar.
+  - Its families differ in name and wall color. Each has two to four wishes, with exactly one wall
+    color and at least one view.
+- The families on the road can be read from day 1, in order of arrival. They choose nothing until
+  they're waiting.
+- A valley's par is five blocks for each family. The blocks dug are all that are out of the ground,
+  fired or not. Going over par refuses no move.
+- A village has no stars while a family lacks a home. Then it has one, or two if every wish is met,
+  or three if the blocks dug are also at most par. Stars follow the village as it stands.
+- A valley's best is the most stars that any village there has had, including one that was saved
+  before there were stars. It never falls, and the picker shows it.
+- Pointing at an unmet mountain or sea view, tapping it or tabbing to it marks the columns that block
+  it, if the family's card is judged by a house.
+- On a phone, a valley opens at its first column, and the kiln yard is a scroll to the left.
 
 ## The rules that it keeps
 
