@@ -72,6 +72,8 @@ test "the help explains the wishes, and keeps its keys from the game" {
   tab = open_game()
   tab.click("How to play")
   expect tab.has_text(css("dialog"), "A lane view. Dig a dry, open trench 3 long")
+  expect tab.has_text(css("dialog"), "Par. It's 5 blocks for each family.")
+  expect tab.has_text(css("dialog"), "three if the blocks dug are also at most par")
   tab.press("f")
   wait(3s)
   tab.click("Back to the clay")

@@ -2,8 +2,10 @@
 import ./game
 import ./postcard
 import ./rules/hollows { cellars, lanes, ponds }
+import ./rules/stars { most_stars, stars_of }
 import ./rules/valley { Valley }
 import ./rules/village { Village }
+import ./star_words { next_star, star_row }
 
 fn summary(village: Village) -> Text {
   works = village.works
@@ -17,9 +19,15 @@ fn summary(village: Village) -> Text {
 pub view Finale() {
   live valley = game.village.works.valley
   live unmet = game.village.wish_count() - game.village.wishes_met()
+  live stars = stars_of(game.village)
 
   <article class="tile finale">
-    <h2>"{@valley.title} is a village"</h2>
+    <h2>
+      "{@valley.title} is a village "
+      <span class="stars" role="img" aria-label="{@stars} of {most_stars} stars">
+        {star_row(@stars)}
+      </span>
+    </h2>
     <p>{summary(game.village)}</p>
     <p>
       if @unmet == 0 {
@@ -27,6 +35,7 @@ pub view Finale() {
       } else {
         "{@unmet.with_noun("wish is", "wishes are")} still unmet, and you can go on building."
       }
+      " "<b class="next-star">{next_star(game.village)}</b>
     </p>
     <div class="row">
       <button on.click={postcard.download()}>"Keep a postcard"</button>

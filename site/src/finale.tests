@@ -1,5 +1,5 @@
 import test_tabs { BrowserTab, becomes_true, css }
-import ./helpers { click, open_game, save_elsewhere, tally }
+import ./helpers { click, open_game, par, save_elsewhere, tally }
 import ./rules/solutions { solved }
 
 with test_tabs
@@ -15,14 +15,38 @@ test "a finished village is summed up, and can still lose a wish" {
   tab = open_finished()
   expect tab.texts(css(".finale p")) == [
     "27 blocks of the ground now stand as walls, and the holes have become 1 pond, 1 sunken lane and 1 cellar.",
-    "Every wish is met.",
+    "Every wish is met. You kept to the par of 30, and have all three stars.",
   ]
 
   // This leaves the Okafors' cellar without a level floor.
   click(tab, 0, 4)
-  expect tab.texts(css(".finale p"))[1] == "1 wish is still unmet, and you can go on building."
+  expect tab.texts(css(".finale p"))[1]
+    == "1 wish is still unmet, and you can go on building. The second star takes every wish."
   tab.click("On to The Saddle")
   expect tally(tab) == [157, 0, 0, 157] and tab.count(css(".finale")) == 0
+}
+
+fn stars(tab: BrowserTab) -> Text { tab.texts(css(".stars")).join("") }
+
+test "the ending's stars follow the village as it stands" {
+  set_time_limit(120s)
+  tab = open_finished()
+  expect (par(tab), stars(tab)) == ("29 dug, par 30", "★★★")
+  click(tab, 12, 5)
+  expect (par(tab), stars(tab)) == ("30 dug, par 30", "★★★")
+  click(tab, 13, 5)
+  expect (par(tab), stars(tab)) == ("31 dug, par 30", "★★☆")
+  expect tab.texts(css(".next-star"))
+    == ["The third star takes at most 30 blocks dug, and you've dug 31."]
+  click(tab, 13, 5)
+  expect stars(tab) == "★★★"
+
+  // A third storey here takes the Morels' walls under half rose.
+  click(tab, 20, 9)
+  expect stars(tab) == "★☆☆" and tab.attribute(css(".stars"), "aria-label") == "1 of 3 stars"
+  tab.click("Start over")
+  tab.click("Level the village")
+  expect (par(tab), stars(tab)) == ("0 dug, par 30", "")
 }
 
 test "the postcard is a PNG that's named for the valley" {

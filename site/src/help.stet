@@ -2,6 +2,7 @@ import widgets/dialog
 import widgets/shortcuts
 import ./commands
 import ./rules/houses { Sight }
+import ./rules/stars { par_for_a_family }
 import ./rules/wishes { Wish }
 import ./rules/works { kiln_capacity, tallest_wall }
 import ./wish_words { advice_on, label_of }
@@ -30,11 +31,21 @@ pub view Help(on.close) {
           "Each night, the waiting families take turns to choose the empty house that meets the "
           "most of their wishes, if that's more than half. They stay for good, so mind their views."
         </li>
+        <li>
+          <b>"Earn stars. "</b>
+          "A village has one star once every family has a home, two if every wish is met too, and "
+          "three if the blocks dug are also at most par. Building on can win or lose them."
+        </li>
       </ol>
       <ul>
         for at, wish in Sight.all.map(sight => Wish.view_of(sight)) + [Wish.cellar] key at {
           <li><b>"{label_of(wish)}. "</b>{advice_on(wish)}</li>
         }
+        <li>
+          <b>"Par. "</b>
+          "It's {par_for_a_family} blocks for each family. Every block that's out of the ground "
+          "counts as dug, fired or not. You can go on digging past it."
+        </li>
       </ul>
     </div>
     <details>

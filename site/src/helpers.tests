@@ -55,6 +55,8 @@ pub fn click(tab: BrowserTab, column: Int, level: Int) { drag(tab, [(column, lev
 
 pub fn guide(tab: BrowserTab) -> Text { tab.texts(css(".guide")).join("") }
 
+pub fn par(tab: BrowserTab) -> Text { tab.texts(css(".par"))[0] }
+
 pub fn remark(tab: BrowserTab) -> Text { tab.texts(css(".remark"))[0] }
 
 // The blocks in the ground, in kilns and in walls, and the starting number.

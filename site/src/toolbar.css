@@ -2,10 +2,11 @@ header { display: flex; flex-wrap: wrap; align-items: center; gap: 0.25rem 1rem;
 h1 { margin: 0; color: #6e2c17; font-size: 1.4rem; }
 select { width: auto; margin-inline-end: 0.4rem; background-color: var(--tile); }
 
-.tools, .progress, .score { display: flex; align-items: center; }
+.tools, .progress, .score, .par { display: flex; align-items: center; }
 .progress { flex: 1 0 auto; justify-content: end; gap: 0.9rem; }
 .day { font: 700 1.05rem var(--font-heading); }
-.score { gap: 0.3rem; }
+.score, .par { gap: 0.3rem; font-variant-numeric: tabular-nums; }
+.over { color: #8c1d0c; }
 .score :global(svg) { fill: currentColor; color: #c8372d; }
 .end-day { min-width: 11.5rem; }
 
@@ -13,7 +14,9 @@ select { width: auto; margin-inline-end: 0.4rem; background-color: var(--tile); 
   header { padding-inline: 0.6rem; }
   .tools { flex-wrap: wrap; }
   .tools > button:last-child { padding-inline: 0.5rem; }
-  .progress { flex-basis: 100%; flex-wrap: wrap; justify-content: space-between; gap: 0.2rem; }
-  .end-day { min-width: 9rem; padding-inline: 0.4rem; }
+  .progress { display: grid; flex-basis: 100%; grid-template-columns: repeat(3, auto); justify-content: space-between; gap: 0 0.2rem; }
+  .day { grid-row: 1 / 3; }
+  .par { grid-area: 2 / 2; }
+  .end-day { grid-area: 1 / 3 / 3; min-width: 9rem; padding-inline: 0.4rem; }
   .end-day :global(svg) { display: none; }
 }

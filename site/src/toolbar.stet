@@ -4,6 +4,7 @@ import widgets/dialog
 import ./game
 import ./help { Help }
 import ./postcard
+import ./rules/stars { blocks_dug, par_of }
 import ./rules/valley { Valley }
 import ./saves
 
@@ -51,6 +52,7 @@ pub view Toolbar() {
         <Icon name={icons.heart}/>
         "{game.village.wishes_met()} of {game.village.wish_count()} wishes"
       </span>
+      <Par/>
       <EndDay/>
     </div>
   </header>
@@ -59,6 +61,15 @@ pub view Toolbar() {
 
 view Tool(label: Str, children: view(), ...button) {
   <button class="ghost icon" aria-label={label} data-tip={label} ...>children()</button>
+}
+
+view Par() {
+  live dug = blocks_dug(game.village.works)
+  live par = par_of(saves.valley)
+
+  <span class="par" class.over={@dug > @par}>
+    <Icon name={icons.shovel}/>"{@dug} dug, par {@par}"
+  </span>
 }
 
 view EndDay() {

@@ -1,7 +1,22 @@
 import test_tabs { css, wait }
-import ./helpers { build, end_day, open_game, open_with_blocks }
+import ./helpers { build, click, drag, end_day, open_game, open_with_blocks, par }
 
 with test_tabs
+
+test "the blocks dug and the par are shown from the start" {
+  set_time_limit(120s)
+  tab = open_game()
+  expect par(tab) == "0 dug, par 30"
+  drag(tab, [(0, 6), (2, 6)])
+  click(tab, 1, 6)
+  expect par(tab) == "2 dug, par 30"
+  end_day(tab)
+  expect par(tab) == "2 dug, par 30" and tab.count(css(".stars")) == 0
+  for (title, figures) in [("The Saddle", "0 dug, par 35"), ("Broken Head", "0 dug, par 40")] {
+    tab.type("Valley", title)
+    expect par(tab) == figures
+  }
+}
 
 test "on a phone, the next day can be ended while a notice shows" {
   set_time_limit(120s)

@@ -1,7 +1,8 @@
 import ./solutions { solved }
+import ./stars { stars_of }
 
-test "every wish in every valley can be met" {
+test "three stars can be won in every valley" {
   village = solved(Valley.all[each(0..Valley.all.size)])
   expect village.is_complete() and village.waiting().is_empty()
-  expect village.wishes_met() == village.wish_count()
+  expect village.wishes_met() == village.wish_count() and stars_of(village) == 3
 }

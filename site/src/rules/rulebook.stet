@@ -7,7 +7,7 @@ import ./families { bound_for }
 import ./houses { Sight }
 import ./span { Span, is_west_to_east }
 import ./valley { Spot, column_count, ground_levels }
-import ./village { Move, Village }
+import ./village { Home, Move, Village }
 import ./wishes { Wish }
 import ./works { Block, Works }
 
@@ -324,4 +324,25 @@ pub spec fn goes_without(village: Village, family: Int) -> Bool {
   wishes = bound_for(village.works.valley).get(family)?.wishes else return false
   (every home in village.homes { home.family != family })
     and any wish in wishes { is_short(village.works, wish) }
+}
+
+// The blocks that are out of the ground, fired or not.
+pub spec fn out_of_ground(works: Works) -> Int {
+  works.raw.size + works.fired.size + works.walls.sum(stack => stack.size)
+}
+
+// Whether a home meets every wish of its family's.
+pub spec fn wants_nothing(works: Works, home: Home) -> Bool {
+  wishes = bound_for(works.valley).get(home.family)?.wishes else return false
+  every wish in wishes { meets(works, home.plot, wish) }
+}
+
+pub spec fn stars(village: Village) -> Int {
+  opaque
+
+  count = bound_for(village.works.valley).size
+  is_settled = every family in 0..count { any home in village.homes { home.family == family } }
+  is_content = every home in village.homes { wants_nothing(village.works, home) }
+  is_thrifty = out_of_ground(village.works) <= 5 * count
+  Int(is_settled) + Int(is_settled and is_content) + Int(is_settled and is_content and is_thrifty)
 }
