@@ -1,0 +1,21 @@
+import ./valley { column_count }
+
+test "each 25 valleys have one more family, from five to eight" {
+  expect [1, 25, 26, 50, 51, 75, 76, 100].map(
+    number => draw_puzzle(PuzzleNumber(number)).families.size
+  ) == [5, 5, 6, 6, 7, 7, 8, 8]
+}
+
+test "a valley's families all differ, and between them ask for a pond, a lane and a cellar" {
+  families = draw_puzzle(PuzzleNumber(each(1..=100))).families
+  asked = families.flat_map(family => family.wishes)
+  expect asked.has(:view_of(:pond)) and asked.has(:view_of(:lane)) and asked.has(:cellar)
+  for family in families {
+    expect families.count(other => other.name == family.name) == 1
+    expect 2 <= family.wishes.size <= 4 and Set.of(family.wishes).size == family.wishes.size
+    expect family.wishes.any(wish => wish is :view_of(_))
+    expect family.wishes.count(wish => wish is :walls(_)) == 1
+    :walls(color) = family.wishes[0] else panic("the guide looks for the walls first")
+    expect asked.count(wish => wish == :walls(color)) == 1 and not family.wishes.has(:trim(color))
+  }
+}
