@@ -3,7 +3,6 @@ import ./game
 import ./postcard
 import ./rules/hollows { cellars, lanes, ponds }
 import ./rules/stars { most_stars, stars_of }
-import ./rules/valley { Valley }
 import ./rules/village { Village }
 import ./star_words { next_star, star_row }
 
@@ -23,7 +22,7 @@ pub view Finale() {
 
   <article class="tile finale">
     <h2>
-      "{@valley.title} is a village "
+      "{@valley.title()} is a village "
       <span class="stars" role="img" aria-label="{@stars} of {most_stars} stars">
         {star_row(@stars)}
       </span>
@@ -39,8 +38,8 @@ pub view Finale() {
     </p>
     <div class="row">
       <button on.click={postcard.download()}>"Keep a postcard"</button>
-      if Valley.all.get(Int(@valley) + 1) is some(next) {
-        <button on.click={game.visit(next)}>"On to {next.title}"</button>
+      if @valley.next() is some(next) {
+        <button on.click={game.visit(next)}>"On to {next.title()}"</button>
       }
     </div>
   </article>

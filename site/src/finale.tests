@@ -49,6 +49,19 @@ test "the ending's stars follow the village as it stands" {
   expect (par(tab), stars(tab)) == ("0 dug, par 30", "")
 }
 
+test "Broken Head's ending offers Valley 1, and Valley 100's offers nothing" {
+  set_time_limit(120s)
+  tab = open_game()
+  save_elsewhere(tab, solved(:headland))
+  tab.click("On to Valley 1")
+  expect par(tab) == "0 dug, par 25"
+  save_elsewhere(tab, solved(:numbered(100)))
+  expect tab.texts(css(".finale h2")) == ["Valley 100 is a village ★★★"]
+  expect tab.texts(css(".finale button")) == ["Keep a postcard"]
+  tab.click("Keep a postcard")
+  expect becomes_true(10s, () => tab.downloads().map(card => card.name) == ["Valley 100.png"])
+}
+
 test "the postcard is a PNG that's named for the valley" {
   tab = open_finished()
   tab.click("Keep a postcard")

@@ -10,7 +10,7 @@ pub fn open_game() -> BrowserTab {
 
 // Saves a village and opens its valley, as another tab would. A frozen tab doesn't hear of that.
 pub fn save_elsewhere(tab: BrowserTab, village: Village, is_heard: Bool = true) {
-  saved = json.fill(`{"valley": ?, "villages": [?]}`, village.works.valley.name, village)
+  saved = json.fill(`{"valley": ?, "villages": [?]}`, village.works.valley, village)
   tab.store(:local, "potters-town", saved, is_heard: is_heard)
 }
 

@@ -9,7 +9,7 @@ pub action download() {
 
   card = document.create_element("canvas")
   scene.paint_postcard(card, document.create_element("canvas"), game.village)
-  name = "{game.village.works.valley.title}.png"
+  name = "{game.village.works.valley.title()}.png"
   if await card.blob("image/png") is some(picture) {
     Files.download(File([picture], name))
   } else {

@@ -5,7 +5,7 @@ import ./game
 import ./help { Help }
 import ./postcard
 import ./rules/stars { blocks_dug, par_of }
-import ./rules/valley { Valley }
+import ./rules/valley { valleys }
 import ./saves
 
 action ask_to_start_over() {
@@ -14,7 +14,7 @@ action ask_to_start_over() {
   valley = saves.valley
   detail = "Every block goes back into the ground, and the families leave."
   if await dialog.confirm(
-    "Start {valley.title} over?",
+    "Start {valley.title()} over?",
     detail: detail,
     accept: "Level the village",
     is_destructive: true,
@@ -29,9 +29,7 @@ pub view Toolbar() {
   <header>
     <h1>"The Potters Dig Their Town"</h1>
     <div class="tools">
-      <select aria-label="Valley" value={saves.valley} on.change={game.visit(value)}>
-        for valley in Valley.all { <option value={valley.name}>{valley.title}</option> }
-      </select>
+      <Picker/>
       <Tool label="Undo" disabled={not saves.can_go_back} on.click={game.undo()}>
         <Icon name={icons.undo_2}/>
       </Tool>
@@ -57,6 +55,14 @@ pub view Toolbar() {
     </div>
   </header>
   if @shows_help { <Help on.close={@shows_help = false}/> }
+}
+
+view Picker() {
+  live place = valleys.find(saves.valley) else panic("every valley is listed")
+
+  <select aria-label="Valley" value={@place} on.change={game.visit(valleys[value])}>
+    for at, valley in valleys key at { <option value="{at}">{valley.title()}</option> }
+  </select>
 }
 
 view Tool(label: Str, children: view(), ...button) {

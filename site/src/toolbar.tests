@@ -18,6 +18,19 @@ test "the blocks dug and the par are shown from the start" {
   }
 }
 
+test "the picker lists a hundred numbered valleys, whose families and par grow" {
+  set_time_limit(120s)
+  tab = open_game()
+  titles = tab.texts(css("option"))
+  expect titles.size == 103 and titles[2..5] == ["Broken Head", "Valley 1", "Valley 2"]
+  for (number, families, blocks) in [
+    (1, 5, 25), (25, 5, 25), (26, 6, 30), (75, 7, 35), (76, 8, 40), (100, 8, 40),
+  ] {
+    tab.type("Valley", "Valley {number}")
+    expect par(tab) == "0 dug, par {blocks}" and tab.is_visible("Settled (0 of {families})")
+  }
+}
+
 test "on a phone, the next day can be ended while a notice shows" {
   set_time_limit(120s)
   tab = open_with_blocks()

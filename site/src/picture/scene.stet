@@ -89,7 +89,7 @@ pub fn paint_postcard(card: HTMLCanvasElement, sheet: HTMLCanvasElement, village
   draw_world(pen, sheet, camera, village, Frame {})
   middle = camera.left() + camera.across() / 2.0
   blocks = village.works.tally().walls.with_noun("block", "blocks")
-  pen.write("#6e2c17", village.works.valley.title, middle, camera.top() - 1.4, 1.3)
+  pen.write("#6e2c17", village.works.valley.title(), middle, camera.top() - 1.4, 1.3)
   pen.write(
     "#3b2a20",
     "built from {blocks} of the ground beneath it",

@@ -1,4 +1,5 @@
 // The families that come to each valley, in the order in which they arrive.
+import ./puzzles { all_puzzles }
 import ./valley { Valley }
 import ./wishes { Wish }
 
@@ -44,10 +45,16 @@ const headland_families: List<Family> = [
   ]),
 ]
 
+// The build checks each numbered valley against these limits, which keep the count of wishes small.
+type Caravan = List<Family> where it.size <= 8 and it.all(each => each.wishes.size <= 4)
+
+const numbered_families = all_puzzles.map(puzzle => Caravan(puzzle.families))
+
 pub fn bound_for(valley: Valley) -> [Family] {
   match valley {
     :combe => combe_families
     :saddle => saddle_families
     :headland => headland_families
+    :numbered(number) => numbered_families[number - 1]
   }
 }

@@ -14,6 +14,14 @@ const steepest_dip = 5
 // `surfaces` has the level just above each column's grass.
 pub data Land { surfaces: List<Int>, ground: Map<Spot, Layer> }
 
+// Whether two outlines of hills are the same, but for a column or two.
+pub fn Land.resembles(self, other: Land) -> Bool {
+  var differences = 0
+  for column, surface in @surfaces { differences += Int(surface != other.surfaces[column]) }
+
+  differences <= 2
+}
+
 pub fn draw_land(edit rng: Rng) -> Land {
   loop {
     surfaces = draw_terraces(edit rng)

@@ -25,18 +25,24 @@ const slack = 2
 
 // `lots` and `digs` are the answer: a house for each family in turn, and the blocks to dig, in
 // order.
-pub data Puzzle {
-  ground: Map<Spot, Layer>,
-  families: List<Family>,
-  lots: List<Lot>,
-  digs: List<Spot>,
+pub data Puzzle { land: Land, families: List<Family>, lots: List<Lot>, digs: List<Spot> }
+
+// They're drawn as the page is built, so a browser only reads them.
+pub const all_puzzles = draw_puzzles()
+
+fn draw_puzzles() -> List<Puzzle> {
+  var puzzles = List<Puzzle>()
+  for number in 1..=puzzle_count { puzzles.push(draw_puzzle(number, puzzles)) }
+
+  puzzles
 }
 
-pub fn draw_puzzle(number: PuzzleNumber) -> Puzzle {
+fn draw_puzzle(number: PuzzleNumber, earlier: [Puzzle]) -> Puzzle {
   var rng = random.stream(seed, number)
   family_count = 5 + (number - 1) / 25
   loop {
     land = draw_land(edit rng)
+    if earlier.any(other => other.land.resembles(land)) { continue }
     for _ in 0..layouts_to_try {
       layout = draw_layout(edit rng, land.surfaces, family_count) else continue
       if settle(edit rng, land, layout) is some(puzzle) { return puzzle }
@@ -48,9 +54,7 @@ fn settle(edit rng: Rng, land: Land, layout: Layout) -> Puzzle? {
   count = layout.lots.size
   blocks = layout.lots.sum(lot => lot.blocks())
   if blocks > par_for_a_family * count - slack { return none }
-  var digs = layout.hollows()
-  while digs.size < blocks { digs.push(try next_in_mine(land, digs)) }
-
+  digs = try mine(land, layout.hollows(), blocks)
   var stock = digs.map(spot => land.ground[spot]), lots = rng.sample(layout.lots, count)
   var colors = List<Color>()
   for lot in lots {
@@ -74,17 +78,25 @@ fn settle(edit rng: Rng, land: Land, layout: Layout) -> Puzzle? {
     return none
   }
 
-  Puzzle { ground: land.ground, families, lots, digs }
+  Puzzle { land, families, lots, digs }
 }
 
-// The mine spreads from the pond toward the clay that's scarcest so far. It keeps below the floor
-// of any lane or cellar.
-fn next_in_mine(land: Land, digs: [Spot]) -> Spot? {
+// Digs on from the pond until this many blocks are out, always toward the clay that's scarcest so
+// far. It keeps below the floor of any lane or cellar.
+fn mine(land: Land, take digs: List<Spot>, blocks: Int) -> List<Spot>? {
+  var counts = Layer.all.map(layer => digs.count(spot => land.ground[spot] == layer))
+  var faces = digs.filter(spot => spot.level == water_level - 1).map(spot => spot.moved(0, -1))
+  while digs.size < blocks {
+    spot = try faces.min_by(face => counts[Int(land.ground[face])])
+    digs.push(spot)
+    counts[Int(land.ground[spot])] += 1
+    faces.retain(face => face != spot)
+    faces += [spot.moved(0, -1), spot.moved(-1, 0), spot.moved(1, 0)].filter(
+      face => land.ground.has(face) and not digs.has(face)
+    )
+  }
+
   digs
-    .filter(spot => spot.level < water_level)
-    .flat_map(spot => [spot.moved(0, -1), spot.moved(-1, 0), spot.moved(1, 0)])
-    .filter(spot => spot.level < water_level - 1 and land.ground.has(spot) and not digs.has(spot))
-    .min_by(spot => digs.count(dug => land.ground[dug] == land.ground[spot]))
 }
 
 // Picks a color that isn't `taken`, and takes the clay for this many blocks of it out of the stock.

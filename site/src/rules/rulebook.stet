@@ -341,7 +341,10 @@ pub spec fn stars(village: Village) -> Int {
   opaque
 
   count = bound_for(village.works.valley).size
-  is_settled = every family in 0..count { any home in village.homes { home.family == family } }
+  is_settled = every family in 0..count {
+    any home in village.homes { home.family == family }
+  }
+
   is_content = every home in village.homes { wants_nothing(village.works, home) }
   is_thrifty = out_of_ground(village.works) <= 5 * count
   Int(is_settled) + Int(is_settled and is_content) + Int(is_settled and is_content and is_thrifty)

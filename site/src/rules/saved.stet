@@ -59,7 +59,7 @@ pub fn salvage(text: Str) -> Saved {
   doc = json.parse_object(text) else return Saved {}
   villages = doc.at("villages").as_list() else json.no_items
   Saved {
-    valley: Valley.from_name(doc.at("valley").as_text() else "") else Valley.combe,
+    valley: json.try_decode<Valley>(doc.at("valley").json()) else Valley.combe,
     villages: villages
       .filter_map(item => json.try_decode<Village>(item.json()))
       .filter(has_fair_day),

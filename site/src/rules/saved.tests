@@ -1,3 +1,5 @@
+import ./valley { named_valleys }
+
 fn begun(place: Valley) -> Village {
   var made = Village(place)
   made.play(:dig(place.turf(0), :open))
@@ -17,7 +19,7 @@ const harms = [
 test "just the sound villages are salvaged, whichever are damaged and however" {
   (sound, damaged) = harms[each(0..harms.size)]
   var texts = List<Text>(), spared = List<Village>()
-  for place in Valley.all {
+  for place in named_valleys {
     text = json.encode(begun(place))
     if each(false, true) {
       texts.push(text.replace(sound, damaged))

@@ -1,5 +1,5 @@
 import ./helpers { quarried, quarry }
-import ./valley { Valley }
+import ./valley { valleys }
 
 const ashbys = 0
 const linds = 2
@@ -15,7 +15,7 @@ fn put_back_last(edit village: Village) {
 }
 
 test "a new village is short of nothing" {
-  for valley in Valley.all { expect first_shortage(Village(valley)) is none }
+  for valley in valleys { expect first_shortage(Village(valley)) is none }
 }
 
 test "red is short while a 31st iron block is in the sawdust pit, but not in the open kiln" {

@@ -1,6 +1,7 @@
 // A way to play each valley to its end, by legal moves alone.
-import ./clay { Color, recipe }
+import ./clay { Color, Firing, fired_color, recipe }
 import ./families { Family, bound_for }
+import ./puzzles { PuzzleNumber, all_puzzles }
 import ./valley { Spot, Valley, water_level }
 import ./village { Village }
 
@@ -90,8 +91,76 @@ fn build_for(edit village: Village, family: Family, from: Int, height: Int, spar
   }
 }
 
+// A block of a numbered valley's answer, and the family whose house it's for.
+data Job { spot: Spot, kiln: Firing, family: Int }
+
+fn jobs_in(number: PuzzleNumber) -> List<Job> {
+  puzzle = all_puzzles[number - 1]
+  var spare = copy puzzle.digs, jobs = List<Job>()
+  for family, lot in puzzle.lots {
+    for color in colors_for(puzzle.families[family], lot.blocks()) {
+      (layer, kiln) = recipe(color)
+      at = spare.find_where(spot => puzzle.land.ground[spot] == layer)
+        else panic("too little {layer.label}")
+      jobs.push(Job { spot: spare.remove(at), kiln, family })
+    }
+  }
+
+  for family, lot in puzzle.lots {
+    while jobs.count(job => job.family == family) < lot.blocks() {
+      jobs.push(Job { spot: spare.remove(0), kiln: :open, family })
+    }
+  }
+
+  // Cellars come last, since it takes a wall to open a hatch.
+  is_in_cellar = puzzle.digs.map(
+    spot => puzzle.lots.any(lot => lot.plot.has(spot.column)) and spot.level >= water_level
+  )
+  jobs.sorted_by(
+    job => puzzle.digs.find(job.spot).map(at => (is_in_cellar[at], at)) else panic("it's dug")
+  )
+}
+
+// Each house is left a block short until its family's turn, so that nobody else takes it.
+fn solved_by_its_answer(number: PuzzleNumber) -> Village {
+  lots = all_puzzles[number - 1].lots
+  var village = Village(:numbered(number)), last_blocks = Map<Int, Color>()
+  for job in jobs_in(number) {
+    village.play(:dig(job.spot, job.kiln))
+    color = village.works.raw[0].color()
+    village.end_day()
+    (west, storeys) = (lots[job.family].plot.from, lots[job.family].storeys)
+    if village.works.walls[west].size < storeys {
+      village.play(:lay(west, color))
+    } else if village.works.walls[west + 1].is_empty() {
+      village.play(:lay(west + 1, color))
+    } else {
+      last_blocks[job.family] = color
+    }
+  }
+
+  for family, lot in lots {
+    village.play(:lay(lot.plot.from + 1, last_blocks[family]))
+
+    // An unfinished house next door comes down for the night, or it would join this one.
+    is_joined = lots[family + 1..].any(later => later.plot.from == lot.plot.to)
+    next_door: List<Color> = if is_joined {
+      village.works.walls[lot.plot.to].map(block => block.color())
+    } else {
+      []
+    }
+
+    for _ in next_door { village.play(:take_down(lot.plot.to, 0)) }
+    village.end_day()
+    for color in next_door { village.play(:lay(lot.plot.to, color)) }
+  }
+
+  village
+}
+
 pub fn solved(valley: Valley) -> Village {
-  plan = plans.first_where(it => it.valley == valley) else panic("{valley.title} has no plan")
+  if valley is :numbered(number) { return solved_by_its_answer(number) }
+  plan = plans.first_where(it => it.valley == valley) else panic("{valley.title()} has no plan")
   var village = Village(valley)
   for (column, depth) in plan.pits {
     for down in 0..depth {

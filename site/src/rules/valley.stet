@@ -1,6 +1,8 @@
-// The three valleys as they are before anyone digs. Each is a slice through the land, with the
+// The valleys as they are before anyone digs. Each is a slice through the land, with the
 // mountains to the west, on the left, and the sea to the east.
+import json { Json }
 import ./clay { Layer }
+import ./puzzles { PuzzleNumber, all_puzzles, puzzle_count }
 
 pub const column_count = 26
 pub const ground_levels = 7
@@ -17,11 +19,26 @@ pub fn Spot.moved(self, east: Int, up: Int) -> Spot {
   Spot { column: @column + east, level: @level + up }
 }
 
-pub table Valley | title: Str {
-  combe          | "Ochre Combe"
-  saddle         | "The Saddle"
-  headland       | "Broken Head"
+pub type Valley = combe | saddle | headland | numbered(PuzzleNumber)
+pub Valley is Json
+
+pub const named_valleys: List<Valley> = [:combe, :saddle, :headland]
+
+// Every valley, in the picker's order.
+pub const valleys: List<Valley> =
+  named_valleys + List.filled_by(puzzle_count, at => Valley.numbered(PuzzleNumber(at + 1)))
+
+pub fn Valley.title(self) -> Text {
+  match self {
+    :combe => "Ochre Combe"
+    :saddle => "The Saddle"
+    :headland => "Broken Head"
+    :numbered(number) => "Valley {number}"
+  }
 }
+
+// The valley that this one's ending offers.
+pub fn Valley.next(self) -> Valley? { valleys.get((try valleys.find(self)) + 1) }
 
 // Each letter is the first of a layer's name.
 const combe_map: List<Text> = [
@@ -58,6 +75,8 @@ const combe_ground = read_map(combe_map)
 const saddle_ground = read_map(saddle_map)
 const headland_ground = read_map(headland_map)
 
+const numbered_grounds = all_puzzles.map(puzzle => puzzle.land.ground)
+
 fn read_map(rows: [Text]) -> Map<Spot, Layer> {
   var ground = Map<Spot, Layer>()
   for depth, row in rows {
@@ -76,6 +95,7 @@ pub fn Valley.ground(self) -> read Map<Spot, Layer> {
     :combe => combe_ground
     :saddle => saddle_ground
     :headland => headland_ground
+    :numbered(number) => numbered_grounds[number - 1]
   }
 }
 
