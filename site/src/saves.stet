@@ -5,6 +5,7 @@ import widgets/toasts
 import ./rules/saved { Saved, read_whole, salvage }
 import ./rules/valley { Valley }
 import ./rules/village { Village }
+import ./shelf
 
 const slot_name = "potters-town"
 
@@ -23,7 +24,10 @@ fn forget_old_copies() {
 }
 
 task report_damage {
-  if not @saved.is_unreadable { return }
+  if @saved.is_unreadable { tell_of_damage() }
+}
+
+fn tell_of_damage() {
   notice = "A saved village couldn't be read, so its valley begins again."
   toasts.show(notice, kind: :error, duration: 0s)
 }
@@ -55,6 +59,16 @@ pub fn go_forward() {
 }
 
 pub fn open(chosen: Valley) {
-  @saved.change(it => it.valley = chosen)
+  shelved = shelf.fetch(chosen) catch _ {
+    tell_of_damage()
+    none
+  }
+
+  @saved.change(it => it.open(chosen, shelved))
   @history.clear()
+
+  // A village stays in the main save until the shelf has it, so a full browser loses none.
+  for left in @saved.value.left_to_shelve() {
+    if shelf.put(left) { @saved.change(it => it.let_go(left)) }
+  }
 }

@@ -1,4 +1,5 @@
-// What the browser keeps: each valley's village, and which valley is open.
+// The main save: which valley is open, its village, and those of the named valleys. Any other
+// village is here only until it has been shelved.
 must only panic explicitly
 
 import json { Json }
@@ -18,11 +19,17 @@ pub fn Saved.village_in(self, valley: Valley) -> Village {
   @villages.first_where(it => it.works.valley == valley) else Village(valley)
 }
 
+// Whether a valley's village can be played without going to the shelf.
+fn Saved.is_at_hand(self, valley: Valley) -> Bool {
+  valley is not :numbered(_) or valley == @valley
+}
+
 // Keeps what the player has made of the village that they were `shown`, unless that was out of
-// date.
+// date, as it may be if its valley has since been shelved.
 pub fn Saved.keep(edit self, shown: Village, changed: Village) -> Bool {
   spec place = changed.works.valley
-  claim result == ((old self).village_in(place) == shown)
+  spec is_shelved = place is :numbered(_) and place != old @valley
+  claim result == ((old self).village_in(place) == shown and not is_shelved)
   claim if result { @village_in(place) == changed } else { identical(self, old self) }
 
   // No village is lost but the one that the player was looking at.
@@ -30,10 +37,41 @@ pub fn Saved.keep(edit self, shown: Village, changed: Village) -> Bool {
     (old self).village_in(other) == shown or @village_in(other) == (old self).village_in(other)
   }
 
+  if not @is_at_hand(changed.works.valley) { return false }
   if @village_in(changed.works.valley) != shown { return false }
   @villages.retain(other => other.works.valley != changed.works.valley)
   @villages.push(changed)
   true
+}
+
+// Opens a valley. Its village from the shelf is used unless there's one here, which is never older.
+pub fn Saved.open(edit self, chosen: Valley, shelved: Village?) {
+  spec is_here = any village in old @villages { village.works.valley == chosen }
+  claim @valley == chosen
+  claim @villages
+    == if shelved is some(village) and not is_here {
+      old @villages + [village]
+    } else {
+      old @villages
+    }
+
+  @valley = chosen
+  if @villages.any(village => village.works.valley == chosen) { return }
+  if shelved is some(village) { @villages.push(village) }
+}
+
+pub fn Saved.left_to_shelve(self) -> List<Village> {
+  @villages.filter(village => not @is_at_hand(village.works.valley))
+}
+
+// Lets go of a village that's safely on the shelf, unless it has been changed or opened since.
+pub fn Saved.let_go(edit self, shelved: Village) {
+  claim @valley == old @valley
+  claim every village in old @villages {
+    @villages.has(village) or (village == shelved and village.works.valley != @valley)
+  }
+
+  if not @is_at_hand(shelved.works.valley) { @villages.retain(village => village != shelved) }
 }
 
 // The whole of a save, unless any of it is damaged.

@@ -33,6 +33,13 @@ test "just the sound villages are salvaged, whichever are damaged and however" {
     == Saved { valley: :saddle, villages: spared }
 }
 
+test "a numbered valley is still the open one when another's village is damaged" {
+  text =
+    json.encode(Saved { valley: :numbered(26), villages: [begun(:numbered(26)), Village(:combe)] })
+  expect salvage(text.replace(`"combe"`, `{"numbered":101}`))
+    == Saved { valley: :numbered(26), villages: [begun(:numbered(26))] }
+}
+
 test "text that holds no village leaves a new game" {
   expect salvage(each("", "[", "null", `{"valley": "moon", "villages": 7}`)) == Saved {}
 }

@@ -1,0 +1,118 @@
+import test_tabs { BrowserTab, css, open_tab }
+import ./helpers { click, open_game, par, tally }
+import ./rules/solutions { solved }
+import ./rules/valley { valleys }
+
+with test_tabs
+
+// Digs the grass of a column in a numbered valley, which has to be open.
+fn dig(tab: BrowserTab, number: Int, column: Int) {
+  click(tab, column, valleys[number + 2].turf(column).level)
+}
+
+fn dug_in(tab: BrowserTab, title: Str) -> Int {
+  tab.type("Valley", title)
+  tally(tab)[3] - tally(tab)[0]
+}
+
+fn main_save(tab: BrowserTab) -> Text { tab.stored(:local, "potters-town") else "" }
+
+test "a numbered valley keeps its own village, and another browser finds it undug" {
+  set_time_limit(120s)
+  tab = open_game()
+  tab.type("Valley", "Valley 26")
+  (counts, wishes) = (tally(tab), tab.texts(css(".wish")))
+  dig(tab, 26, 3)
+  tab.type("Valley", "Valley 27")
+  tab.reload()
+  expect par(tab) == "0 dug, par 30" and dug_in(tab, "Valley 26") == 1
+
+  // A second click on that spot puts the clay back, so that's where the hole is.
+  dig(tab, 26, 3)
+  expect tally(tab) == counts
+  tab.click("Undo")
+  expect dug_in(tab, "Valley 27") == 0 and dug_in(tab, "Valley 26") == 1
+
+  fresh = open_tab("/", browser: "another")
+  fresh.type("Valley", "Valley 26")
+  expect tally(fresh) == counts and fresh.texts(css(".wish")) == wishes
+}
+
+test "a shelved village that's started over stays that way" {
+  set_time_limit(120s)
+  tab = open_game()
+  tab.type("Valley", "Valley 1")
+  dig(tab, 1, 3)
+  expect dug_in(tab, "Valley 2") == 0 and dug_in(tab, "Valley 1") == 1
+  tab.click("Start over")
+  tab.click("Level the village")
+  tab.reload()
+  expect dug_in(tab, "Valley 2") == 0 and dug_in(tab, "Valley 1") == 0
+}
+
+test "two tabs share the numbered valleys, whichever of them does the shelving" {
+  set_time_limit(120s)
+  (first, second) = (open_game(), open_game())
+  first.type("Valley", "Valley 1")
+  dig(first, 1, 3)
+  dig(second, 1, 4)
+  second.type("Valley", "Valley 2")
+  dig(first, 2, 3)
+  expect dug_in(first, "Valley 1") == 2 and par(second) == "2 dug, par 25"
+  expect dug_in(second, "Valley 2") == 1
+}
+
+test "a tab that slept while its valley was dug and shelved doesn't save over it" {
+  set_time_limit(120s)
+  tab = open_game()
+
+  // It's showing a new village, which is just what the main save has for a valley that's shelved.
+  tab.type("Valley", "Valley 1")
+  elsewhere = json.encode(Saved { villages: [solved(:numbered(1))] })
+  tab.store(:local, "potters-town/Valley 1", elsewhere, is_heard: false)
+  tab.store(:local, "potters-town", json.encode(Saved { valley: :saddle }), is_heard: false)
+  dig(tab, 1, 3)
+  expect par(tab) == "0 dug, par 35"
+  tab.type("Valley", "Valley 1")
+  expect tab.texts(css(".stars")) == ["★★★"]
+}
+
+test "a village that can't be shelved is kept until it can" {
+  set_time_limit(120s)
+  tab = open_game()
+  tab.type("Valley", "Valley 1")
+  tab.set_storage_full(true)
+  dig(tab, 1, 3)
+  expect dug_in(tab, "Valley 2") == 0 and dug_in(tab, "Valley 1") == 1
+  tab.type("Valley", "Valley 2")
+  tab.set_storage_full(false)
+  tab.type("Valley", "Valley 3")
+  tab.reload()
+  expect dug_in(tab, "Valley 1") == 1
+}
+
+test "a damaged village on the shelf is reported once, and set aside" {
+  set_time_limit(120s)
+  tab = open_game()
+  sound = json.encode(Saved { villages: [Village(:numbered(7))] })
+  damaged = each("[", sound.replace(`"day":1`, `"day":1000000001`))
+  tab.store(:local, "potters-town/Valley 7", damaged)
+  expect dug_in(tab, "Valley 7") == 0 and tab.has_text(css(".toast"), "couldn't be read")
+  expect tab.stored(:local, "potters-town/Valley 7.unread") == damaged
+  tab.reload()
+  expect dug_in(tab, "Valley 8") == 0 and dug_in(tab, "Valley 7") == 0
+  expect tab.count(css(".toast")) == 0
+}
+
+test "with a village in every valley, a move writes no more than four" {
+  set_time_limit(120s)
+  tab = open_game()
+  tab.store(:local, "potters-town", json.encode(Saved { villages: valleys.map(solved) }))
+  tab.type("Valley", "Valley 100")
+  expect read_whole(main_save(tab))?.villages.size == 4 and main_save(tab).size < 40_000
+  tab.reload()
+  for title in ["Valley 1", "Valley 50", "Valley 100", "The Saddle"] {
+    tab.type("Valley", title)
+    expect tab.texts(css(".finale h2")) == ["{title} is a village ★★★"]
+  }
+}
