@@ -34,7 +34,8 @@ pub view Help(on.close) {
         <li>
           <b>"Earn stars. "</b>
           "A village has one star once every family has a home, two if every wish is met too, and "
-          "three if the blocks dug are also at most par. Building on can win or lose them."
+          "three if the blocks dug are also at most par. Building on can win or lose them, but "
+          "the picker keeps each valley's best."
         </li>
       </ol>
       <ul>

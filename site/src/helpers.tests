@@ -57,6 +57,12 @@ pub fn guide(tab: BrowserTab) -> Text { tab.texts(css(".guide")).join("") }
 
 pub fn par(tab: BrowserTab) -> Text { tab.texts(css(".par"))[0] }
 
+// Picks a valley, whatever stars are beside its title.
+pub fn visit(tab: BrowserTab, title: Str) {
+  label = tab.texts(css("option")).first_where(it => it == title or it.starts_with("{title} ★"))
+  tab.type("Valley", label else panic("{title} isn't listed"))
+}
+
 pub fn remark(tab: BrowserTab) -> Text { tab.texts(css(".remark"))[0] }
 
 // The blocks in the ground, in kilns and in walls, and the starting number.

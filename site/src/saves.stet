@@ -1,7 +1,8 @@
-// Each valley's village, kept in the browser, and the steps that Undo goes back through.
+// Each valley's village and best, kept in the browser, and the steps that Undo goes back through.
 import storage
 import extra/undo
 import widgets/toasts
+import ./rules/bests { Bests }
 import ./rules/saved { Saved, read_whole, salvage }
 import ./rules/valley { Valley }
 import ./rules/village { Village }
@@ -15,16 +16,36 @@ var history = undo.History<Village>.new()
 var remains = salvage(Storage.get(:local, slot_name) else "")
 
 live saved =
-  storage.slot(slot_name, @remains, from_text: read_whole, on.outside_change: forget_old_copies())
+  storage.slot(slot_name, @remains, from_text: read_whole, on.outside_change: catch_up())
 
-// Undo mustn't erase what another tab has built, and a save that's been cleared mustn't come back.
-fn forget_old_copies() {
-  @history.clear()
-  @remains = Saved {}
+// These have their own slot, so that they outlast a damaged save, or a tab from before there were stars.
+live best_slot = storage.slot("potters-town-bests", Bests())
+
+pub live bests = @best_slot.value
+
+fn credit(played: Village) {
+  if @bests.is_beaten_by(played) { @best_slot.change(it => it.credit(played)) }
 }
 
-task report_damage {
+// A village may have been saved before there were stars.
+fn credit_saved_villages() {
+  for each in @saved.value.villages { credit(each) }
+}
+
+// Undo mustn't erase what another tab has built, and a save that's been cleared mustn't come back.
+fn catch_up() {
+  @history.clear()
+  @remains = Saved {}
+  credit_saved_villages()
+}
+
+task look_over_saves {
   if @saved.is_unreadable { tell_of_damage() }
+  if @best_slot.is_unreadable {
+    toasts.show("The saved stars couldn't be read, so each valley's are counted afresh.", kind: :error, duration: 0s)
+  }
+
+  credit_saved_villages()
 }
 
 fn tell_of_damage() {
@@ -45,7 +66,7 @@ pub fn mark_step() { @history.record(@village) }
 // A tab that has missed another's saves drops this change, and shows their village instead.
 pub fn keep(changed: Village) {
   shown = copy @village
-  if not @saved.change(it => it.keep(shown, changed)) { @history.clear() }
+  if @saved.change(it => it.keep(shown, changed)) { credit(changed) } else { @history.clear() }
 }
 
 pub fn go_back() {
@@ -66,6 +87,7 @@ pub fn open(chosen: Valley) {
 
   @saved.change(it => it.open(chosen, shelved))
   @history.clear()
+  credit_saved_villages()
 
   // A village stays in the main save until the shelf has it, so a full browser loses none.
   for left in @saved.value.left_to_shelve() {

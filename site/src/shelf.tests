@@ -1,5 +1,5 @@
 import test_tabs { BrowserTab, css, open_tab }
-import ./helpers { click, open_game, par, tally }
+import ./helpers { click, open_game, par, tally, visit }
 import ./rules/solutions { solved }
 import ./rules/valley { valleys }
 
@@ -11,7 +11,7 @@ fn dig(tab: BrowserTab, number: Int, column: Int) {
 }
 
 fn dug_in(tab: BrowserTab, title: Str) -> Int {
-  tab.type("Valley", title)
+  visit(tab, title)
   tally(tab)[3] - tally(tab)[0]
 }
 
@@ -73,7 +73,7 @@ test "a tab that slept while its valley was dug and shelved doesn't save over it
   tab.store(:local, "potters-town", json.encode(Saved { valley: :saddle }), is_heard: false)
   dig(tab, 1, 3)
   expect par(tab) == "0 dug, par 35"
-  tab.type("Valley", "Valley 1")
+  visit(tab, "Valley 1")
   expect tab.texts(css(".stars")) == ["★★★"]
 }
 
@@ -108,11 +108,11 @@ test "with a village in every valley, a move writes no more than four" {
   set_time_limit(120s)
   tab = open_game()
   tab.store(:local, "potters-town", json.encode(Saved { villages: valleys.map(solved) }))
-  tab.type("Valley", "Valley 100")
+  visit(tab, "Valley 100")
   expect read_whole(main_save(tab))?.villages.size == 4 and main_save(tab).size < 40_000
   tab.reload()
   for title in ["Valley 1", "Valley 50", "Valley 100", "The Saddle"] {
-    tab.type("Valley", title)
+    visit(tab, title)
     expect tab.texts(css(".finale h2")) == ["{title} is a village ★★★"]
   }
 }

@@ -1,8 +1,13 @@
 // What the page says about par and stars.
 import ./rules/stars { Stars, blocks_dug, most_stars, par_of, stars_of }
+import ./rules/valley { Valley }
 import ./rules/village { Village }
 
 pub fn star_row(stars: Stars) -> Text { "★".repeat(stars) + "☆".repeat(most_stars - stars) }
+
+pub fn title_with_best(valley: Valley, best: Stars) -> Text {
+  if best == 0 { valley.title() } else { "{valley.title()} {star_row(best)}" }
+}
 
 // What the village's next star takes.
 pub fn next_star(village: Village) -> Text {

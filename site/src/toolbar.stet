@@ -7,6 +7,7 @@ import ./postcard
 import ./rules/stars { blocks_dug, par_of }
 import ./rules/valley { valleys }
 import ./saves
+import ./star_words { title_with_best }
 
 action ask_to_start_over() {
   skip if running
@@ -61,7 +62,7 @@ view Picker() {
   live place = valleys.find(saves.valley) else panic("every valley is listed")
 
   <select aria-label="Valley" value={@place} on.change={game.visit(valleys[value])}>
-    for at, valley in valleys key at { <option value="{at}">{valley.title()}</option> }
+    for at, valley in valleys key at { <option value="{at}">{title_with_best(valley, saves.bests.best_in(valley))}</option> }
   </select>
 }
 
