@@ -1,4 +1,5 @@
-// The cards for the families who are waiting, the empty houses, and the families who have settled.
+// The cards for the families who are waiting or on the road, the empty houses, and the families who
+// have settled.
 import icons { Icon }
 import widgets/tabs
 import ./finale { Finale }
@@ -11,11 +12,12 @@ import ./rules/wishes { Wish }
 import ./swatches { Brick }
 import ./wish_words { address, advice_on, label_of, verdict }
 
-type Group = waiting | vacant | settled
+type Group = waiting | road | vacant | settled
 
 var group = Group.waiting
 
 live viewings = game.village.viewings()
+live road = game.village.on_the_road()
 live vacant = game.village.vacant_houses()
 
 // The finale mustn't be missed because another tab was open.
@@ -37,14 +39,16 @@ pub view Cards() {
       view label(each) {
         match each {
           :waiting => "Waiting ({@viewings.size})"
+          :road => "Road ({@road.size})"
           :vacant => "Empty houses ({@vacant.size})"
           :settled => "Settled ({game.village.homes.size} of {game.village.families().size})"
         }
       }
     </tabs.Tabs>
-    <tabs.Panel id="people" class="cards">
+    <tabs.Panel id="people" class="cards cards-{@group.name}">
       match @group {
         :waiting => <Waiting/>
+        :road => <Road/>
         :vacant => <Vacant/>
         :settled => <Settled/>
       }
@@ -53,19 +57,38 @@ pub view Cards() {
 }
 
 view Waiting() {
-  live to_come = game.village.families().size - game.village.homes.size - @viewings.size
-
   for viewing in @viewings {
     family = game.village.families()[viewing.family]
     <FamilyCard family={family} house={viewing.house}>
       <p class="verdict" class.glad={viewing.moves_in}>{verdict(family, viewing)}</p>
     </FamilyCard>
   }
-  if @to_come > 0 and @viewings.size < most_waiting {
-    <p class="to-come">"{@to_come} more families are on the road."</p>
+  if not @road.is_empty() and @viewings.size < most_waiting {
+    <div class="to-come">
+      <p>"{@road.size} more families are on the road."</p>
+      <button class="link" on.click={@group = :road}>"See their wishes"</button>
+    </div>
   }
   if game.village.is_complete() {
     <Finale/>
+  }
+}
+
+// No house is judged for these, since they choose nothing until they're waiting.
+view Road() {
+  for place, family in @road key family {
+    <FamilyCard family={game.village.families()[family]} house={none}>
+      <p class="verdict">
+        if place == 0 {
+          "Next to arrive."
+        } else {
+          "After the {game.village.families()[@road[place - 1]].name}s."
+        }
+      </p>
+    </FamilyCard>
+  }
+  if @road.is_empty() {
+    <p class="muted">"The road is empty. Every family has arrived."</p>
   }
 }
 

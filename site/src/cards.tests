@@ -1,5 +1,8 @@
-import test_tabs { css, wait }
-import ./helpers { build, click, drag, end_day, guide, open_game, open_with_blocks, remark, shows }
+import test_tabs { BrowserTab, css, wait }
+import ./helpers {
+  build, click, drag, end_day, guide, open_game, open_with_blocks, remark, save_elsewhere, shows,
+}
+import ./rules/solutions { solved }
 
 with test_tabs
 
@@ -18,7 +21,8 @@ test "the guide leads from the first dig to the first family" {
   end_day(tab)
   expect guide(tab) == "" and tab.is_visible("The Ashbys moved into No. 25.")
   expect tab.texts(css(".score")) == ["2 of 19 wishes"]
-  expect tab.texts(css("[role=tab]")) == ["Waiting (3)", "Empty houses (0)", "Settled (1 of 6)"]
+  expect tab.texts(css("[role=tab]"))
+    == ["Waiting (3)", "Road (2)", "Empty houses (0)", "Settled (1 of 6)"]
 }
 
 test "each card foretells its family's choice" {
@@ -84,7 +88,37 @@ test "there's a wagon on the road for each waiting family" {
   expect [-1.1, -2.65, -4.2].map(x => shows(tab, x, 9.55, canopy)) == [true, false, false]
   end_day(tab)
   expect [-1.1, -2.65, -4.2].map(x => shows(tab, x, 9.55, canopy)) == [true, true, false]
-  expect tab.texts(css(".to-come")) == ["4 more families are on the road."]
+  expect tab.texts(css(".to-come p")) == ["4 more families are on the road."]
+}
+
+fn names(tab: BrowserTab) -> List<Text> {
+  tab.texts(css(".cards h2")).map(it => it.words().list()[1])
+}
+
+test "the road's families and their wishes can be read from day 1, in order" {
+  set_time_limit(120s)
+  tab = open_game()
+  expect names(tab) == ["Ashbys"]
+  tab.click("See their wishes")
+  expect names(tab) == ["Okafors", "Linds", "Morels", "Tanakas", "Quills"]
+  expect tab.texts(css("article:last-child .wish"))
+    == ["Walls at least half orange", "2 gray blocks", "A mountain view", "A lane view"]
+  expect tab.texts(css(".verdict"))[..2] == ["Next to arrive.", "After the Okafors."]
+  end_day(tab)
+  expect names(tab) == ["Linds", "Morels", "Tanakas", "Quills"]
+  tab.click("Waiting (2)")
+  expect names(tab) == ["Ashbys", "Okafors"]
+}
+
+test "a family on the road passes no judgment on a house, and the road ends up empty" {
+  set_time_limit(120s)
+  tab = open_with_blocks()
+  build(tab, 2, ["black"; 4])
+  tab.click("Road (4)")
+  expect tab.count(css(".wish")) == 14 and tab.count(css(".met")) == 0
+  save_elsewhere(tab, solved(:combe))
+  tab.click("Road (0)")
+  expect tab.is_visible("The road is empty. Every family has arrived.")
 }
 
 test "the kilns and the wishes say how each color is made" {

@@ -107,6 +107,20 @@ pub fn Village.waiting(self) -> List<Int> {
   waiting
 }
 
+// The families that have yet to reach the gate, in order of arrival.
+pub fn Village.on_the_road(self) -> List<Int> {
+  spec homeless =
+    range_list(0, @families().size).filter(family => every home in @homes { home.family != family })
+  claim @waiting() + result == homeless
+
+  var road = List<Int>()
+  for family in 0..@families().size {
+    if not @is_housed(family) { road.push(family) }
+  }
+
+  road[@waiting().size..]
+}
+
 pub fn Village.vacant_houses(self) -> List<House> {
   claim every house in result { is_on_offer(@works, @homes, house.plot) }
   claim every plot: Span {

@@ -33,6 +33,15 @@ test "families come one a day, until three are waiting" {
   }
 }
 
+test "the road has everyone who's neither housed nor waiting, in order" {
+  expect Village(:combe).on_the_road() == [1, 2, 3, 4, 5]
+  var village = with_blocks(0, 4)
+  build(edit village, 0, [:black; 4])
+  expect village.on_the_road() == [2, 3, 4, 5]
+  village.end_day()
+  expect village.waiting() == [0, 2, 3] and village.on_the_road() == [4, 5]
+}
+
 test "a family passes over the first house for a better one" {
   var village = with_blocks(4, 4)
   build(edit village, 14, [:black, :black, :black, :red])
