@@ -35,7 +35,7 @@
 
 @media (width < 62rem) {
   .ledger { flex-direction: column; }
-  .dock { grid-template-columns: repeat(2, minmax(0, 1fr)); grid-template-rows: 13rem 12.5rem; height: auto; }
+  .dock { grid-template-columns: repeat(2, minmax(0, 1fr)); grid-template-rows: 13rem minmax(12.5rem, auto); height: auto; }
   .people { grid-column: 1 / -1; }
 }
 

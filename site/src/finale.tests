@@ -21,7 +21,7 @@ test "a finished village is summed up, and can still lose a wish" {
   // This leaves the Okafors' cellar without a level floor.
   click(tab, 0, 4)
   expect tab.texts(css(".finale p"))[1]
-    == "1 wish is still unmet, and you can go on building. The second star takes every wish."
+    == "1 wish is still unmet, and you can go on building. The second star takes meeting every wish."
   tab.click("On to The Saddle")
   expect tally(tab) == [157, 0, 0, 157] and tab.count(css(".finale")) == 0
 }

@@ -1,6 +1,5 @@
 // Turns the mouse, fingers and keys into moves. A mouse acts as it's pressed and dragged, but a
 // finger only by a tap, since its drags scroll the valley.
-import page
 import extra/gestures
 import ./game
 import ./picture/camera { Camera }
@@ -11,6 +10,7 @@ import ./rules/valley { Spot, column_count }
 import ./rules/village { Move }
 import ./rules/works { tallest_wall }
 import ./saves
+import ./scrolling
 import ./words { Remark }
 
 var spot: Spot? = none
@@ -123,13 +123,5 @@ fn step(east: Int, up: Int) {
   column = goal.column.clamp(0, column_count - 1)
   @spot = Spot { column, level: goal.level.clamp(0, valley.surface(column) + tallest_wall) }
   @left_at = @spot
-  scroll_to(column)
-}
-
-// A narrow window shows only part of the valley.
-fn scroll_to(column: Int) {
-  canvas = page.rect("#stage canvas") else panic("the canvas has the focus")
-  stage = page.rect("#stage") else panic("the canvas is on the stage")
-  x = Camera { width: canvas.width, height: canvas.height }.x_of(column)
-  Window.scroll("stage", (x - stage.width / 2.0).to_int_clamped(), 0)
+  scrolling.center_on(column)
 }

@@ -5,6 +5,8 @@ import ./picture/camera { Camera }
 import ./picture/scene
 import ./pointer
 import ./rules/village { Village }
+import ./saves
+import ./scrolling
 
 const seconds_of_dusk = 0.7
 
@@ -53,6 +55,13 @@ fn camera_for(canvas: HTMLCanvasElement) -> Camera {
 }
 
 pub view Stage() {
+  task frame_valley {
+    restart on saves.valley
+
+    await next_draw()
+    await scrolling.skip_yard_on_phones()
+  }
+
   <div id="stage" class="stage">
     <canvas
       role="application"

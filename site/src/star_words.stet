@@ -14,7 +14,7 @@ pub fn next_star(village: Village) -> Text {
   par = par_of(village.works.valley)
   match stars_of(village) {
     0 => "The first star takes a home for every family."
-    1 => "The second star takes every wish."
+    1 => "The second star takes meeting every wish."
     2 =>
       "The third star takes at most {par} blocks dug, and you've dug {blocks_dug(village.works)}."
     else => "You kept to the par of {par}, and have all three stars."

@@ -10,13 +10,24 @@ select { width: auto; margin-inline-end: 0.4rem; background-color: var(--tile); 
 .score :global(svg) { fill: currentColor; color: #c8372d; }
 .end-day { min-width: 11.5rem; }
 
+@media (width < 38rem) {
+  .progress { display: grid; flex-basis: 100%; grid-template-columns: repeat(3, auto); justify-content: space-between; gap: 0 0.2rem; }
+  .day { grid-row: 1 / 3; }
+  .par { grid-area: 2 / 2; }
+  .end-day { grid-area: 1 / 3 / 3; }
+}
+
 @media (width < 30rem) {
   header { padding-inline: 0.6rem; }
   .tools { flex-wrap: wrap; }
   .tools > button:last-child { padding-inline: 0.5rem; }
-  .progress { display: grid; flex-basis: 100%; grid-template-columns: repeat(3, auto); justify-content: space-between; gap: 0 0.2rem; }
-  .day { grid-row: 1 / 3; }
-  .par { grid-area: 2 / 2; }
-  .end-day { grid-area: 1 / 3 / 3; min-width: 9rem; padding-inline: 0.4rem; }
+  .end-day { min-width: 9rem; padding-inline: 0.4rem; }
   .end-day :global(svg) { display: none; }
+}
+
+@media (width < 22.5rem) {
+  .progress { grid-template-columns: auto auto; }
+  .day { grid-area: 1 / 1; }
+  .score { grid-area: 2 / 1; }
+  .end-day { grid-area: 1 / 2; }
 }

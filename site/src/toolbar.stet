@@ -62,7 +62,9 @@ view Picker() {
   live place = valleys.find(saves.valley) else panic("every valley is listed")
 
   <select aria-label="Valley" value={@place} on.change={game.visit(valleys[value])}>
-    for at, valley in valleys key at { <option value="{at}">{title_with_best(valley, saves.bests.best_in(valley))}</option> }
+    for at, valley in valleys key at {
+      <option value="{at}">{title_with_best(valley, saves.bests.best_in(valley))}</option>
+    }
   </select>
 }
 
