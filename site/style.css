@@ -27,6 +27,9 @@
 .scene { position: relative; display: grid; flex: 1; grid-template-columns: minmax(0, 1fr); }
 .guide { position: absolute; inset: 0.8rem 0.6rem auto; width: fit-content; margin: 0 auto; padding: 0.35rem 1rem; border-radius: 1.1rem; background: rgb(255 250 240 / 0.92); font: italic 1.05rem var(--font-heading); text-align: center; pointer-events: none; anchor-name: --guide; }
 
+/* A wish's tip lies over the next card, and mustn't keep the pointer from that family's wishes. */
+.tip { pointer-events: none; }
+
 /* Notices hang below the toolbar and the guide, which both grow as they wrap. A browser that can't
    measure those leaves them in the window's bottom corner. */
 @supports (top: anchor-size(--toolbar height)) {

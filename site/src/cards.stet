@@ -4,11 +4,10 @@ import icons { Icon }
 import widgets/tabs
 import ./finale { Finale }
 import ./game
+import ./obstacles { Subject }
 import ./rules/clay { Color }
-import ./rules/families { Family }
 import ./rules/houses { House, survey }
 import ./rules/village { most_waiting }
-import ./rules/wishes { Wish }
 import ./swatches { Brick }
 import ./wish_words { address, advice_on, label_of, verdict }
 
@@ -19,6 +18,20 @@ var group = Group.waiting
 live viewings = game.village.viewings()
 live road = game.village.on_the_road()
 live vacant = game.village.vacant_houses()
+
+// The families whose cards are showing.
+live carded: List<Int> = match @group {
+  :waiting => @viewings.map(viewing => viewing.family)
+  :road => @road
+  :vacant => []
+  :settled => game.village.homes.map(home => home.family)
+}
+
+task follow_cards {
+  restart on @carded
+
+  obstacles.forget_all_but(@carded)
+}
 
 // The finale mustn't be missed because another tab was open.
 task show_finale {
@@ -59,7 +72,7 @@ pub view Cards() {
 view Waiting() {
   for viewing in @viewings {
     family = game.village.families()[viewing.family]
-    <FamilyCard family={family} house={viewing.house}>
+    <FamilyCard place={viewing.family} house={viewing.house}>
       <p class="verdict" class.glad={viewing.moves_in}>{verdict(family, viewing)}</p>
     </FamilyCard>
   }
@@ -76,13 +89,13 @@ view Waiting() {
 
 // No house is judged for these, since they choose nothing until they're waiting.
 view Road() {
-  for place, family in @road key family {
-    <FamilyCard family={game.village.families()[family]} house={none}>
+  for turn, family in @road key family {
+    <FamilyCard place={family} house={none}>
       <p class="verdict">
-        if place == 0 {
+        if turn == 0 {
           "Next to arrive."
         } else {
-          "After the {game.village.families()[@road[place - 1]].name}s."
+          "After the {game.village.families()[@road[turn - 1]].name}s."
         }
       </p>
     </FamilyCard>
@@ -94,10 +107,7 @@ view Road() {
 
 view Settled() {
   for home in game.village.homes key home.family {
-    <FamilyCard
-      family={game.village.families()[home.family]}
-      house={survey(game.village.works, home.plot)}
-    >
+    <FamilyCard place={home.family} house={survey(game.village.works, home.plot)}>
       <p class="verdict">"At home in {address(home.plot)}."</p>
     </FamilyCard>
   }
@@ -127,20 +137,39 @@ view Vacant() {
   }
 }
 
-view FamilyCard(family: Family, house: House?, children: view()) {
+// `place` is a position in the valley's list of families.
+view FamilyCard(place: Int, house: House?, children: view()) {
+  family = game.village.families()[place]
+
   <article class="tile">
     <h2>"The {family.name}s" <small>{family.trade}</small></h2>
     <ul>
       for at, wish in family.wishes key at {
-        <WishLine wish={wish} is_met={house is some(it) and wish.is_met_by(it)}/>
+        <WishLine
+          subject={Subject { family: place, wish }}
+          is_met={house is some(it) and wish.is_met_by(it)}
+        />
       }
     </ul>
     children()
   </article>
 }
 
-view WishLine(wish: Wish, is_met: Bool) {
-  <li class="wish" class.met={is_met} tabindex="0" data-tip={advice_on(wish)} data-tip-side="left">
+view WishLine(subject: Subject, is_met: Bool) {
+  wish = subject.wish
+
+  <li
+    class="wish"
+    class.met={is_met}
+    tabindex="0"
+    data-tip={advice_on(wish)}
+    data-tip-side="left"
+    on.pointerenter={obstacles.point_at(subject)}
+    on.pointerleave={obstacles.point_at(none)}
+    on.focus={obstacles.focus_on(subject)}
+    on.pointerup={if event.touch { obstacles.focus_on(subject) }}
+    on.blur={obstacles.lose_focus()}
+  >
     <span role="img" aria-label={if is_met { "Met" } else { "Not met" }}>
       <Icon name={icons.heart}/>
     </span>

@@ -2,14 +2,18 @@
 import page
 import ./picture/camera { Camera }
 
-fn camera() -> Camera {
-  canvas = page.rect("#stage canvas") else panic("the canvas is always drawn")
-  Camera { width: canvas.width, height: canvas.height }
-}
-
+fn canvas() -> page.Rect { page.rect("#stage canvas") else panic("the canvas is always drawn") }
 fn stage() -> page.Rect { page.rect("#stage") else panic("the stage is always drawn") }
+fn camera() -> Camera { Camera { width: canvas().width, height: canvas().height } }
 
 pub fn center_on(column: Int) { scroll_to(camera().x_of(column) - stage().width / 2.0) }
+
+// Brings the middle one of these columns into sight, if none of them is.
+pub fn reveal_any(columns: [Int]) {
+  middle = columns.get(columns.size / 2) else return
+  west = stage().x - canvas().x
+  if not columns.any(column => 0.0 <= camera().x_of(column) - west <= stage().width) { center_on(middle) }
+}
 
 fn scroll_to(x: F64) { Window.scroll("stage", x.to_int_clamped(), 0) }
 

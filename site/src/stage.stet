@@ -1,6 +1,7 @@
 // The canvas, and the loop that paints it.
 import browser
 import ./game
+import ./obstacles
 import ./picture/camera { Camera }
 import ./picture/scene
 import ./pointer
@@ -42,6 +43,7 @@ fn frame_at(seconds: F64, darkness: F64) -> scene.Frame {
     darkness,
     lit_kilns: game.lit_kilns,
     mark: pointer.mark(),
+    obstacles: obstacles.columns,
     in_flight: if is_still { [] } else { game.in_flight },
   }
 }

@@ -1,4 +1,4 @@
-// What's drawn over the picture to show what a press would do.
+// What's drawn over the picture to show what a press would do, and what blocks a view.
 import ./buildings { draw_block }
 import ./pen { Pen }
 import ../rules/clay { fired_color }
@@ -30,6 +30,18 @@ pub fn draw(pen: Pen, works: Works, mark: Mark) {
     }
     :put_back(_) | :take_down(_, _) => draw_threads(pen, works, mark.spot)
   }
+}
+
+// A red wash over the whole column, hill and wall, with a cross above it.
+pub fn draw_obstacle(pen: Pen, works: Works, column: Int) {
+  top = F64(works.valley.surface(column) + works.walls[column].size)
+  pen.at(F64(column), 0.0, () => {
+    pen.fade("rgb(200 30 20 / 0.55)", "rgb(200 30 20 / 0.2)", 0.06, 0.0, 0.88, top)
+    pen.frame(chalk, 0.04, 0.08, 0.02, 0.84, top - 0.04)
+    pen.dot(chalk, 0.5, top + 0.45, 0.36)
+    pen.dot("#c81e14", 0.5, top + 0.45, 0.31)
+    for slant in [-0.13, 0.13] { pen.line(chalk, 0.07, [(0.5 - slant, top + 0.32), (0.5 + slant, top + 0.58)]) }
+  })
 }
 
 fn outline(pen: Pen, spot: Spot, color: Str) {

@@ -48,6 +48,7 @@ pub data Frame {
   darkness: F64 = 0.0,
   lit_kilns: List<Firing> = [],
   mark: Mark? = none,
+  obstacles: List<Int> = [],
   in_flight: List<Toss> = [],
 }
 
@@ -69,6 +70,7 @@ fn draw_world(pen: Pen, sheet: HTMLCanvasElement, camera: Camera, village: Villa
   for toss in frame.in_flight { tosses.draw(pen, village.works, toss) }
   sky.draw_behind(pen, camera, frame.darkness, frame.seconds)
   if frame.darkness > 0.0 { draw_lights(pen, village, frame) }
+  for column in frame.obstacles { marks.draw_obstacle(pen, village.works, column) }
   if frame.mark is some(mark) { marks.draw(pen, village.works, mark) }
 }
 

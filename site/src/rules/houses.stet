@@ -138,6 +138,33 @@ fn can_see(works: Works, plot: Span, roof: Int, sight: Sight) -> Bool {
   }
 }
 
+// The columns that block a house's view of the mountains or the sea. Other sights have none.
+pub fn in_the_way(works: Works, plot: Span, sight: Sight) -> List<Int> {
+  require 0 <= plot.from < plot.to <= column_count
+  claim if rulebook.is_built(works, plot) {
+    every column: Int { result.has(column) == rulebook.blocks_view(works, plot, sight, column) }
+  }
+
+  // A view that's met has nothing marked, and one that isn't always has something.
+  claim if rulebook.is_built(works, plot) and sight is :mountains | :sea {
+    result.is_empty() == rulebook.has_view(works, plot, sight)
+  }
+
+  side = match sight {
+    :mountains => Span { from: 0, to: plot.from }
+    :sea => Span { from: plot.to, to: column_count }
+    :pond | :lane => return []
+  }
+
+  roof = works.valley.surface(plot.from) + storeys_of(works, plot)
+  var columns = List<Int>()
+  for column in side.from..side.to {
+    if not is_lower(works, Span { from: column, to: column + 1 }, roof) { columns.push(column) }
+  }
+
+  columns
+}
+
 fn overlooks(works: Works, plot: Span, roof: Int, hollow: Span) -> Bool {
   require 0 <= plot.from < plot.to <= column_count, 0 <= hollow.from < hollow.to <= column_count
   claim if is_roof(works, plot, roof) and rulebook.is_in_valley(hollow) {

@@ -159,6 +159,15 @@ pub spec fn has_view(works: Works, plot: Span, sight: Sight) -> Bool {
   }
 }
 
+// Whether a column lies between a house and the mountains or the sea, and is as high as the house.
+pub spec fn blocks_view(works: Works, plot: Span, sight: Sight, column: Int) -> Bool {
+  require is_in_valley(plot)
+
+  is_between = (sight == :mountains and 0 <= column < plot.from)
+    or (sight == :sea and plot.to <= column < column_count)
+  is_between and every own in plot.from..plot.to { skyline(works, own) <= skyline(works, column) }
+}
+
 pub spec fn has_cellar(works: Works, plot: Span) -> Bool {
   opaque
 

@@ -1,0 +1,102 @@
+import test_tabs { BrowserTab, css, wait }
+import ./helpers { is_in_sight, open_game, pixel_of, save_elsewhere }
+import ./rules/valley { Valley }
+
+with test_tabs
+
+const mountains = css(".wish", text: "A mountain view")
+const sea = css(".wish", text: "A sea view")
+
+// The columns whose red wash shows at the bedrock, where nothing else changes.
+fn marked(tab: BrowserTab, plain: [Int]) -> List<Int> {
+  now = greens(tab)
+  List.filled_by(26, column => column).filter(column => now[column] != plain[column])
+}
+
+fn greens(tab: BrowserTab) -> List<Int> {
+  wait(1s)
+  ((west, y), (east, _)) = (pixel_of(tab, 0.5, 0.5), pixel_of(tab, 1.5, 0.5))
+  List.filled_by(26, column => tab.color_at(css("canvas"), west + (east - west) * F64(column), y).g)
+}
+
+// Day 2, with the first four columns' grass fired and built as No. 21.
+fn with_orange_house() -> Village {
+  var village = Village(:combe)
+  for column in 0..4 { village.play(:dig(Valley.combe.turf(column), :open)) }
+  village.end_day()
+  for column in [20, 21, 20, 21] { village.play(:lay(column, :orange)) }
+
+  village
+}
+
+const first_eight: List<Int> = [0, 1, 2, 3, 4, 5, 6, 7]
+
+test "pointing at an unmet view marks just the columns in its way, dug or not" {
+  set_time_limit(120s)
+  tab = open_game()
+  plain = greens(tab)
+  tab.hover(sea)
+  expect marked(tab, plain).is_empty()
+  save_elsewhere(tab, with_orange_house())
+  tab.hover(mountains)
+  expect marked(tab, plain) == first_eight
+  for elsewhere in [sea, css(".wish", text: "A cellar"), css("h1")] {
+    tab.hover(mountains)
+    tab.hover(elsewhere)
+    expect marked(tab, plain).is_empty()
+  }
+}
+
+test "tabbing to a view marks them too, and the latest of the mouse and the keys decides" {
+  set_time_limit(120s)
+  tab = open_game()
+  plain = greens(tab)
+  save_elsewhere(tab, with_orange_house())
+  tab.hover(sea)
+  tab.press_in(css(".wish", text: "Walls at least half black"), "tab")
+  expect marked(tab, plain) == first_eight
+  tab.hover(css("h1"))
+  tab.hover(sea)
+  expect marked(tab, plain).is_empty()
+  tab.hover(css("h1"))
+  expect marked(tab, plain) == first_eight
+  tab.press("tab")
+  expect marked(tab, plain).is_empty()
+}
+
+test "on a phone, a tap marks them and brings them into sight" {
+  set_time_limit(120s)
+  tab = open_game()
+  tab.resize(390, 800)
+  plain = greens(tab)
+  save_elsewhere(tab, with_orange_house())
+  tab.scroll_by(css(".stage"), 1000.0, 0.0)
+  expect not is_in_sight(tab, 7)
+  tab.tap(mountains)
+  expect marked(tab, plain) == first_eight and is_in_sight(tab, 7)
+  expect tab.bounding_box(css("canvas")).y > -50.0
+}
+
+test "the marks go with the card, and a settled family's show a neighbor's wall" {
+  set_time_limit(120s)
+
+  // The Ashbys live in No. 21, and a stack as high as their house stands between it and the sea.
+  var village = Village(:combe)
+  for column in 8..13 { village.play(:dig(Valley.combe.turf(column), :open)) }
+  village.play(:dig(Valley.combe.turf(7), :open))
+  village.end_day()
+  for column in [20, 21, 20, 21] { village.play(:lay(column, :red)) }
+  village.end_day()
+  for _ in 0..2 { village.play(:lay(24, :red)) }
+  tab = open_game()
+  plain = greens(tab)
+  save_elsewhere(tab, village)
+  tab.click("Settled (1 of 6)")
+  tab.focus(sea)
+  expect marked(tab, plain) == [24]
+
+  // This puts the Ashbys back at the gate, with no house, and then in their home again.
+  save_elsewhere(tab, Village(:combe))
+  save_elsewhere(tab, village)
+  expect marked(tab, plain).is_empty()
+}
