@@ -15,10 +15,10 @@ var history = undo.History<Village>.new()
 // This stands in for a save that can't be read whole.
 var remains = salvage(Storage.get(:local, slot_name) else "")
 
-live saved =
-  storage.slot(slot_name, @remains, from_text: read_whole, on.outside_change: catch_up())
+live saved = storage.slot(slot_name, @remains, from_text: read_whole, on.outside_change: catch_up())
 
-// These have their own slot, so that they outlast a damaged save, or a tab from before there were stars.
+// These have their own slot, so that they outlast a damaged save, or a tab from before there were
+// stars.
 live best_slot = storage.slot("potters-town-bests", Bests())
 
 pub live bests = @best_slot.value
@@ -42,7 +42,11 @@ fn catch_up() {
 task look_over_saves {
   if @saved.is_unreadable { tell_of_damage() }
   if @best_slot.is_unreadable {
-    toasts.show("The saved stars couldn't be read, so each valley's are counted afresh.", kind: :error, duration: 0s)
+    toasts.show(
+      "The saved stars couldn't be read, so each valley's are counted afresh.",
+      kind: :error,
+      duration: 0s,
+    )
   }
 
   credit_saved_villages()

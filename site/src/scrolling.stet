@@ -2,7 +2,10 @@
 import page
 import ./picture/camera { Camera }
 
-fn canvas() -> page.Rect { page.rect("#stage canvas") else panic("the canvas is always drawn") }
+fn canvas() -> page.Rect {
+  page.rect("#stage canvas") else panic("the canvas is always drawn")
+}
+
 fn stage() -> page.Rect { page.rect("#stage") else panic("the stage is always drawn") }
 fn camera() -> Camera { Camera { width: canvas().width, height: canvas().height } }
 
@@ -12,7 +15,9 @@ pub fn center_on(column: Int) { scroll_to(camera().x_of(column) - stage().width 
 pub fn reveal_any(columns: [Int]) {
   middle = columns.get(columns.size / 2) else return
   west = stage().x - canvas().x
-  if not columns.any(column => 0.0 <= camera().x_of(column) - west <= stage().width) { center_on(middle) }
+  if not columns.any(column => 0.0 <= camera().x_of(column) - west <= stage().width) {
+    center_on(middle)
+  }
 }
 
 fn scroll_to(x: F64) { Window.scroll("stage", x.to_int_clamped(), 0) }

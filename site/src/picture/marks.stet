@@ -40,7 +40,9 @@ pub fn draw_obstacle(pen: Pen, works: Works, column: Int) {
     pen.frame(chalk, 0.04, 0.08, 0.02, 0.84, top - 0.04)
     pen.dot(chalk, 0.5, top + 0.45, 0.36)
     pen.dot("#c81e14", 0.5, top + 0.45, 0.31)
-    for slant in [-0.13, 0.13] { pen.line(chalk, 0.07, [(0.5 - slant, top + 0.32), (0.5 + slant, top + 0.58)]) }
+    for slant in [-0.13, 0.13] {
+      pen.line(chalk, 0.07, [(0.5 - slant, top + 0.32), (0.5 + slant, top + 0.58)])
+    }
   })
 }
 

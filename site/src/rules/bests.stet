@@ -33,7 +33,9 @@ pub fn Bests.is_beaten_by(self, village: Village) -> Bool {
 pub fn Bests.credit(edit self, village: Village) {
   spec place = village.works.valley
   claim @best_in(place) == max((old self).best_in(place), rulebook.stars(village))
-  claim every other: Valley { other == place or @best_in(other) == (old self).best_in(other) }
+  claim every other: Valley {
+    other == place or @best_in(other) == (old self).best_in(other)
+  }
 
   if @is_beaten_by(village) { @stars[village.works.valley] = stars_of(village) }
 }

@@ -142,7 +142,9 @@ fn can_see(works: Works, plot: Span, roof: Int, sight: Sight) -> Bool {
 pub fn in_the_way(works: Works, plot: Span, sight: Sight) -> List<Int> {
   require 0 <= plot.from < plot.to <= column_count
   claim if rulebook.is_built(works, plot) {
-    every column: Int { result.has(column) == rulebook.blocks_view(works, plot, sight, column) }
+    every column: Int {
+      result.has(column) == rulebook.blocks_view(works, plot, sight, column)
+    }
   }
 
   // A view that's met has nothing marked, and one that isn't always has something.
