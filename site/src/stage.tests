@@ -62,6 +62,18 @@ test "water fills a hole up to the waterline" {
   expect shows(tab, 17.5, 3.5, (54, 130, 153)) and shows(tab, 17.8, 4.45, (120, 103, 89))
 }
 
+test "a lane is open to the sky, with nothing across its top" {
+  set_time_limit(120s)
+  tab = open_game()
+  drag(tab, [(9, 5), (11, 5)])
+  downs = (173, 194, 140)
+  for y in [5.7, 5.85, 6.0] { expect shows(tab, 10.5, y, downs) }
+
+  // Two blocks make only a pit, which shows its far wall.
+  click(tab, 9, 5)
+  expect shows(tab, 10.5, 5.4, (100, 58, 45))
+}
+
 test "a finger digs by tapping, and not if it slides or is interrupted" {
   tab = open_game()
   (x, y) = pixel_of(tab, 5.5, 6.5)

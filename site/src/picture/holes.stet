@@ -11,14 +11,20 @@ const timber = "#7a5433"
 // The far bank of an open pit is drawn this much lower than the grass, so that it looks open.
 const bank_drop = 0.3
 
-// The skyline of the land, with a notch at each pit, and room for the blades of grass elsewhere.
+// The skyline of the land, with a notch at each pit, and room for the blades of grass elsewhere. A
+// lane is cut right through, so that the daylight shows down to its cobbles.
 pub fn land_outline(camera: Camera, works: Works) -> List<Point> {
   var outline: List<Point> = [
     (camera.left(), -1.0), (camera.left(), camera.top()), (0.0, camera.top()),
   ]
+  lanes = hollows.lanes(works)
   for column in 0..column_count {
-    top = F64(works.valley.surface(column))
-      + (if works.has_turf(column) { 0.5 } else { -bank_drop })
+    top = if lanes.any(lane => lane.has(column)) {
+      F64(floor(works, column))
+    } else {
+      F64(works.valley.surface(column)) + (if works.has_turf(column) { 0.5 } else { -bank_drop })
+    }
+
     outline.extend([(F64(column), top), (F64(column + 1), top)])
   }
 
@@ -113,12 +119,8 @@ fn draw_well(pen: Pen, surface: F64) {
 
 fn draw_lane(pen: Pen, works: Works, lane: Span) {
   for column in lane.from..lane.to {
-    pen.at(
-      F64(column),
-      F64(works.valley.surface(column)) - bank_drop,
-      () => draw_hedge(pen, column),
-    )
     pen.at(F64(column), F64(floor(works, column)), () => {
+      draw_verge(pen, column, F64(works.valley.surface(column) - floor(works, column)))
       for stone in 0..4 {
         color = "hsl(36 22% {62.0 + 16.0 * scatter(column, stone)}%)"
         pen.box(color, F64(stone) / 4.0 + 0.01, -0.04, 0.23, 0.13, radius: 0.05)
@@ -133,16 +135,16 @@ fn draw_lane(pen: Pen, works: Works, lane: Span) {
   })
 }
 
-// A hedge tops the lane's far bank, and is hung with bunting.
-fn draw_hedge(pen: Pen, column: Int) {
-  for third, flag in ["#f2c94c", "#f7efe0", "#e8735a"] {
-    x = (F64(third) + 0.5) / 3.0
-    pen.dot("#56803f", x, 0.14, 0.19 + 0.07 * scatter(column, third))
-    y = if third == 1 { 0.2 } else { 0.25 }
-    pen.shape(flag, [(x - 0.09, y), (x + 0.09, y), (x, y - 0.17)])
+// The lane's far bank is a sunny slope that fades into the downs. Its hedge grows at the foot,
+// since anything along the top would look like a roof.
+fn draw_verge(pen: Pen, column: Int, depth: F64) {
+  pen.fade("rgb(214 222 160 / 0)", "rgb(214 222 160 / 0.95)", 0.0, 0.0, 1.0, depth)
+  for third, flower in ["#f2c94c", "#f7efe0", "#e8735a"] {
+    x = 0.2 + 0.3 * F64(third)
+    size = 0.13 + 0.07 * scatter(column, third)
+    pen.dot("#6f9a48", x, size + 0.02, size)
+    pen.dot(flower, x + 0.03, 1.5 * size, 0.04)
   }
-
-  pen.line("#e6d3a8", 0.02, [(0.0, 0.29), (0.3, 0.21), (0.7, 0.21), (1.0, 0.29)])
 }
 
 fn draw_cellar(pen: Pen, cellar: Cellar) {
