@@ -28,6 +28,11 @@ pub fn blocks_dug(works: Works) -> Int {
 pub fn stars_of(village: Village) -> Stars {
   claim result == rulebook.stars(village)
 
+  // No star is given while anyone is at the gate or on the road, nor a third beside figures that
+  // are over par.
+  claim result == 0 or (village.waiting().is_empty() and village.on_the_road().is_empty())
+  claim result < 3 or blocks_dug(village.works) <= par_of(village.works.valley)
+
   if not village.is_complete() { return 0 }
   if not meets_every_wish(village) { return 1 }
   if blocks_dug(village.works) > par_of(village.works.valley) { 2 } else { 3 }
