@@ -3,6 +3,7 @@ import ./helpers {
   build, click, drag, end_day, guide, open_game, open_with_blocks, remark, save_elsewhere, shows,
 }
 import ./rules/solutions { solved }
+import ./rules/village { Village }
 
 with test_tabs
 
@@ -119,6 +120,20 @@ test "a family on the road passes no judgment on a house, and the road ends up e
   save_elsewhere(tab, solved(:combe))
   tab.click("Road (0)")
   expect tab.is_visible("The road is empty. Every family has arrived.")
+}
+
+test "the cards follow a change to a valley with fewer families" {
+  set_time_limit(120s)
+  tab = open_game()
+  tab.type("Valley", "Valley 100")
+  tab.click("Road (7)")
+  tab.hover(css("article:last-child .wish:last-child"))
+  tab.type("Valley", "Valley 1")
+  expect names(tab) == Village(:numbered(1)).families()[1..].map(family => "{family.name}s")
+  save_elsewhere(tab, solved(:numbered(100)))
+  tab.click("Settled (8 of 8)")
+  save_elsewhere(tab, Village(:numbered(1)))
+  expect names(tab).is_empty() and tab.is_visible("Settled (0 of 5)")
 }
 
 test "the kilns and the wishes say how each color is made" {
