@@ -70,7 +70,11 @@ pub fn mark_step() { @history.record(@village) }
 // A tab that has missed another's saves drops this change, and shows their village instead.
 pub fn keep(changed: Village) {
   shown = copy @village
-  if @saved.change(it => it.keep(shown, changed)) { credit(changed) } else { @history.clear() }
+  if not @saved.change(it => it.keep(shown, changed)) { return @history.clear() }
+  credit(changed)
+
+  // A tab from before there were numbered valleys would drop this village from the main save.
+  if changed.works.valley is :numbered(_) { _ = shelf.put(changed) }
 }
 
 pub fn go_back() {

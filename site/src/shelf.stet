@@ -1,4 +1,4 @@
-// The villages of the numbered valleys that aren't open. Each has a key of its own in the browser,
+// The villages of the numbered valleys. Each has a key of its own in the browser,
 // so that a move costs the same however many there are.
 import json
 import ./rules/saved { Saved, read_whole }

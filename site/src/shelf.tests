@@ -77,6 +77,15 @@ test "a tab that slept while its valley was dug and shelved doesn't save over it
   expect tab.texts(css(".stars")) == ["★★★"]
 }
 
+test "the open village outlasts a tab that knows only the named valleys" {
+  set_time_limit(120s)
+  tab = open_game()
+  tab.type("Valley", "Valley 1")
+  dig(tab, 1, 3)
+  tab.store(:local, "potters-town", `{"valley":"saddle","villages":[]}`)
+  expect par(tab) == "0 dug, par 35" and dug_in(tab, "Valley 1") == 1
+}
+
 test "a village that can't be shelved is kept until it can" {
   set_time_limit(120s)
   tab = open_game()
@@ -104,7 +113,7 @@ test "a damaged village on the shelf is reported once, and set aside" {
   expect tab.count(css(".toast")) == 0
 }
 
-test "with a village in every valley, a move writes no more than four" {
+test "with a village in every valley, the main save has no more than four" {
   set_time_limit(120s)
   tab = open_game()
   tab.store(:local, "potters-town", json.encode(Saved { villages: valleys.map(solved) }))
