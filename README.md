@@ -18,6 +18,9 @@ It's written in Stet, whose pages are experimental. This one has been tried only
 3. Pick a fired color, and click above the grass to stack a house, at least two wide and two high.
 4. End the day again, and the waiting families choose.
 
+"Road" shows what every family still to come will wish for, so a valley can be planned from the first
+morning. Meet every wish without digging more than the par, and it has three stars.
+
 Point at a wish to see how to meet it, or at a block in a wall to see the hole that it left. "How to
 play" has the rest, and the keys. The browser keeps a village for each valley. Undo goes back as far
 as the last reload, change of valley or move in another tab. A tab that has slept through another's
@@ -57,8 +60,10 @@ starts it afresh. Notices appear below the toolbar and the guide.
 - A valley's best is the most stars that any village there has had, including one that was saved
   before there were stars. It never falls, and the picker shows it.
 - Pointing at an unmet mountain or sea view, tapping it or tabbing to it marks the columns that block
-  it, if the family's card is judged by a house.
-- On a phone, a valley opens at its first column, and the kiln yard is a scroll to the left.
+  it, if the family's card is judged by a house. If none of them is in sight, a tap or a tab scrolls
+  to them.
+- In a window under 576 pixels wide, a valley opens at its first column, and the kiln yard is a scroll
+  to the left.
 
 ## The rules that it keeps
 
@@ -84,6 +89,15 @@ starts it afresh. Notices appear below the toolbar and the guide.
   its home less than two blocks wide and two high.
 - Only a night brings a family in.
 - A village is finished exactly when every family has a home.
+- The road has exactly the families with no home who aren't waiting, in order of arrival.
+- The blocks dug are those in the kilns and in walls, and par is five for each family. A village's
+  stars are exactly as the rule above gives them, with each wish judged from the blocks themselves.
+- Crediting a village raises its own valley's best to its stars, if that's more, and changes no other
+  best. No operation on the bests lowers one. That the page credits every village that it keeps, and
+  no other, and that the browser keeps the bests, is only tested.
+- The columns that are found in the way of a mountain or sea view are exactly those on that side that
+  are as high as the house, and there are none exactly when the view is met. Which house is asked
+  about, and the marks on the picture, are only tested.
 - The guide's advice is the warning about grass exactly when no layout of houses on the free, level
   grass could hold everyone who has no home. Grass that's dug but not yet fired counts as gone.
 - While there's grass enough, the advice is a warning about a color exactly when a family with no
@@ -97,7 +111,8 @@ starts it afresh. Notices appear below the toolbar and the guide.
 - A move that's allowed shifts the block that was asked for, to the place that was asked for. It
   fires nothing, and leaves the day alone.
 - Saving a village replaces only the one that it was made from, and is refused exactly when that's
-  no longer the one that's saved. That the page saves this way is only tested.
+  no longer the one that's saved, or is in a numbered valley that's no longer open. That the page
+  saves this way, and moves villages to and from the shelf without loss, is only tested.
 - No village that's read from a save has a day over 1,000,000,000, and that limit turns away no
   other save. That the page reads this way is only tested.
 
@@ -120,7 +135,10 @@ A saved village is checked as it's read, and set aside if its blocks don't add u
 is too full, a wall has no footing, a home is shared, too small or not level, or its day is under 1
 or over 1,000,000,000. The check can't tell whether fair play led to it. The player is told, the other
 valleys keep their villages, and the next save copies the damaged text to the browser's key
-"potters-town.unread".
+"potters-town.unread". A shelved village is checked when its valley is opened, and copied to its own
+key with ".unread" added. If the open one is damaged in the main save alone, its shelved copy comes back
+on a later visit, unless a move has been made since. Bests that can't be read are all set aside,
+and each valley's is counted afresh from its village, at once or when it's next opened.
 
 ### Only tested
 
@@ -128,7 +146,12 @@ valleys keep their villages, and the next save copies the damaged text to the br
 - Which house is named on the card of a family that won't move in.
 - What the warning about a color says, and that putting the clay back ends it.
 - That the sound villages in a damaged save are kept.
-- That every wish can be met. A test plays each valley to a perfect end.
+- That three stars can be won. A test plays all 103 valleys to three stars, by ordinary moves from a
+  new village.
+- All that's said above of the numbered valleys' land and families, which is checked for all hundred.
+  A fingerprint of them fails if any changes.
+- That a save from before there were stars opens as it was left, and counts toward the bests.
+- That a phone opens with twelve columns in sight, and that the figures fit from 320 pixels up.
 - The page: its figures and cards, the mouse, touch and keys, Undo, saving, and two tabs at once.
 - That a notice clears the toolbar, at widths from 320 to 1400.
 - Sample pixels of the picture, including each clay in the ground and each color in a wall. Bricks
@@ -138,10 +161,18 @@ valleys keep their villages, and the next save copies the damaged text to the br
 
 - site/src/rules has the game, with no vars or views. Begin with works.stet and village.stet. To
   change a rule, change it both in the code and in rulebook.stet or turns.stet.
+  - puzzles.stet draws the numbered valleys as the page is built, from land.stet, layout.stet and
+    names.stet. Saved villages stand on that land, so what a number draws must never change. The
+    compiler notes that this is slow to work out, which costs a build a few seconds.
 - site/src/picture paints the canvas, from scene.stet down.
-- site/src has the state (game, saves and pointer), the words and the views.
+- site/src has the state (game, saves, pointer and obstacles), the words and the views.
+  - The browser's key "potters-town" has the named valleys' villages and the open one. Each numbered
+    valley's is shelved under a key such as "potters-town/Valley 26", so a move costs the same however
+    many there are. The bests are in "potters-town-bests".
 
 The page uses Stet's look, icons, dialog, toasts, tabs, tooltips, shortcuts, extra/undo and
 extra/gestures. It leaves out two parts that might seem to fit. In extra/zoomable a drag pans, but
 here a drag digs, so a narrow screen scrolls the valley instead. And a kiln's row of colors is the
-label of one button, not a table for extra/data_table to sort or search.
+label of one button, not a table for extra/data_table to sort or search. The valley picker stays the
+browser's own select, and not a combobox, since it's a list to browse for stars, and typing "Valley 12"
+already finds one.
