@@ -57,6 +57,8 @@ const too_little_grass = "Too little level grass is left to house everyone. Put 
 const running_out = "There's too little "
 
 fn color_warning(village: Village, short: Shortage) -> Text {
+  claim result != too_little_grass and result.starts_with(running_out)
+
   lack = "{running_out}{short.color.name} left for the {village.families()[short.family].name}s"
   if short.ends_if_put_back {
     "{lack}. Put back the unfired clay that could make it."
@@ -97,7 +99,20 @@ pub fn guidance(village: Village) -> Text? {
 }
 
 fn first_errand(family: Family) -> Text? {
+  claim if result is some(errand) {
+    errand != too_little_grass and not errand.starts_with(running_out)
+  }
+
   :walls(color) = family.wishes[0] else return none
   (layer, kiln) = recipe(color)
-  "The {family.name}s want {color.name} walls. Click four blocks of {layer.label}, for the {kiln.label}."
+  advice = "The {family.name}s want {color.name} walls. Click four blocks of {layer.label}, for the {kiln.label}."
+
+  // Whatever the family is called, this parts from "There's" at the fourth letter.
+  proof starts_otherwise(advice, running_out, 3)
+  advice
+}
+
+proof fn starts_otherwise(text: [u8], start: [u8], at: Int) {
+  require 0 <= at < text.size, at < start.size, text[at] != start[at]
+  claim not text.starts_with(start)
 }
