@@ -58,7 +58,7 @@ pub view Cards() {
         }
       }
     </tabs.Tabs>
-    <tabs.Panel id="people" class="cards cards-{@group.name}">
+    <tabs.Panel id="people" key={@group} class="cards cards-{@group.name}">
       match @group {
         :waiting => <Waiting/>
         :road => <Road/>

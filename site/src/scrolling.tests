@@ -1,5 +1,5 @@
 import test_tabs { BrowserTab, css }
-import ./helpers { is_in_sight, open_game, save_elsewhere, visit }
+import ./helpers { end_day, is_in_sight, open_game, save_elsewhere, visit }
 import ./rules/solutions { solved }
 
 with test_tabs
@@ -35,6 +35,15 @@ test "on a phone, a valley opens with its first twelve columns and its figures i
   tab.tap("Road (4)")
   tab.focus(css("article:last-child .wish:last-child"))
   expect is_in_window(tab, "article:last-child .wish:last-child", 390.0, 800.0)
+}
+
+test "the road opens at its first family, however far the other cards were scrolled" {
+  set_time_limit(120s)
+  tab = open_game()
+  tab.resize(390, 800)
+  end_day(tab)
+  tab.click("See their wishes")
+  expect tab.bounding_box(css("article:first-child")).x >= 0.0
 }
 
 test "turning a phone upright skips the yard, but a change of height leaves the scroll alone" {
