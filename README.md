@@ -62,6 +62,18 @@ starts it afresh. Notices appear below the toolbar and the guide.
 - Pointing at an unmet mountain or sea view, tapping it or tabbing to it marks the columns that block
   it, if the family's card is judged by a house. If none of them is in sight, a tap or a tab scrolls
   to them.
+- "Move west" and "Move east" on an empty house's card take it to the nearest place that way where it
+  can stand, past any pits, steps and other buildings.
+  - It can stand on level grass that has no blocks on it but its own.
+  - It must stay the same house, so it passes over a place where it would join another empty house, or
+    a loose stack two or more high. It can stand right beside a family's home, a single block, or a
+    wall on another level.
+  - Its stacks keep their order, and each block its place. The ground, the kilns and the day don't
+    change, so a cellar stays behind. It can block a neighbor's view, as if it had been built there.
+  - A press that moves it is one step for Undo. One that's refused, as any is at night, changes nothing,
+    and the line under the picture says why.
+  - The cards stay in order from west to east, and the keyboard's focus goes with the house.
+- A wish's tip appears above the cards, so that it covers no family's wishes.
 - In a window under 576 pixels wide, a valley opens at its first column, and the kiln yard is a scroll
   to the left.
 
