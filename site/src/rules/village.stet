@@ -5,6 +5,7 @@ import json { Json }
 import ./clay { Color, Firing }
 import ./families { Family, bound_for }
 import ./houses { House, is_standing, lowest_house, survey, vacant_plots }
+import ./moving { Way, nearest_shift }
 import ./room { spare_plots }
 import ./rulebook
 import ./span { Span }
@@ -82,6 +83,14 @@ pub fn Village.play(edit self, move: Move) {
       @works.take_down(column, height)
     }
   }
+}
+
+// Takes the empty house on this plot to the nearest place that way where it can stand.
+pub fn Village.move_house(edit self, plot: Span, way: Way) {
+  taken = @homes.map(home => home.plot)
+  if not vacant_plots(@works, taken).has(plot) { fail Refusal.no_empty_house }
+  shift = nearest_shift(@works, taken, plot, way)
+  @works.carry(plot, shift)
 }
 
 pub fn Village.families(self) -> [Family] { bound_for(@works.valley) }

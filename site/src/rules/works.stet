@@ -3,7 +3,9 @@ must only panic explicitly
 
 import json { Json }
 import ./clay { Color, Firing, Layer, fired_color }
+import ./moving { Way }
 import ./rulebook
+import ./span { Span }
 import ./valley { Column, Spot, Valley, column_count }
 
 pub const kiln_capacity = 12
@@ -30,6 +32,10 @@ pub type Refusal =
   | too_tall
   | no_wall
   | someones_home
+  | no_empty_house
+  | valley_ends(Way)
+  | no_level_grass(Way)
+  | walls_in_the_way(Way)
 
 // A block that's `raw` or `fired` is in the kiln that its firing names. `walls` has a stack for
 // each column, from the grass up.
@@ -200,4 +206,16 @@ pub fn Works.take_down(edit self, column: Column, height: Int) {
   block = @walls[column].get(height) else fail Refusal.no_wall
   if @load(block.firing) >= kiln_capacity { fail Refusal.kiln_full(block.firing) }
   @fired.push(@walls[column].remove(height))
+}
+
+// Moves the stacks on a plot `shift` columns east, onto grass that has no other blocks on it.
+pub fn Works.carry(edit self, plot: Span, shift: Int) {
+  require 0 <= plot.from < plot.to <= column_count
+  require -plot.from <= shift <= column_count - plot.to, shift != 0
+
+  // The leading stack goes first, so that each one's place has been cleared for it.
+  for done in 0..plot.width() {
+    column = if shift < 0 { plot.from + done } else { plot.to - 1 - done }
+    @walls.swap(column, column + shift)
+  }
 }
