@@ -74,6 +74,7 @@ test "the help explains the wishes, and keeps its keys from the game" {
   expect tab.has_text(css("dialog"), "A lane view. Dig a dry, open trench 3 long")
   expect tab.has_text(css("dialog"), "Par. It's 5 blocks for each family.")
   expect tab.has_text(css("dialog"), "three if the blocks dug are also at most par")
+  expect tab.has_text(css("dialog"), "“Move west” and “Move east” take a whole house")
   tab.press("f")
   wait(3s)
   tab.click("Back to the clay")

@@ -11,6 +11,11 @@ h2 small { font-size: 12px; font-style: italic; font-weight: 400; }
 ul { margin: 0; padding: 0; list-style: none; }
 li { display: flex; align-items: center; gap: 0.35rem; margin: 0; line-height: 1.4; }
 
+/* A house's list takes more columns, and scrolls if it must, so that its buttons are always in sight. */
+.cards-vacant ul { display: flex; flex-flow: column wrap; column-gap: 0.8rem; overflow: auto; }
+.moves { display: flex; gap: 0.4rem; margin-top: auto; padding-top: 0.3rem; }
+.moves button { flex: 1; scroll-margin-inline: 0.8rem; }
+
 .wish { cursor: help; }
 .wish [role="img"] { display: flex; color: #8a7660; }
 .met [role="img"] :global(svg) { fill: currentColor; color: #c8372d; }

@@ -5,8 +5,12 @@ import widgets/tabs
 import ./finale { Finale }
 import ./game
 import ./obstacles { Subject }
+import ./pointer
 import ./rules/clay { Color }
 import ./rules/houses { House, survey }
+import ./rules/moving { Way }
+import ./rules/span { Span }
+import ./rules/valley { Spot }
 import ./rules/village { most_waiting }
 import ./swatches { Brick }
 import ./wish_words { address, advice_on, label_of, verdict }
@@ -116,8 +120,11 @@ view Settled() {
   }
 }
 
+// A house is known by where its first block was dug, which stays the same as it's moved.
+fn cornerstone(house: House) -> Spot { game.village.works.walls[house.plot.from][0].origin }
+
 view Vacant() {
-  for house in @vacant key house.plot.from {
+  for house in @vacant key cornerstone(house) {
     <article class="tile">
       <h2>{address(house.plot)} <small>"{house.storeys} storeys"</small></h2>
       <ul>
@@ -128,6 +135,7 @@ view Vacant() {
         for sight in house.sights { <li>{label_of(:view_of(sight))}</li> }
         if house.has_cellar { <li>{label_of(:cellar)}</li> }
       </ul>
+      <MoveButtons house={house}/>
     </article>
   }
   if @vacant.is_empty() {
@@ -135,6 +143,26 @@ view Vacant() {
       "There are none. A house is at least two blocks wide and two high, on level grass."
     </p>
   }
+}
+
+view MoveButtons(house: House) {
+  <div class="moves" role="group" aria-label={address(house.plot)}>
+    for way in Way.all {
+      id: HtmlName = "move-{cornerstone(house).column}-{cornerstone(house).level}-{way.name}"
+      <button id={id} class="small" on.click={press_move(id, house.plot, way)}>
+        "Move {way.name}"
+      </button>
+    }
+  </div>
+}
+
+fn press_move(button_id: Str, plot: Span, way: Way) {
+  // What a mouse on the picture is pointing at would hide the reason for a refusal.
+  pointer.leave()
+  game.move_house(plot, way)
+
+  // A house that passes another changes places with its card, which may be out of sight.
+  Window.scroll_into_view(button_id)
 }
 
 // `place` is a position in the valley's list of families.

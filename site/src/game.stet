@@ -3,6 +3,8 @@ import widgets/toasts
 import ./picture/tosses { Toss, seconds_in_air, toss_for }
 import ./rules/aim { Choices }
 import ./rules/clay { Color, Firing }
+import ./rules/moving { Way }
+import ./rules/span { Span }
 import ./rules/valley { Valley }
 import ./rules/village { Home, Move, Village }
 import ./saves
@@ -65,6 +67,22 @@ pub fn play(move: Move) {
   saves.keep(next)
 }
 
+pub fn move_house(plot: Span, way: Way) {
+  if @is_night {
+    @complaint = words.not_at_night
+    return
+  }
+
+  var next = copy @village
+  next.move_house(plot, way) catch why {
+    @complaint = words.refusal(why)
+    return
+  }
+
+  @complaint = none
+  step_to(next)
+}
+
 // Nothing can be dug or built until it's morning again.
 pub action end_day() {
   skip if running
@@ -73,6 +91,7 @@ pub action end_day() {
   @lit_kilns = Firing.all.filter(each => @village.works.raw.any(block => block.firing == each))
   dusk = (saves.valley, @village.day)
   await sleep(night_length)
+  @complaint = none
 
   // Another tab may have gone to a different valley or day, which nobody has asked to end.
   if (saves.valley, @village.day) != dusk { return }

@@ -27,6 +27,12 @@ pub view Help(on.close) {
           "side on one level, each from 2 to {tallest_wall} high. Click a block to take it down."
         </li>
         <li>
+          <b>"Move. "</b>
+          "Under “Empty houses”, “Move west” and “Move east” take a whole house to the nearest "
+          "level grass that way, past pits, steps and any walls that it would land on or join. It "
+          "costs no clay and no time, but a cellar stays behind."
+        </li>
+        <li>
           <b>"Welcome. "</b>
           "Each night, the waiting families take turns to choose the empty house that meets the "
           "most of their wishes, if that's more than half. They stay for good, so mind their views."

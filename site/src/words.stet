@@ -56,6 +56,8 @@ pub fn refusal(why: Refusal) -> Remark {
   Remark { text, is_refusal: true }
 }
 
+pub const not_at_night = Remark { text: "No house can be moved until morning.", is_refusal: true }
+
 const too_little_grass = "Too little level grass is left to house everyone. Put back any that isn't fired, undo, or start over."
 
 const running_out = "There's too little "

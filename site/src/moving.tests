@@ -1,0 +1,240 @@
+import test_tabs { BrowserTab, css, wait }
+import ./helpers {
+  black, red, click, drag, end_day, open_game, par, point, remark, save_elsewhere, shows, tally,
+}
+import ./rules/clay { Color, Firing }
+import ./rules/saved { read_whole }
+import ./rules/valley { Valley }
+import ./rules/village { Village }
+
+with test_tabs
+
+// Columns count from 0 here, so the house on columns 20 and 21 is No. 21.
+
+fn dig_turf(edit village: Village, from: Int, to: Int, kiln: Firing) {
+  for column in from..to { village.play(:dig(Valley.combe.turf(column), kiln)) }
+}
+
+fn build_house(edit village: Village, west: Int) {
+  for at in 0..4 {
+    village.play(:lay(west + at % 2, village.works.fired[0].color()))
+  }
+}
+
+// Day 2, with the grass of four columns fired and built as a house two wide and two high.
+fn with_house(dug_from: Int, kiln: Firing, west: Int) -> Village {
+  var village = Village(:combe)
+  dig_turf(edit village, dug_from, dug_from + 4, kiln)
+  village.end_day()
+  build_house(edit village, west)
+  village
+}
+
+fn open_houses(village: Village) -> BrowserTab {
+  tab = open_game()
+  save_elsewhere(tab, village)
+  show(tab, "Empty houses")
+  tab
+}
+
+fn open_no_21() -> BrowserTab { open_houses(with_house(0, :open, 20)) }
+
+fn show(tab: BrowserTab, group: Str) {
+  label = tab.texts(css("[role=tab]")).first_where(it => it.starts_with(group))
+  tab.click(label else panic("{group} isn't a tab"))
+}
+
+fn numbers(tab: BrowserTab) -> List<Int> {
+  tab.texts(css(".cards h2")).filter_map(it => it.words().list()[1].to_int())
+}
+
+// The first line is the house's one color.
+fn features(tab: BrowserTab) -> List<Text> { tab.texts(css(".cards li"))[1..] }
+
+fn button(number: Int, way: Str) -> Text {
+  css("[aria-label='No. {number}'] button", text: "Move {way}")
+}
+
+fn saved_village(tab: BrowserTab) -> Village {
+  saved = read_whole(tab.stored(:local, "potters-town") else "") else panic("the save is sound")
+  saved.village_in(:combe)
+}
+
+test "Enter moves a house again and again, and each move is saved and can be undone" {
+  set_time_limit(120s)
+  tab = open_no_21()
+  tab.press_in("Move west", "tab")
+  for number in 22..=25 {
+    tab.press("enter")
+    expect numbers(tab) == [number] and tab.is_focused("Move east")
+  }
+
+  before = saved_village(tab)
+  tab.press("enter")
+  expect remark(tab) == "This house is already at the valley's east end."
+  expect saved_village(tab) == before and tab.is_focused("Move east")
+  expect tab.texts(css(".day")) == ["Day 2"] and par(tab) == "4 dug, par 30"
+  tab.click("Undo")
+  expect numbers(tab) == [24]
+  tab.click("Redo")
+  expect numbers(tab) == [25]
+  tab.reload()
+  show(tab, "Empty houses")
+  expect numbers(tab) == [25]
+}
+
+test "a house climbs the steps in the hill, and takes the views of each place" {
+  set_time_limit(120s)
+  tab = open_no_21()
+  for _ in 0..4 { tab.click("Move west") }
+  expect numbers(tab) == [17] and features(tab) == ["A sea view"]
+  for number in reverse 9..=15 {
+    tab.click("Move west")
+    expect numbers(tab) == [number] and features(tab) == ["A mountain view", "A sea view"]
+  }
+
+  for number in [7, 6, 5] {
+    tab.click("Move west")
+    expect numbers(tab) == [number]
+    expect features(tab) == ["A mountain view", "A sea view", "A lane view"]
+  }
+
+  tab.click("Move west")
+  expect numbers(tab) == [5]
+  expect remark(tab) == "There's no level grass to the west that's wide enough for this house."
+  tab.click("Move east")
+  expect numbers(tab) == [6] and tab.count(css(".refused")) == 0
+}
+
+test "a house passes over a pit, and back" {
+  set_time_limit(120s)
+  tab = open_no_21()
+  click(tab, 22, 4)
+  tab.click("Move east")
+  expect numbers(tab) == [24]
+  tab.click("Move west")
+  expect numbers(tab) == [21]
+
+  // Each is a step of its own, and so is the dig before them.
+  for number in [24, 21] {
+    tab.click("Undo")
+    expect numbers(tab) == [number] and tally(tab) == [149, 1, 4, 154]
+  }
+}
+
+test "a cellar stays behind" {
+  set_time_limit(120s)
+  tab = open_no_21()
+  for _ in 0..12 { tab.click("Move west") }
+  drag(tab, [(6, 5), (7, 5)])
+  expect numbers(tab) == [7] and features(tab).has("A cellar")
+  tab.click("Move west")
+  expect numbers(tab) == [6] and features(tab).has("A cellar")
+  tab.click("Move west")
+  expect numbers(tab) == [5] and not features(tab).has("A cellar")
+  works = saved_village(tab).works
+  expect [6, 7].all(column => works.is_hole(Valley.combe.turf(column).moved(0, -1)))
+}
+
+test "a house moves block for block, however full the kilns are" {
+  set_time_limit(120s)
+  var village = Village(:combe)
+  dig_turf(edit village, 4, 8, :open)
+  dig_turf(edit village, 8, 11, :sawdust)
+  village.end_day()
+  stacks: List<List<Color>> = [[:red, :red, :black], [:black, :red], [:red, :black]]
+  for at, stack in stacks {
+    for color in stack { village.play(:lay(16 + at, color)) }
+  }
+
+  clay = Valley.combe.ground().keys().filter(it => it.column < 11 and village.works.ground.has(it))
+  for at, spot in clay[..24] { village.play(:dig(spot, Firing.all[at % 2])) }
+  tab = open_houses(village)
+  tab.click("Move west")
+  expect numbers(tab) == [14] and tab.texts(css(".load")) == ["12 / 12", "12 / 12"]
+  works = saved_village(tab).works
+  expect works.walls[13..16] == village.works.walls[16..19]
+  expect works.raw == village.works.raw and works.fired.is_empty()
+  expect shows(tab, 13.2, 6.12, red) and shows(tab, 14.2, 6.12, black)
+}
+
+test "a family judges a moved house at once, and it can't be moved at night or once it's theirs" {
+  set_time_limit(120s)
+  tab = open_houses(with_house(4, :sawdust, 16))
+  show(tab, "Waiting")
+  expect tab.texts(css(".verdict"))[1] == "No. 17 meets 1, but they need 2."
+  show(tab, "Empty houses")
+  tab.click("Move west")
+  show(tab, "Waiting")
+  expect tab.texts(css(".verdict"))[1] == "They'll move into No. 15 tonight."
+  show(tab, "Empty houses")
+  tab.click(css(".end-day"))
+  tab.click("Move west")
+  expect numbers(tab) == [15] and remark(tab) == "No house can be moved until morning."
+  wait(3s)
+  expect tab.count(css(".refused")) == 0
+  show(tab, "Settled")
+  expect tab.texts(css(".cards h2")) == ["The Okafors cheese makers"]
+  expect tab.texts(css(".verdict")) == ["At home in No. 15."]
+  expect tab.count(css(".cards button")) == 0
+}
+
+test "the focus stays with a house that passes others, and its card stays in sight" {
+  set_time_limit(120s)
+  var village = Village(:combe)
+  dig_turf(edit village, 0, 8, :open)
+  for column in 0..8 {
+    village.play(:dig(Valley.combe.turf(column).moved(0, -1), :sawdust))
+  }
+
+  village.end_day()
+  for west in [8, 11, 16, 19] { build_house(edit village, west) }
+  tab = open_houses(village)
+  tab.resize(each(1366, 390), 768)
+  presses = [
+    ("east", 17, 23, [9, 12, 20, 23]), ("west", 23, 17, [9, 12, 17, 20]),
+    ("east", 9, 15, [12, 15, 17, 20]), ("east", 15, 23, [12, 17, 20, 23]),
+    ("west", 23, 15, [12, 15, 17, 20]), ("west", 15, 9, [9, 12, 17, 20]),
+  ]
+
+  for (way, from, to, all) in presses {
+    tab.press_in(button(from, way), "enter")
+    expect numbers(tab) == all and tab.is_focused(button(to, way))
+    (box, cards) = (tab.bounding_box(button(to, way)), tab.bounding_box(css(".cards")))
+    expect cards.x <= box.x and box.x + box.width <= cards.x + cards.width
+  }
+}
+
+test "a held Enter or Space moves a house once" {
+  set_time_limit(120s)
+  key = each("enter", "space")
+  tab = open_no_21()
+  tab.focus("Move east")
+  tab.key_down(key)
+  for _ in 0..2 { tab.key_repeat(key) }
+  tab.key_up(key)
+  expect numbers(tab) == [22]
+}
+
+test "a refusal shows with the mouse on the picture, and leaves Undo and Redo as they were" {
+  set_time_limit(120s)
+  tab = open_houses(with_house(0, :open, 24))
+  tab.click("Move west")
+  tab.click("Undo")
+  tab.focus("Move east")
+  point(tab, 10, 5)
+  tab.press("enter")
+  expect remark(tab) == "This house is already at the valley's east end."
+  expect tab.is_disabled("Undo") and not tab.is_disabled("Redo")
+}
+
+test "two tabs move one house by turns, and one that has slept only catches up" {
+  set_time_limit(120s)
+  (first, second) = (open_no_21(), open_game())
+  show(second, "Empty houses")
+  for tab in [first, second] { tab.click("Move east") }
+  expect numbers(first) == [23] and numbers(second) == [23]
+  save_elsewhere(first, with_house(0, :open, 10), is_heard: false)
+  first.click("Move east")
+  expect numbers(first) == [11] and first.is_disabled("Undo")
+}
