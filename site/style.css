@@ -27,8 +27,14 @@
 .scene { position: relative; display: grid; flex: 1; grid-template-columns: minmax(0, 1fr); }
 .guide { position: absolute; inset: 0.8rem 0.6rem auto; width: fit-content; margin: 0 auto; padding: 0.35rem 1rem; border-radius: 1.1rem; background: rgb(255 250 240 / 0.92); font: italic 1.05rem var(--font-heading); text-align: center; pointer-events: none; anchor-name: --guide; }
 
-/* A wish's tip lies over the next card, and mustn't keep the pointer from that family's wishes. */
+/* A wish's tip lies over the tabs, and mustn't keep the pointer from them. */
 .tip { pointer-events: none; }
+
+/* Only wishes have their tips on top. This lifts one clear of all the cards, as far as the window
+   allows, and has to overrule the place that the widget gives it. */
+@supports (bottom: anchor(--cards top)) {
+  .tip[data-side="top"] { top: 5px !important; bottom: calc(anchor(--cards top) + 4px) !important; align-self: safe end; }
+}
 
 /* Notices hang below the toolbar and the guide, which both grow as they wrap. A browser that can't
    measure those leaves them in the window's bottom corner. */

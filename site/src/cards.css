@@ -1,7 +1,7 @@
 .people { display: grid; grid-template: auto minmax(0, 1fr) / minmax(0, 1fr); gap: 0.4rem; min-height: 0; }
 .people :global([role="tablist"]) { margin: 0; }
 .people :global([role="tab"]) { min-height: 1.8rem; padding-block: 0; }
-.cards { display: flex; flex-direction: row; gap: 0.5rem; margin: 0; padding: 0; overflow-x: auto; }
+.cards { display: flex; flex-direction: row; gap: 0.5rem; margin: 0; padding: 0; overflow-x: auto; anchor-name: --cards; }
 
 article { display: flex; flex: 0 0 max(13rem, (100% - 1rem) / 3); flex-direction: column; margin: 0; }
 /* Part of the next card shows, as a sign that the road goes on. */

@@ -191,7 +191,7 @@ view WishLine(subject: Subject, is_met: Bool) {
     class.met={is_met}
     tabindex="0"
     data-tip={advice_on(wish)}
-    data-tip-side="left"
+    data-tip-side="top"
     on.pointerenter={obstacles.point_at(subject)}
     on.pointerleave={obstacles.point_at(none)}
     on.focus={obstacles.focus_on(subject)}

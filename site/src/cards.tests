@@ -161,3 +161,34 @@ test "the wishes and the help say that digging a hill away opens no view" {
     tab.click("Back to the clay")
   }
 }
+
+fn expect_tips_clear_of_wishes(tab: BrowserTab) {
+  for card in 1..=tab.count(css(".cards article")) {
+    // A scroll hides a tip, so the card is brought into sight first.
+    tab.hover(css("article:nth-child({card}) .verdict"))
+    wait(1s)
+    wishes = "article:nth-child({card}) .wish"
+    for line in 1..=tab.count(css(wishes)) {
+      wish = css("{wishes}:nth-child({line})")
+      tab.hover(wish)
+      wait(1s)
+      expect tab.texts(css(".tip")).first() == tab.attribute(wish, "data-tip")
+      tip = tab.bounding_box(css(".tip"))
+      expect 0.0 <= tip.x and tip.x + tip.width <= 1366.0
+      expect 0.0 <= tip.y and tip.y + tip.height <= 768.0
+      expect not tab.bounding_boxes(css(".wish")).any(box => box.overlaps(tip))
+    }
+  }
+}
+
+test "each wish's tip is in the window, and covers no wish on any card" {
+  set_time_limit(120s)
+  tab = open_game()
+  tab.resize(1366, 768)
+  for _ in 0..2 { end_day(tab) }
+  expect names(tab).size == 3
+  expect_tips_clear_of_wishes(tab)
+  tab.type("Valley", "Valley 100")
+  tab.click("Road (7)")
+  expect_tips_clear_of_wishes(tab)
+}
