@@ -49,8 +49,10 @@ pub fn refusal(why: Refusal) -> Remark {
     :someones_home => "A family lives here. To swap a block, lay the new one on top first."
     :no_empty_house => "Only an empty house can be moved."
     :valley_ends(way) => "This house is already at the valley's {way.name} end."
-    :no_level_grass(way) => "There's no level grass to the {way.name} that's wide enough for this house."
-    :walls_in_the_way(way) => "On the level grass to the {way.name}, this house would land on other walls or join them."
+    :no_level_grass(way) =>
+      "There's no level grass to the {way.name} that's wide enough for this house."
+    :walls_in_the_way(way) =>
+      "On the level grass to the {way.name}, this house would land on other walls or join them."
   }
 
   Remark { text, is_refusal: true }

@@ -5,6 +5,7 @@
 import ./clay { Color, Firing, Layer, fired_color }
 import ./families { bound_for }
 import ./houses { Sight }
+import ./moving { Way }
 import ./span { Span, is_west_to_east }
 import ./valley { Spot, column_count, ground_levels }
 import ./village { Home, Move, Village }
@@ -279,6 +280,53 @@ pub spec fn carries_out(before: Works, move: Move, after: Works) -> Bool {
 
 spec fn keeps_other_stacks(before: Works, column: Int, after: Works) -> Bool {
   every other in 0..column_count { other == column or after.walls[other] == before.walls[other] }
+}
+
+// Whether a house would be on level grass, if it were `shift` columns to the east.
+pub spec fn has_footing(works: Works, plot: Span, shift: Int) -> Bool {
+  0 <= plot.from + shift
+    and plot.to + shift <= column_count
+    and every column in plot.from + shift..plot.to + shift {
+      works.valley.surface(column) == works.valley.surface(plot.from + shift)
+        and works.ground.has(Spot { column, level: works.valley.surface(column) - 1 })
+    }
+}
+
+// Whether it could stand there: no other block is in its way, and no other stack would join it.
+pub spec fn can_stand(works: Works, taken: [Span], plot: Span, shift: Int) -> Bool {
+  if not (is_in_valley(plot) and has_footing(works, plot, shift)) { return false }
+  (west, east) = (plot.from + shift - 1, plot.to + shift)
+  level = works.valley.surface(plot.from + shift)
+  (every column in west + 1..east {
+    plot.from <= column < plot.to or works.walls[column].size == 0
+  })
+    and (plot.from <= west < plot.to or not could_join(works, taken, west, level))
+    and (plot.from <= east < plot.to or not could_join(works, taken, east, level))
+}
+
+pub spec fn leads(way: Way, shift: Int) -> Bool {
+  (way == :west and shift < 0) or (way == :east and shift > 0)
+}
+
+// Whether this is the nearest place that way where a house can stand.
+pub spec fn is_nearest(works: Works, taken: [Span], plot: Span, way: Way, shift: Int) -> Bool {
+  leads(way, shift) and can_stand(works, taken, plot, shift) and every other: Int {
+    if 0 < other < shift or shift < other < 0 { not can_stand(works, taken, plot, other) }
+  }
+}
+
+// Whether a plot's stacks are now `shift` columns to the east, block for block, with none left
+// behind and every other stack as it was.
+pub spec fn is_carried(before: Works, plot: Span, shift: Int, after: Works) -> Bool {
+  is_in_valley(plot) and every column in 0..column_count {
+    if plot.from <= column - shift < plot.to {
+      after.walls[column] == before.walls[column - shift]
+    } else if plot.from <= column < plot.to {
+      after.walls[column].size == 0
+    } else {
+      after.walls[column] == before.walls[column]
+    }
+  }
 }
 
 pub spec fn is_fired(works: Works, block: Block) -> Bool {

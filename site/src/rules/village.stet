@@ -87,10 +87,55 @@ pub fn Village.play(edit self, move: Move) {
 
 // Takes the empty house on this plot to the nearest place that way where it can stand.
 pub fn Village.move_house(edit self, plot: Span, way: Way) {
+  spec homes = (old @homes).map(home => home.plot)
+  claim succeeds
+    == (rulebook.is_vacant(old @works, homes, plot) and any shift: Int {
+      rulebook.leads(way, shift) and rulebook.can_stand(old @works, homes, plot, shift)
+    })
+
+  claim if succeeds {
+    any shift: Int {
+      rulebook.is_nearest(old @works, homes, plot, way, shift)
+        and rulebook.is_carried(old @works, plot, shift, @works)
+    }
+  }
+
+  claim if fails { identical(self, old self) }
+  claim @day == old @day and @works.ground == old @works.ground
+  claim @works.raw == old @works.raw and @works.fired == old @works.fired
+
+  // The house is still a whole house, with the same blocks, and it's no part of any other.
+  claim if succeeds {
+    any site: Span {
+      rulebook.is_vacant(@works, homes, site)
+        and @works.walls[site.from..site.to] == (old @works).walls[plot.from..plot.to]
+    }
+  }
+
+  // No other house is harmed, whether it's empty or lived in.
+  claim every other: Span {
+    if other != plot and rulebook.is_vacant(old @works, homes, other) {
+      rulebook.is_vacant(@works, homes, other)
+    }
+  }
+
+  claim every column, stack in (old @works).walls {
+    plot.has(column) or stack.is_empty() or @works.walls[column] == stack
+  }
+
+  claim every home in @homes {
+    every column in home.plot.from..home.plot.to {
+      @works.walls[column] == (old @works).walls[column]
+    }
+  }
+
   taken = @homes.map(home => home.plot)
   if not vacant_plots(@works, taken).has(plot) { fail Refusal.no_empty_house }
   shift = nearest_shift(@works, taken, plot, way)
   @works.carry(plot, shift)
+  spec site = Span { from: plot.from + shift, to: plot.to + shift }
+  prove rulebook.is_vacant(@works, taken, site)
+  prove @works.walls[site.from..site.to] == (old @works).walls[plot.from..plot.to]
 }
 
 pub fn Village.families(self) -> [Family] { bound_for(@works.valley) }

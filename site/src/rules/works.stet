@@ -212,9 +212,34 @@ pub fn Works.take_down(edit self, column: Column, height: Int) {
 pub fn Works.carry(edit self, plot: Span, shift: Int) {
   require 0 <= plot.from < plot.to <= column_count
   require -plot.from <= shift <= column_count - plot.to, shift != 0
+  proved require every column in plot.from + shift..plot.to + shift {
+    @has_turf(column) and (plot.has(column) or @walls[column].is_empty())
+  }
+
+  claim identical(self, Works { ..old self, walls: @walls })
+  claim rulebook.is_carried(old self, plot, shift, self)
 
   // The leading stack goes first, so that each one's place has been cleared for it.
   for done in 0..plot.width() {
+    invariant @walls.size == column_count and is_permutation(@walls, old @walls)
+    invariant {
+      (west, east) = if shift < 0 {
+        (plot.from, plot.from + done)
+      } else {
+        (plot.to - done, plot.to)
+      }
+
+      every at in 0..column_count {
+        if west <= at - shift < east {
+          @walls[at] == (old @walls)[at - shift]
+        } else if west <= at < east {
+          @walls[at].size == 0
+        } else {
+          @walls[at] == (old @walls)[at]
+        }
+      }
+    }
+
     column = if shift < 0 { plot.from + done } else { plot.to - 1 - done }
     @walls.swap(column, column + shift)
   }
