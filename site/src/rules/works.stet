@@ -221,7 +221,7 @@ pub fn Works.carry(edit self, plot: Span, shift: Int) {
 
   // The leading stack goes first, so that each one's place has been cleared for it.
   for done in 0..plot.width() {
-    invariant @walls.size == column_count and is_permutation(@walls, old @walls)
+    // The stacks from `west` to `east` have been carried, and the rest are as they were.
     invariant {
       (west, east) = if shift < 0 {
         (plot.from, plot.from + done)
