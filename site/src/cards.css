@@ -11,8 +11,10 @@ h2 small { font-size: 12px; font-style: italic; font-weight: 400; }
 ul { margin: 0; padding: 0; list-style: none; }
 li { display: flex; align-items: center; gap: 0.35rem; margin: 0; line-height: 1.4; }
 
-/* A house's list takes more columns, and scrolls if it must, so that its buttons are always in sight. */
-.cards-vacant ul { display: flex; flex-flow: column wrap; column-gap: 0.8rem; overflow: auto; }
+/* A house's list takes more columns, and scrolls if it must, so that its buttons stay in sight and
+   don't shift as it gains or loses a view. */
+.cards-vacant article { min-width: 15rem; }
+.cards-vacant ul { display: flex; flex: auto; flex-flow: column wrap; column-gap: 0.8rem; height: 5.7em; overflow: auto; }
 .moves { display: flex; gap: 0.4rem; margin-top: auto; padding-top: 0.3rem; }
 .moves button { flex: 1; scroll-margin-inline: 0.8rem; }
 

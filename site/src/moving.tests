@@ -238,3 +238,23 @@ test "two tabs move one house by turns, and one that has slept only catches up" 
   first.click("Move east")
   expect numbers(first) == [11] and first.is_disabled("Undo")
 }
+
+test "a house of 45 blocks in every color moves, and its card keeps the buttons in sight" {
+  set_time_limit(120s)
+  var village = Village(:combe)
+  clay = Valley.combe.ground().keys().filter(it => it.column < 7)
+  for at, spot in clay[..45] {
+    village.play(:dig(spot, Firing.all[at % 2]))
+    village.end_day()
+    village.play(:lay(16 + at % 9, village.works.fired[0].color()))
+  }
+
+  tab = open_houses(village)
+  tab.resize(each(1366, 1000, 320), 768)
+  tab.click("Move east")
+  expect saved_village(tab).works.walls[17..] == village.works.walls[16..25]
+  expect numbers(tab) == [18] and tab.count(css(".cards li")) == 11
+  (box, card) = (tab.bounding_box(css(".moves")), tab.bounding_box(css(".cards article")))
+  expect card.height < 180.0
+  expect box.y + box.height <= card.y + card.height and box.x + box.width <= card.x + card.width
+}
