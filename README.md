@@ -18,6 +18,8 @@ It's written in Stet, whose pages are experimental. This one has been tried only
 3. Pick a fired color, and click above the grass to stack a house, at least two wide and two high.
 4. End the day again, and the waiting families choose.
 
+If a house just misses its view, move it west or east from its card under "Empty houses".
+
 "Road" shows what every family still to come will wish for, so a valley can be planned from the first
 morning. Meet every wish without digging more than the par, and it has three stars.
 
@@ -117,11 +119,18 @@ starts it afresh. Notices appear below the toolbar and the guide.
   - The first such family and its first such wish are found, and so is whether the supply would
     reach two with the unfired clay put back. Putting those into words is only tested.
   - If it wouldn't, then no house meets that wish, and no move or night brings the color back.
-- A move is refused exactly when the rulebook forbids it or it would pull down a home, and then it
-  changes nothing. A kiln holds at most 12 blocks and a stack at most 5, and the block under a wall
-  is never dug.
-- A move that's allowed shifts the block that was asked for, to the place that was asked for. It
-  fires nothing, and leaves the day alone.
+- A block's move is refused exactly when the rulebook forbids it or it would pull down a home, and
+  then it changes nothing. A kiln holds at most 12 blocks and a stack at most 5, and the block under a
+  wall is never dug.
+- A block's move that's allowed shifts the block that was asked for, to the place that was asked for.
+  It fires nothing, and leaves the day alone.
+- **A house that's moved is the same house, block for block.** It goes to the nearest place that way
+  where it can stand, and there it's a whole empty house, joined to no other.
+  - Every other stack, empty house and home stays as it was, and so do the ground, the kilns and the
+    day. Their views may change.
+  - The move is refused exactly when that isn't an empty house or there's no such place, and then the
+    village doesn't change. When the search for a place fails, the reason that it finds is true.
+  - Putting that reason into words, refusing at night, and what's a step for Undo are only tested.
 - Saving a village replaces only the one that it was made from, and is refused exactly when that's
   no longer the one that's saved, or is in a numbered valley that's no longer open. That the page
   saves this way, and moves villages to and from the shelf without loss, is only tested.
@@ -165,6 +174,9 @@ and each valley's is counted afresh from its village, at once or when it's next 
 - That a save from before there were stars opens as it was left, and counts toward the bests.
 - That a phone opens with twelve columns in sight, and that the figures fit from 320 pixels up.
 - The page: its figures and cards, the mouse, touch and keys, Undo, saving, and two tabs at once.
+- That the focus stays with a house that's moved, and that its button stays in sight.
+- That a wish's tip is in the window and covers no wish, at 1366 by 768. A browser without CSS anchor
+  positioning puts it just above its own wish instead, where it can cover others.
 - That a notice clears the toolbar, at widths from 320 to 1400.
 - Sample pixels of the picture, including each clay in the ground and each color in a wall. Bricks
   are mottled a little lighter or darker than their color. The rest was judged by eye.
