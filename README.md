@@ -83,71 +83,97 @@ starts it afresh. Notices appear below the toolbar and the guide.
 
 ### Proved
 
-- **The blocks in the ground, in the kilns and in walls add up to the starting number.** Each block
-  that the valley began with is in exactly one of those places, and is still of its own layer. The
-  tally counts each place rightly, and a new village has every block in the ground.
+These are proved of the game's rules, and not of the page that shows them. The next section says
+what that leaves out.
+
+**Blocks**
+
+- **The blocks in the ground, in the kilns and in walls add up to the starting number.** A new village
+  has every block in the ground. After that each is in exactly one of those places, and is still of
+  its own layer. The tally counts each place rightly.
 - **A block's color depends only on its layer and firing.** A block takes the firing of the kiln
   that it's dug for, and once it's fired no move or night alters it. The open kiln makes nothing
   black, the sawdust pit makes nothing red, and every color has a clay and a kiln that make it.
-- **A family chooses the vacant house that meets the most of its wishes.** When a day ends, each
-  waiting family has one turn, longest wait first. It moves in exactly when a vacant house meets
-  more than half of its wishes. It takes the one that meets the most, and the westmost in a tie.
-  - Every vacant house is found, and every wish is judged rightly from the blocks themselves:
-    colors, storeys, cellars and all four views. The count of wishes met goes by the same judgment.
-  - Just the right ponds, wells, lanes and cellars are found.
-  - By morning, no family that had a turn is outside while a house that would do stands empty, and
-    no newcomer could have done better in a house that's still empty.
-  - Those waiting are the first in the valley's list who have no home: one on the first day, two on
-    the second, and then three. The forecast of who moves where obeys the same rule as the night.
-- No family has two homes, no two homes overlap, and no move or night turns a family out or leaves
-  its home less than two blocks wide and two high.
-- Only a night brings a family in.
-- A village is finished exactly when every family has a home.
-- The road has exactly the families with no home who aren't waiting, in order of arrival.
-- The blocks dug are those in the kilns and in walls, and par is five for each family. A village's
-  stars are exactly as the rule above gives them, with each wish judged from the blocks themselves.
-- Crediting a village raises its own valley's best to its stars, if that's more, and changes no other
-  best. No operation on the bests lowers one. That the page credits every village that it keeps, and
-  no other, and that the browser keeps the bests, is only tested.
-- The columns that are found in the way of a mountain or sea view are exactly those on that side that
-  are as high as the house, and there are none exactly when the view is met. Which house is asked
-  about, and the marks on the picture, are only tested.
-- The guide's advice is the warning about grass exactly when no layout of houses on the free, level
-  grass could hold everyone who has no home. Grass that's dug but not yet fired counts as gone.
-- While there's grass enough, the advice is a warning about a color exactly when a family with no
-  home wishes for one that's short.
-  - The first such family and its first such wish are found, and so is whether the supply would
-    reach two with the unfired clay put back. Putting those into words is only tested.
-  - If it wouldn't, then no house meets that wish, and no move or night brings the color back.
-- A block's move is refused exactly when the rulebook forbids it or it would pull down a home, and
-  then it changes nothing. A kiln holds at most 12 blocks and a stack at most 5, and the block under a
-  wall is never dug.
-- A block's move that's allowed shifts the block that was asked for, to the place that was asked for.
-  It fires nothing, and leaves the day alone.
+- Digging, putting back, laying or taking down a block is refused exactly when it breaks a rule of
+  play, and then nothing changes. For example, a kiln holds at most 12 blocks and a stack at most 5,
+  and the block under a wall is never dug.
+- Otherwise the block that was asked for goes to the place that was asked for. Nothing is fired, and
+  no day passes.
+
+**Families**
+
+- **A family chooses the vacant house that meets the most of its wishes,** and the westmost in a tie.
+  It moves in exactly when that house meets more than half of them.
+- When a day ends, each waiting family has one turn, longest wait first. By morning, none of them is
+  outside while a house that would do stands empty, and none could have done better in a house that's
+  still empty. The forecast of who moves where obeys the same rule.
+- Those waiting are the first in the valley's list who have no home: one on the first day, two on the
+  second, and then up to three. The others with no home are on the road, in order of arrival.
+- Every vacant house, pond, well, lane and cellar is found, and nothing else is taken for one.
+- Every wish is judged rightly from the blocks themselves: colors, storeys, cellars and all four
+  views. So is the count of wishes met.
+- The columns that are found to block a mountain or sea view are exactly those on that side that are
+  at least as high as the house. There are none exactly when the house has that view.
+- Only a night brings a family in. No family has two homes, and no two homes overlap. No move or night
+  turns a family out, or leaves its home less than two blocks wide and two high.
+
+**Moving a house**
+
 - **A house that's moved is the same house, block for block.** It goes to the nearest place that way
-  where it can stand, and there it's a whole empty house, joined to no other.
-  - Every other stack, empty house and home stays as it was, and so do the ground, the kilns and the
-    day. Their views may change.
-  - The move is refused exactly when that isn't an empty house or there's no such place, and then the
-    village doesn't change. When the search for a place fails, the reason that it finds is true.
-  - Putting that reason into words, refusing at night, and what's a step for Undo are only tested.
-- Saving a village replaces only the one that it was made from, and is refused exactly when that's
-  no longer the one that's saved, or is in a numbered valley that's no longer open. That the page
-  saves this way, and moves villages to and from the shelf without loss, is only tested.
+  where it can stand, and is joined to no other house there.
+- Every other stack, empty house and home stays as it was, though a house may gain or lose a view.
+  The ground, the kilns and the day don't change.
+- The move is refused exactly when it isn't an empty house or there's no such place, and then nothing
+  changes.
+
+**Stars**
+
+- A village is finished exactly when every family has a home.
+- The blocks dug are those in the kilns and in walls, and par is five for each family.
+- A village has one star once it's finished, two if every wish is met too, and three if the blocks
+  dug are also at most par.
+- Recording a village's stars raises its own valley's best to match, if they're more. It changes no
+  other best, and never lowers one.
+
+**Warnings**
+
+- The guide warns about grass exactly when the level grass where nobody lives has too little room to
+  house everyone who has no home. Grass that's dug counts as gone, even before it's fired. Grass under
+  an empty house or a loose stack counts as free.
+- Otherwise it warns about a color exactly when a family with no home wishes for one that's short.
+  It finds the first such family, its first such wish, and whether putting back the unfired clay
+  would end the shortage.
+- If that wouldn't end it, then no house meets the wish, and no move or night brings the color back.
+
+**Saves**
+
+- A changed village replaces only the village that it was made from. It's turned away exactly when
+  the save holds a different one by then, or it's in a numbered valley that's no longer open. This
+  doesn't cover the browser's part: a full one keeps nothing new, and says so, and one of two saves
+  that two tabs make at the same instant can be lost.
 - No village that's read from a save has a day over 1,000,000,000, and that limit turns away no
-  other save. That the page reads this way is only tested.
+  other save.
 
 ### Where the proofs stop
 
-- "Rightly" means as site/src/rules/rulebook.stet and turns.stet define it. They share none of the
-  game's searches, and have their own copy of each rule's numbers. They do share its data: the maps
-  and their size, the families' wishes and the table of colors. That they say what "How to play"
-  says is for a reader to check, with the help of the tests' examples.
-- The claims are about calls that return. Indexes and sums are proved safe in the files that begin
+- No claim covers the page, so these are only tested:
+  - which move a press means, that nothing moves at night, and that "End the day" ends it once;
+  - what's a step for Undo, and which village Undo or a reload brings back;
+  - that it reads and saves villages by the rules above, and loses none when the valley changes;
+  - that it records the stars of every village that it keeps, and of no other, and keeps the bests;
+  - all that's drawn or put into words, such as the cards, the warnings, and which house's view is
+    marked on the picture.
+- The reason that's given for a refusal is only tested. For a house with nowhere to go, part of it is
+  proved: that the search is right about the valley's end, and about whether there's level grass that
+  way. That the player gets this reason, with "west" or "east" the right way round, is not.
+- The rules of play, and words such as "rightly", "house" and "view", mean what
+  site/src/rules/rulebook.stet and turns.stet say. Those files have their own copy of each rule's
+  numbers, and don't use the game's code for finding houses or judging wishes. They do share its
+  maps, the height of the grass, the families' wishes and the table of colors. That they agree with
+  "How to play" is for a reader to check, with the help of the tests' examples.
+- A claim says nothing of a call that panics. Indexes and sums are proved safe in the files that begin
   `must only panic explicitly`, but for the count of days, which starts far too low to overflow.
   Nothing rules out a panic in the other files.
-- No claim covers the page: which move a press means, that "End the day" ends it once, which village
-  Undo or a reload brings back, or anything that's drawn.
 - Having no warning doesn't mean that a valley can still be finished.
 
 ### Checked as it runs
