@@ -60,3 +60,66 @@ I saw each of these. None breaks a stated rule, but each could hurt a player.
    and press Enter: the cursor comes out in column 1. Should "where it was" include a click?
 8. **Of two moves made in two tabs at the same instant, one is lost,** with no notice. That happened
    five times in five, but it took a script to press both at once.
+
+## 2027-01-08, again, of 7ebf700
+
+This looked where the review above didn't. I found no fault in the spec's three rules, or in the
+choice of house. I found two small bugs. The code is unchanged since that review, so its bugs and
+questions still stand.
+
+### What I tried
+
+All of it was on the built page, in Chromium. Touch, the pen and the display settings were emulated.
+
+- The choice of house: 846 random villages, loaded as saves in all 103 valleys, for 2,098 nights. The
+  cards' forecasts and hearts, who moved where and the count of wishes always matched a model of my
+  own. 710 families moved in, 93 of them on a tie, and 49 nights housed more than one. None of those
+  villages was finished, so this says nothing of the stars.
+- Doing just what the guide and a refusal advise, and reading the tips against the rules.
+- A browser that forbids site data, a restart of its GPU process, dark mode, forced colors, a
+  postcard, and 90 seconds of idling, in which the heap stayed under 6 MB.
+- Double clicks and shortcuts in dialogs, a reload at night, a drag that doubles back, other mouse
+  buttons, a pen, two fingers, and a tap after a pinch.
+- Whether the picture shifts under the mouse as the words change, in windows from 500 to 1400 wide.
+  It didn't.
+
+### Bugs, worst first
+
+1. **On the lowest ground, the page says to dig for a cellar where there can never be one.**
+   - Input: in a new Ochre Combe, fire the top blocks of columns 5 to 9 black. On day 2 build No. 17,
+     with stacks of three and two, and end the day. The Okafors move in, and lack only their cellar.
+     Click the grass block under the house, and do as the page says, in columns 17 and 18.
+   - Right answer: advice that works, or word that this ground is too low. "How to play" says that a
+     cellar is above the waterline, and here only the grass block is.
+   - What it did: it said "That block holds up a wall. For a cellar, dig the one below it." Both holes
+     flooded, "A cellar" stayed unmet, and the blocks dug went from 5 to 7. A mouse is told "The hole
+     will flood" before it digs, but not that this means no cellar. Columns 17 to 26 are all this low,
+     and 88 of the 103 valleys have such ground.
+2. **The land and the houses vanish when the browser restarts its graphics.**
+   - Input: in a Chromium whose 2D canvas is accelerated, dig a block in Ochre Combe. Then restart the
+     GPU process, as a driver reset does. I sent DevTools' `Browser.crashGpuProcess`, with SwiftShader
+     standing in for a GPU.
+   - Right answer: the whole picture comes back once the browser has restored the canvas.
+   - What it did: the sky, the wagon, the potter and the boat came back, but no ground, hills, sea or
+     kilns. They were still missing 13 seconds later, though the mouse still aimed at the unseen clay.
+     The next move brought them back, and nothing was lost.
+
+### For the owner to decide
+
+I saw each of these. None breaks a stated rule, but each could hurt a player.
+
+1. **A family can settle for good where its cellar can't be dug, with no warning.** On day 2 of bug 1,
+   the guide says "They like it! End the day, and they'll move in." That night puts the second and
+   third stars out of reach, since a home can't be moved. Nothing says so then or later.
+2. **Following the first errand can fire the wrong color.** In The Saddle the guide says "The Vargas
+   want brown walls. Click four blocks of ochre clay, for the sawdust pit", while the open kiln is
+   picked. Click four, and it says "That's enough for a small house. Fire it", and they come out
+   orange. The errand is for the sawdust pit in 51 valleys. Should it say to pick that first?
+3. **After a scroll, a click digs another block than the page describes.** At 700 by 800 in Ochre
+   Combe, rest the mouse on the top block of column 11, and scroll 130 pixels east by the wheel. The
+   line still says "Dig iron clay. The open kiln turns it red", and a click digs column 16's chalk.
+4. **A click at night is dropped without a word,** while the line under the picture still says "Click
+   clay to dig it". Moving a house at night does give a reason.
+5. **The keys' cursor never says where it is.** On each of Ochre Combe's first four columns, the
+   status line is just "Dig ochre clay. The open kiln turns it orange." Someone who can't see the
+   picture gets no column or depth. I read the page's live regions, and used no screen reader.
