@@ -1,0 +1,85 @@
+import test_tabs { BrowserTab, css, wait }
+import ./helpers { click, drag, end_day, guide, open_game, par, remark }
+
+with test_tabs
+
+// Columns count from 0 here, so the house on columns 16 and 17 is No. 17.
+
+const on_card = "They'll move into No. 17 tonight, but can never have a cellar there."
+
+const in_guide = "No. 17 is on ground that's too low: the Okafors will move in tonight, "
+  + "but can never have a cellar there. Move it uphill first."
+
+fn verdicts(tab: BrowserTab) -> List<Text> { tab.texts(css(".verdict")) }
+
+fn build_no_17(tab: BrowserTab) {
+  for column in [16, 16, 16, 17, 17] { click(tab, column, 9) }
+}
+
+// Day 2, with a black No. 17 that the Okafors would take for its color and its mountain view.
+fn open_no_17() -> BrowserTab {
+  tab = open_game()
+  tab.click("Dig for the sawdust pit")
+  drag(tab, [(4, 6), (7, 6)])
+  click(tab, 8, 5)
+  end_day(tab)
+  build_no_17(tab)
+  tab
+}
+
+test "a family is warned off ground that's too low for its cellar, and moves in all the same" {
+  set_time_limit(120s)
+  tab = open_no_17()
+  expect verdicts(tab)[1] == on_card and guide(tab) == in_guide
+  end_day(tab)
+  expect tab.is_visible("The Okafors moved into No. 17.") and guide(tab) == ""
+  click(tab, 16, 4)
+  expect remark(tab) == "That block holds up a wall, and the ground here is too low for a cellar."
+  expect par(tab) == "5 dug, par 30"
+}
+
+test "moving the house uphill ends the warnings, and there the cellar can be dug" {
+  set_time_limit(120s)
+  tab = open_no_17()
+  tab.click("Empty houses (1)")
+  tab.click("Move west")
+  tab.click("Waiting (2)")
+  expect verdicts(tab)[1] == "They'll move into No. 15 tonight."
+  expect guide(tab).starts_with("They like it!")
+  tab.click("Undo")
+  expect verdicts(tab)[1] == on_card and guide(tab) == in_guide
+  tab.click("Redo")
+  end_day(tab)
+  click(tab, 14, 5)
+  expect remark(tab) == "That block holds up a wall. For a cellar, dig the one below it."
+  drag(tab, [(14, 4), (15, 4)])
+  tab.click("Settled (1 of 6)")
+  expect tab.texts(css(".met")) == ["Walls at least half black", "A mountain view", "A cellar"]
+}
+
+test "a family that wants no cellar isn't warned, and one that comes after it still is" {
+  set_time_limit(120s)
+  tab = open_game()
+  drag(tab, [(4, 6), (7, 6)])
+  tab.click("Dig for the sawdust pit")
+  drag(tab, [(8, 5), (12, 5)])
+  end_day(tab)
+  for column in [24, 24, 25, 25] { click(tab, column, 9) }
+  expect verdicts(tab)[0] == "They'll move into No. 25 tonight."
+  expect guide(tab).starts_with("They like it!")
+  end_day(tab)
+  expect tab.is_visible("The Ashbys moved into No. 25.") and guide(tab) == ""
+  build_no_17(tab)
+  expect verdicts(tab)[0] == on_card and guide(tab) == in_guide
+}
+
+test "the cellar's tip and the help say what ground is too low" {
+  low = "Ground is too low for a cellar where the block below its grass is under the waterline."
+  tab = open_game()
+  end_day(tab)
+  tab.hover(css(".wish", text: "A cellar"))
+  wait(1s)
+  expect tab.has_text(css(".tip"), low)
+  tab.click("How to play")
+  expect tab.has_text(css("dialog"), low)
+}
