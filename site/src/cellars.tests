@@ -1,7 +1,10 @@
 import test_tabs { BrowserTab, css, wait }
 import ./helpers { click, drag, end_day, guide, open_game, par, remark }
-
-with test_tabs
+import ./rules/houses { survey }
+import ./rules/span { Span }
+import ./rules/valley { Valley, column_count, valleys }
+import ./rules/village { Village }
+import ./words { preview }
 
 // Columns count from 0 here, so the house on columns 16 and 17 is No. 17.
 
@@ -27,7 +30,8 @@ fn open_no_17() -> BrowserTab {
   tab
 }
 
-test "a family is warned off ground that's too low for its cellar, and moves in all the same" {
+test "a family is warned off ground that's too low for its cellar, and moves in all the same"
+    with test_tabs {
   set_time_limit(120s)
   tab = open_no_17()
   expect verdicts(tab)[1] == on_card and guide(tab) == in_guide
@@ -38,7 +42,7 @@ test "a family is warned off ground that's too low for its cellar, and moves in 
   expect par(tab) == "5 dug, par 30"
 }
 
-test "moving the house uphill ends the warnings, and there the cellar can be dug" {
+test "moving the house uphill ends the warnings, and there the cellar can be dug" with test_tabs {
   set_time_limit(120s)
   tab = open_no_17()
   tab.click("Empty houses (1)")
@@ -57,7 +61,8 @@ test "moving the house uphill ends the warnings, and there the cellar can be dug
   expect tab.texts(css(".met")) == ["Walls at least half black", "A mountain view", "A cellar"]
 }
 
-test "a family that wants no cellar isn't warned, and one that comes after it still is" {
+test "a family that wants no cellar isn't warned, and one that comes after it still is"
+    with test_tabs {
   set_time_limit(120s)
   tab = open_game()
   drag(tab, [(4, 6), (7, 6)])
@@ -73,7 +78,7 @@ test "a family that wants no cellar isn't warned, and one that comes after it st
   expect verdicts(tab)[0] == on_card and guide(tab) == in_guide
 }
 
-test "the cellar's tip and the help say what ground is too low" {
+test "the cellar's tip and the help say what ground is too low" with test_tabs {
   low = "Ground is too low for a cellar where the block below its grass is under the waterline."
   tab = open_game()
   end_day(tab)
@@ -82,4 +87,36 @@ test "the cellar's tip and the help say what ground is too low" {
   expect tab.has_text(css(".tip"), low)
   tab.click("How to play")
   expect tab.has_text(css("dialog"), low)
+}
+
+// A new village with a house on this plot, made of grass from well away from it.
+fn with_house(valley: Valley, plot: Span) -> Village {
+  var village = Village(valley)
+  quarry = if plot.from < 10 { 20 } else { 0 }
+  for column in quarry..quarry + 4 { village.play(:dig(valley.turf(column), :open)) }
+  village.end_day()
+  for at in 0..4 {
+    village.play(:lay(plot.from + at % 2, village.works.fired[0].color()))
+  }
+
+  village
+}
+
+test "on every plot of every valley, the page says to dig for a cellar just where that makes one" {
+  set_time_limit(120s)
+  for valley in valleys {
+    for west in 0..column_count - 1 {
+      if valley.surface(west) != valley.surface(west + 1) { continue }
+      plot = Span { from: west, to: west + 2 }
+      var village = with_house(valley, plot)
+      footings = [west, west + 1].map(column => valley.turf(column))
+      remarks = footings.map(spot => preview(village, :dig(spot, :open)).text)
+      for spot in footings { village.play(:dig(spot.moved(0, -1), :open)) }
+      has_cellar = survey(village.works, plot).has_cellar
+      for said in remarks {
+        expect said.contains("dig the one below it") == has_cellar
+        expect said.contains("too low for a cellar") == not has_cellar
+      }
+    }
+  }
 }

@@ -64,6 +64,8 @@ const too_little_grass = "Too little level grass is left to house everyone. Put 
 
 const running_out = "There's too little "
 
+const they_like_it = "They like it! End the day, and they'll move in."
+
 fn color_warning(village: Village, short: Shortage) -> Text {
   claim result != too_little_grass and result.starts_with(running_out)
 
@@ -83,14 +85,16 @@ pub fn guidance(village: Village) -> Text? {
     == (village.has_room()
       and any family in 0..village.families().size { rulebook.goes_without(village, family) })
 
+  // Nobody is urged to end a day that would cost a family its cellar.
+  claim if result == they_like_it {
+    every viewing in village.viewings() { not rulebook.forgoes_cellar(village, viewing) }
+  }
+
   works = village.works
   if not village.has_room() { return too_little_grass }
   if first_shortage(village) is some(short) { return color_warning(village, short) }
   if not village.homes.is_empty() { return none }
-  if village.viewings().any(viewing => viewing.moves_in) {
-    return "They like it! End the day, and they'll move in."
-  }
-
+  if village.viewings().any(viewing => viewing.moves_in) { return they_like_it }
   if not village.vacant_houses().is_empty() {
     return "That's a house, but it meets too few wishes. Point at a wish to see how to meet it."
   }

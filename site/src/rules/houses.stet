@@ -116,6 +116,18 @@ fn has_cellar(works: Works, plot: Span) -> Bool {
   hollows.cellars(works).any(cellar => cellar.span.overlaps(plot))
 }
 
+// Nobody is told to give up on a cellar that they could have: whatever has been dug, a house on low
+// ground has none.
+pub proof fn low_ground_has_no_cellar(works: Works, plot: Span) {
+  require rulebook.is_built(works, plot), rulebook.is_low_ground(works, plot.from)
+  claim not rulebook.meets(works, plot, :cellar)
+
+  // The only dry block in each column is the one that holds up its wall.
+  prove every column in plot.from..plot.to {
+    every level: Int { not rulebook.is_vaulted(works, column, level) }
+  }
+}
+
 fn sights_from(works: Works, plot: Span, roof: Int) -> List<Sight> {
   require 0 <= plot.from < plot.to <= column_count
   claim if is_roof(works, plot, roof) {

@@ -8,7 +8,7 @@ import ./houses { Sight }
 import ./moving { Way }
 import ./span { Span, is_west_to_east }
 import ./valley { Spot, column_count, ground_levels }
-import ./village { Home, Move, Village }
+import ./village { Home, Move, Viewing, Village }
 import ./wishes { Wish }
 import ./works { Block, Works }
 
@@ -177,6 +177,12 @@ pub spec fn has_cellar(works: Works, plot: Span) -> Bool {
       is_cellar(works, room, level) and room.from < plot.to and plot.from < room.to
     }
   }
+}
+
+// Whether the block below this column's grass is under the waterline.
+pub spec fn is_low_ground(works: Works, column: Int) -> Bool {
+  grass = works.valley.surface(column) - 1
+  grass - 1 <= wet_level
 }
 
 pub spec fn blocks_of(stacks: [List<Block>], color: Color) -> Int {
@@ -381,6 +387,13 @@ pub spec fn goes_without(village: Village, family: Int) -> Bool {
   wishes = bound_for(village.works.valley).get(family)?.wishes else return false
   (every home in village.homes { home.family != family })
     and any wish in wishes { is_short(village.works, wish) }
+}
+
+// Whether a family that wishes for a cellar would move tonight into a house on low ground.
+pub spec fn forgoes_cellar(village: Village, viewing: Viewing) -> Bool {
+  wishes = bound_for(village.works.valley).get(viewing.family)?.wishes else return false
+  plot = viewing.house?.plot else return false
+  viewing.moves_in and wishes.has(:cellar) and is_low_ground(village.works, plot.from)
 }
 
 // The blocks that are out of the ground, fired or not.

@@ -140,6 +140,9 @@ pub fn Works.dig(edit self, spot: Spot, kiln: Firing) {
       and @raw == old @raw + [Block { origin: spot, layer, firing: kiln }]
   }
 
+  // This refusal sends the player to dig a cellar.
+  claim if fails :holds_a_wall { not rulebook.is_low_ground(self, spot.column) }
+
   layer = @ground.get(spot) else fail Refusal.no_clay
   if @holds_a_wall(spot) { fail Refusal.holds_a_wall }
   if @load(kiln) >= kiln_capacity { fail Refusal.kiln_full(kiln) }
