@@ -47,6 +47,13 @@ starts it afresh. Notices appear below the toolbar and the guide.
     that the wish can't be met, and offers Undo or starting over.
   - It refuses no move, and changes no family's choice.
   - Each wish is judged alone, so families that compete for the last of a clay get no warning.
+- Ground is too low for a cellar where the block below its grass is under the waterline. A click on a
+  block that holds up a wall there says so, as do the cellar's tip and "How to play".
+  - A family's card says that it can never have a cellar exactly when it wishes for one, and would
+    move tonight into a house on such ground.
+  - The guide warns too, and names the first such family, even after others have settled. The
+    warnings about grass and color come first.
+  - This refuses no move, and changes no family's choice.
 - Valley 1 to Valley 100 follow the named three, and each ending but the last offers the next.
   - A number always gives the same land and families. Valleys 1 to 25 have five families, and each
     further 25 have one more.
@@ -144,6 +151,10 @@ what that leaves out.
   It finds the first such family, its first such wish, and whether putting back the unfired clay
   would end the shortage.
 - If that wouldn't end it, then no house meets the wish, and no move or night brings the color back.
+- Otherwise it warns of low ground exactly when the night's forecast moves a family that wishes for a
+  cellar into a house on ground that's too low. A house there has no cellar, whatever has been dug.
+- A dig that's refused with the advice to dig a cellar is never on such ground, and one that's
+  refused as too low always is.
 
 **Saves**
 
@@ -163,7 +174,7 @@ what that leaves out.
   - that it records the stars of every village that it keeps, and of no other, and keeps the bests;
   - all that's drawn or put into words, such as the cards, the warnings, and which house's view is
     marked on the picture.
-- The reason that's given for a refusal is only tested. For a house with nowhere to go, part of it is
+- The reason that's given for a refusal is only tested, but for the above on low ground. For a house with nowhere to go, part of it is
   proved: that the search is right about the valley's end, and about whether there's level grass that
   way. That the player gets this reason, with "west" or "east" the right way round, is not.
 - The rules of play, and words such as "rightly", "house" and "view", mean what
@@ -192,6 +203,8 @@ and each valley's is counted afresh from its village, at once or when it's next 
 - Which color each clay takes in each kiln.
 - Which house is named on the card of a family that won't move in.
 - What the warning about a color says, and that putting the clay back ends it.
+- Which family the warning of low ground names, and that the advice to dig a cellar makes one, which
+  is tried on every plot of every valley.
 - That the sound villages in a damaged save are kept.
 - That three stars can be won. A test plays all 103 valleys to three stars, by ordinary moves from a
   new village.

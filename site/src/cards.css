@@ -23,6 +23,9 @@ li { display: flex; align-items: center; gap: 0.35rem; margin: 0; line-height: 1
 .met [role="img"] :global(svg) { fill: currentColor; color: #c8372d; }
 .verdict { margin: auto 0 0; padding-top: 0.25rem; color: var(--muted-foreground); font-size: 12px; line-height: 1.25; }
 .glad { color: #2c6a2f; font-weight: 700; }
+.wary { color: #8c1d0c; }
+/* Any narrower, and wrapped lines would push the warning out of the card. */
+article:has(.wary) { min-width: 15.5rem; }
 .to-come { display: grid; flex: 1; place-content: center; justify-items: center; gap: 0.3rem; padding: 0.6rem; border: 1px dashed #b7a384; border-radius: 10px; color: var(--muted-foreground); font: italic 1rem var(--font-heading); text-align: center; }
 .to-come p { margin: 0; }
 

@@ -75,9 +75,10 @@ pub view Cards() {
 
 view Waiting() {
   for viewing in @viewings {
-    family = game.village.families()[viewing.family]
     <FamilyCard place={viewing.family} house={viewing.house}>
-      <p class="verdict" class.glad={viewing.moves_in}>{verdict(family, viewing)}</p>
+      <p class="verdict" class.glad={viewing.moves_in} class.wary={game.village.forgoes_cellar(viewing)}>
+        {verdict(game.village, viewing)}
+      </p>
     </FamilyCard>
   }
   if not @road.is_empty() and @viewings.size < most_waiting {

@@ -4,14 +4,14 @@ import ./rules/houses { survey }
 import ./rules/span { Span }
 import ./rules/valley { Valley, column_count, valleys }
 import ./rules/village { Village }
-import ./words { preview }
+import ./words { guidance, preview }
 
 // Columns count from 0 here, so the house on columns 16 and 17 is No. 17.
 
 const on_card = "They'll move into No. 17 tonight, but can never have a cellar there."
 
-const in_guide = "No. 17 is on ground that's too low: the Okafors will move in tonight, "
-  + "but can never have a cellar there. Move it uphill first."
+const in_guide = "Low ground! The Okafors will move into No. 17 tonight, "
+  + "but can never have a cellar there. Move the house uphill first."
 
 fn verdicts(tab: BrowserTab) -> List<Text> { tab.texts(css(".verdict")) }
 
@@ -87,6 +87,21 @@ test "the cellar's tip and the help say what ground is too low" with test_tabs {
   expect tab.has_text(css(".tip"), low)
   tab.click("How to play")
   expect tab.has_text(css("dialog"), low)
+}
+
+test "of two families on low ground the first is named, and a warning about grass comes before it" {
+  valley = Valley.numbered(21)
+  var village = Village(valley)
+  for column in 0..5 { village.play(:dig(valley.turf(column), :sawdust)) }
+  for column in 8..12 { village.play(:dig(valley.turf(column), :open)) }
+  for _ in 0..2 { village.end_day() }
+  for column in [13, 13, 13, 14, 14] { village.play(:lay(column, :gray)) }
+  for column in [23, 23, 24, 24] { village.play(:lay(column, :orange)) }
+  expect guidance(village) is some(advice) and advice.contains("The Nagys will move into No. 24")
+  village.move_house(Span { from: 23, to: 25 }, :west)
+  expect guidance(village) is some(advice) and advice.contains("The Keanes will move into No. 14")
+  for column in [6, 16, 18] { village.play(:dig(valley.turf(column), :open)) }
+  expect guidance(village) is some(advice) and advice.starts_with("Too little level grass")
 }
 
 // A new village with a house on this plot, made of grass from well away from it.

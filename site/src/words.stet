@@ -4,8 +4,9 @@ import ./rules/families { Family }
 import ./rules/rulebook
 import ./rules/shortage { Shortage, first_shortage }
 import ./rules/valley { water_level }
-import ./rules/village { Move, Village }
+import ./rules/village { Move, Viewing, Village }
 import ./rules/works { Refusal, Works, tallest_wall }
+import ./wish_words { address }
 
 pub data Remark { text: Text, is_refusal: Bool = false }
 
@@ -39,6 +40,8 @@ pub fn refusal(why: Refusal) -> Remark {
     :no_clay => "There's no clay here."
     :buried => "That clay is buried. Dig down to it, or tunnel in from a hole."
     :holds_a_wall => "That block holds up a wall. For a cellar, dig the one below it."
+    :holds_a_wall_on_low_ground =>
+      "That block holds up a wall, and the ground here is too low for a cellar."
     :kiln_full(kiln) => "The {kiln.label} is full. Once its blocks are fired, build with them."
     :already_fired => "The clay from this hole has been fired, so the hole is here to stay."
     :nothing_fired => "There's nothing to build with. Dig some clay, and end the day to fire it."
@@ -64,8 +67,6 @@ const too_little_grass = "Too little level grass is left to house everyone. Put 
 
 const running_out = "There's too little "
 
-const they_like_it = "They like it! End the day, and they'll move in."
-
 fn color_warning(village: Village, short: Shortage) -> Text {
   claim result != too_little_grass and result.starts_with(running_out)
 
@@ -77,24 +78,44 @@ fn color_warning(village: Village, short: Shortage) -> Text {
   }
 }
 
+const too_low = "Low ground! "
+
+fn cellar_warning(village: Village, viewing: Viewing) -> Text {
+  claim result.starts_with(too_low)
+
+  house = viewing.house else panic("a family that moves in has a house")
+  "{too_low}The {village.families()[viewing.family].name}s will move into {address(house.plot)} tonight, but can never have a cellar there. Move the house uphill first."
+}
+
 // The next thing to do, until the first family is housed, and a warning if the grass or a color
-// runs out.
+// runs out, or a family is about to lose its cellar.
 pub fn guidance(village: Village) -> Text? {
   claim (result == too_little_grass) == not village.has_room()
   claim (result is some(advice) and advice.starts_with(running_out))
     == (village.has_room()
       and any family in 0..village.families().size { rulebook.goes_without(village, family) })
 
-  // Nobody is urged to end a day that would cost a family its cellar.
-  claim if result == they_like_it {
-    every viewing in village.viewings() { not rulebook.forgoes_cellar(village, viewing) }
-  }
+  // No other advice is given on a day whose end would cost a family its cellar.
+  claim (result is some(advice) and advice.starts_with(too_low))
+    == (village.has_room()
+      and (every family in 0..village.families().size {
+        not rulebook.goes_without(village, family)
+      })
+      and any viewing in village.viewings() { rulebook.forgoes_cellar(village, viewing) })
 
   works = village.works
   if not village.has_room() { return too_little_grass }
   if first_shortage(village) is some(short) { return color_warning(village, short) }
+  viewings = village.viewings()
+  if viewings.first_where(it => village.forgoes_cellar(it)) is some(viewing) {
+    return cellar_warning(village, viewing)
+  }
+
   if not village.homes.is_empty() { return none }
-  if village.viewings().any(viewing => viewing.moves_in) { return they_like_it }
+  if viewings.any(viewing => viewing.moves_in) {
+    return "They like it! End the day, and they'll move in."
+  }
+
   if not village.vacant_houses().is_empty() {
     return "That's a house, but it meets too few wishes. Point at a wish to see how to meet it."
   }
@@ -112,7 +133,9 @@ pub fn guidance(village: Village) -> Text? {
 
 fn first_errand(family: Family) -> Text? {
   claim if result is some(errand) {
-    errand != too_little_grass and not errand.starts_with(running_out)
+    errand != too_little_grass
+      and not errand.starts_with(running_out)
+      and not errand.starts_with(too_low)
   }
 
   :walls(color) = family.wishes[0] else return none

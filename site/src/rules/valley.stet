@@ -114,3 +114,7 @@ pub fn Valley.surface(self, column: Int) -> Int {
 
 // The top block of a column, on which the grass grows.
 pub fn Valley.turf(self, column: Int) -> Spot { Spot { column, level: @surface(column) - 1 } }
+
+pub fn Valley.is_too_low_for_a_cellar(self, column: Int) -> Bool {
+  @turf(column).level - 1 < water_level
+}

@@ -277,6 +277,17 @@ spec fn home_foretold(viewing: Viewing) -> Home? {
   Home { family: viewing.family, plot: (try viewing.house).plot }
 }
 
+// Whether this family is about to settle where it can never have the cellar that it wishes for.
+pub fn Village.forgoes_cellar(self, viewing: Viewing) -> Bool {
+  require 0 <= viewing.family < @families().size
+  claim result == rulebook.forgoes_cellar(self, viewing)
+
+  viewing.moves_in
+    and @families()[viewing.family].wishes.has(:cellar)
+    and viewing.house is some(house)
+    and @works.valley.is_too_low_for_a_cellar(house.plot.from)
+}
+
 // The waiting families choose in turn, and the kilns burn through the night.
 pub fn Village.end_day(edit self) {
   claim took_turns(old @works, (old self).waiting(), old @homes, @homes)

@@ -24,6 +24,7 @@ pub type Refusal =
   | no_clay
   | buried
   | holds_a_wall
+  | holds_a_wall_on_low_ground
   | kiln_full(Firing)
   | already_fired
   | nothing_fired
@@ -140,11 +141,16 @@ pub fn Works.dig(edit self, spot: Spot, kiln: Firing) {
       and @raw == old @raw + [Block { origin: spot, layer, firing: kiln }]
   }
 
-  // This refusal sends the player to dig a cellar.
+  // One of these sends the player to dig a cellar, and the other says not to try.
   claim if fails :holds_a_wall { not rulebook.is_low_ground(self, spot.column) }
+  claim if fails :holds_a_wall_on_low_ground { rulebook.is_low_ground(self, spot.column) }
 
   layer = @ground.get(spot) else fail Refusal.no_clay
-  if @holds_a_wall(spot) { fail Refusal.holds_a_wall }
+  if @holds_a_wall(spot) {
+    if @valley.is_too_low_for_a_cellar(spot.column) { fail Refusal.holds_a_wall_on_low_ground }
+    fail Refusal.holds_a_wall
+  }
+
   if @load(kiln) >= kiln_capacity { fail Refusal.kiln_full(kiln) }
   if not @can_reach(spot) { fail Refusal.buried }
   @raw.push(Block { origin: spot, layer, firing: kiln })
