@@ -1,5 +1,5 @@
-import test_tabs
-import ./helpers { click, end_day, guide, open_game, save_elsewhere }
+import test_tabs { css }
+import ./helpers { click, drag, end_day, guide, open_game, save_elsewhere }
 import ./rules/helpers as digging { quarried }
 
 const put_red_back =
@@ -59,4 +59,28 @@ test "the warning about grass comes before the one about a color" {
   expect guidance(village) == put_red_back
   for column in [1, 3, 19] { village.play(:dig(village.works.valley.turf(column), :open)) }
   expect guidance(village) == too_little_grass
+}
+
+test "the first errand says which kiln to pick, and when the clay won't do" with test_tabs {
+  set_time_limit(120s)
+  tab = open_game()
+  tab.click("Dig for the sawdust pit")
+  expect guide(tab)
+    == "The Ashbys want red walls. First pick the open kiln, then click four blocks of iron clay."
+  tab.click("Dig for the open kiln")
+  expect guide(tab)
+    == "The Ashbys want red walls. Click four blocks of iron clay, for the open kiln."
+
+  tab.type("Valley", "The Saddle")
+  expect guide(tab)
+    == "The Vargas want brown walls. First pick the sawdust pit, then click four blocks of ochre clay."
+  drag(tab, [(0, 5), (3, 5)])
+  expect tab.texts(css(".unfired")) == ["4 orange tomorrow"]
+  expect guide(tab)
+    == "These blocks will give too little brown. Click a hole to put its clay back. "
+      + "Then pick the sawdust pit, and dig ochre clay."
+  drag(tab, [(0, 5), (1, 5)])
+  tab.click("Dig for the sawdust pit")
+  drag(tab, [(0, 5), (1, 5)])
+  expect guide(tab) == "That's enough for a small house. Fire it, and end the day."
 }
