@@ -76,7 +76,11 @@ pub view Cards() {
 view Waiting() {
   for viewing in @viewings {
     <FamilyCard place={viewing.family} house={viewing.house}>
-      <p class="verdict" class.glad={viewing.moves_in} class.wary={game.village.forgoes_cellar(viewing)}>
+      <p
+        class="verdict"
+        class.glad={viewing.moves_in}
+        class.wary={game.village.forgoes_cellar(viewing)}
+      >
         {verdict(game.village, viewing)}
       </p>
     </FamilyCard>

@@ -87,6 +87,8 @@ fn cellar_warning(village: Village, viewing: Viewing) -> Text {
   "{too_low}The {village.families()[viewing.family].name}s will move into {address(house.plot)} tonight, but can never have a cellar there. Move the house uphill first."
 }
 
+const fire_it = "That's enough for a small house. Fire it, and end the day."
+
 // The next thing to do, until the first family is housed, and a warning if the grass or a color
 // runs out, or a family is about to lose its cellar.
 pub fn guidance(village: Village) -> Text? {
@@ -102,6 +104,9 @@ pub fn guidance(village: Village) -> Text? {
         not rulebook.goes_without(village, family)
       })
       and any viewing in village.viewings() { rulebook.forgoes_cellar(village, viewing) })
+
+  // Nobody is told to fire clay that won't make the first family's walls.
+  claim if result == fire_it { rulebook.has_first_house_in_kilns(village.works) }
 
   works = village.works
   if not village.has_room() { return too_little_grass }
@@ -124,10 +129,7 @@ pub fn guidance(village: Village) -> Text? {
     return "Click above level grass to stack a house, two blocks wide and two high."
   }
 
-  if works.raw.size >= 4 {
-    return "That's enough for a small house. Fire it, and end the day."
-  }
-
+  if works.raw.size >= 4 { return fire_it }
   first_errand(village.families()[0])
 }
 

@@ -389,6 +389,13 @@ pub spec fn goes_without(village: Village, family: Int) -> Bool {
     and any wish in wishes { is_short(village.works, wish) }
 }
 
+// Whether the unfired clay is enough for a small house whose walls the first family would like.
+pub spec fn has_first_house_in_kilns(works: Works) -> Bool {
+  wishes = bound_for(works.valley).first()?.wishes else return false
+  works.raw.size >= 4
+    and any wish in wishes { wish is :walls(color) and blocks_of([works.raw], color) >= 2 }
+}
+
 // Whether a family that wishes for a cellar would move tonight into a house on low ground.
 pub spec fn forgoes_cellar(village: Village, viewing: Viewing) -> Bool {
   wishes = bound_for(village.works.valley).get(viewing.family)?.wishes else return false
