@@ -47,6 +47,10 @@ starts it afresh. Notices appear below the toolbar and the guide.
     that the wish can't be met, and offers Undo or starting over.
   - It refuses no move, and changes no family's choice.
   - Each wish is judged alone, so families that compete for the last of a clay get no warning.
+- While the other kiln is picked, the first errand says to pick the right one first. It never picks.
+  - The guide says "That's enough" only if at least two of four or more unfired blocks will take the
+    first family's wall color. With four or more that won't, it says that they'll give too little of
+    that color, and how to put clay back.
 - Ground is too low for a cellar where the block below its grass is under the waterline. A click on a
   block that holds up a wall there says so, as do the cellar's tip and "How to play".
   - A family's card says that it can never have a cellar exactly when it wishes for one, and would
@@ -155,6 +159,8 @@ what that leaves out.
   cellar into a house on ground that's too low. A house there has no cellar, whatever has been dug.
 - A dig that's refused with the advice to dig a cellar is never on such ground, and one that's
   refused as too low always is.
+- The guide says "That's enough" only of four or more unfired blocks, at least two of which will take
+  the first family's wall color.
 
 **Saves**
 
@@ -205,6 +211,7 @@ and each valley's is counted afresh from its village, at once or when it's next 
 - What the warning about a color says, and that putting the clay back ends it.
 - Which family the warning of low ground names, and that the advice to dig a cellar makes one, which
   is tried on every plot of every valley.
+- That doing as the first errand says does get to "That's enough", in every valley and from either kiln.
 - That the sound villages in a damaged save are kept.
 - That three stars can be won. A test plays all 103 valleys to three stars, by ordinary moves from a
   new village.

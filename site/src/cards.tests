@@ -68,7 +68,7 @@ test "the page warns that too much grass has gone while it can still be put back
   tab.reload()
   expect tab.is_disabled("Undo") and guide(tab).contains("Put back any that isn't fired")
   click(tab, 12, 5)
-  expect guide(tab).contains("Fire it")
+  expect guide(tab).starts_with("These blocks will give too little red.")
 }
 
 test "a house's card gains a pond view only when the well beside it is widened" {

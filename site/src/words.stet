@@ -1,5 +1,5 @@
 // What the page says about moves, and about what to do next.
-import ./rules/clay { fired_color, recipe }
+import ./rules/clay { Color, Firing, fired_color, recipe }
 import ./rules/families { Family }
 import ./rules/rulebook
 import ./rules/shortage { Shortage, first_shortage }
@@ -91,7 +91,7 @@ const fire_it = "That's enough for a small house. Fire it, and end the day."
 
 // The next thing to do, until the first family is housed, and a warning if the grass or a color
 // runs out, or a family is about to lose its cellar.
-pub fn guidance(village: Village) -> Text? {
+pub fn guidance(village: Village, picked: Firing) -> Text? {
   claim (result == too_little_grass) == not village.has_room()
   claim (result is some(advice) and advice.starts_with(running_out))
     == (village.has_room()
@@ -129,22 +129,50 @@ pub fn guidance(village: Village) -> Text? {
     return "Click above level grass to stack a house, two blocks wide and two high."
   }
 
-  if works.raw.size >= 4 { return fire_it }
-  first_errand(village.families()[0])
+  family = village.families()[0]
+  :walls(color) = family.wishes[0] else return none
+  if works.raw.size < 4 { return first_errand(family, color, picked) }
+  if works.raw.count(block => block.color() == color) >= 2 { return fire_it }
+  wrong_clay(color, picked)
 }
 
-fn first_errand(family: Family) -> Text? {
-  claim if result is some(errand) {
-    errand != too_little_grass
-      and not errand.starts_with(running_out)
-      and not errand.starts_with(too_low)
+// Whether this can't be taken for any advice that the guide's claims are about.
+spec fn is_errand(advice: Str) -> Bool {
+  advice != too_little_grass
+    and advice != fire_it
+    and not advice.starts_with(running_out)
+    and not advice.starts_with(too_low)
+}
+
+fn first_errand(family: Family, color: Color, picked: Firing) -> Text {
+  claim is_errand(result)
+
+  (layer, kiln) = recipe(color)
+  steps = if picked == kiln {
+    "Click four blocks of {layer.label}, for the {kiln.label}."
+  } else {
+    "First pick the {kiln.label}, then click four blocks of {layer.label}."
   }
 
-  :walls(color) = family.wishes[0] else return none
-  (layer, kiln) = recipe(color)
-  advice = "The {family.name}s want {color.name} walls. Click four blocks of {layer.label}, for the {kiln.label}."
+  advice = "The {family.name}s want {color.name} walls. {steps}"
 
   // Whatever the family is called, this parts from "There's" at the fourth letter.
+  proof starts_otherwise(advice, running_out, 3)
+  advice
+}
+
+fn wrong_clay(color: Color, picked: Firing) -> Text {
+  claim is_errand(result)
+
+  (layer, kiln) = recipe(color)
+  steps = if picked == kiln {
+    "Then dig {layer.label}."
+  } else {
+    "Then pick the {kiln.label}, and dig {layer.label}."
+  }
+
+  advice =
+    "These blocks will give too little {color.name}. Click a hole to put its clay back. {steps}"
   proof starts_otherwise(advice, running_out, 3)
   advice
 }

@@ -1,9 +1,14 @@
 import test_tabs { css }
 import ./helpers { click, drag, end_day, guide, open_game, save_elsewhere }
 import ./rules/helpers as digging { quarried }
+import ./rules/clay { Layer }
+import ./rules/valley { Valley, column_count, valleys }
 
 const put_red_back =
   "There's too little red left for the Ashbys. Put back the unfired clay that could make it."
+
+// This is the guide's errand, and no warning.
+const not_red_yet = "These blocks will give too little red."
 
 const red_is_gone =
   "There's too little red left for the Ashbys, so their wish can't be met. Undo, or start over."
@@ -12,15 +17,15 @@ test "the page warns as a color runs short, and stops when the clay's put back" 
   set_time_limit(120s)
   tab = open_game()
   save_elsewhere(tab, quarried(:iron, 30, :sawdust))
-  expect guide(tab).contains("Fire it")
+  expect guide(tab).starts_with(not_red_yet)
   tab.click("Dig for the sawdust pit")
   click(tab, 15, 0)
   expect guide(tab) == put_red_back
   click(tab, 15, 0)
-  expect guide(tab).contains("Fire it")
+  expect guide(tab).starts_with(not_red_yet)
   tab.click("Dig for the open kiln")
   click(tab, 15, 0)
-  expect tab.is_visible("1 red tomorrow") and guide(tab).contains("Fire it")
+  expect tab.is_visible("1 red tomorrow") and guide(tab).starts_with(not_red_yet)
 }
 
 test "once the clay is fired, the page says that the wish can't be met" with test_tabs {
@@ -50,15 +55,15 @@ test "a warning keeps nobody from moving in, and still shows afterward" with tes
 }
 
 test "the warning names a family that's still on the road, and its color" {
-  expect guidance(quarried(:green, 32, :sawdust))
+  expect guidance(quarried(:green, 32, :sawdust), :open)
     == "There's too little yellow left for the Tanakas. Put back the unfired clay that could make it."
 }
 
 test "the warning about grass comes before the one about a color" {
   var village = quarried(:iron, 31, :sawdust)
-  expect guidance(village) == put_red_back
+  expect guidance(village, :open) == put_red_back
   for column in [1, 3, 19] { village.play(:dig(village.works.valley.turf(column), :open)) }
-  expect guidance(village) == too_little_grass
+  expect guidance(village, :open) == too_little_grass
 }
 
 test "the first errand says which kiln to pick, and when the clay won't do" with test_tabs {
@@ -83,4 +88,50 @@ test "the first errand says which kiln to pick, and when the clay won't do" with
   tab.click("Dig for the sawdust pit")
   drag(tab, [(0, 5), (1, 5)])
   expect guide(tab) == "That's enough for a small house. Fire it, and end the day."
+}
+
+// Does what the guide says, by its words alone, with the grass that's in sight.
+fn obey(edit village: Village, edit picked: Firing, advice: Str) {
+  if Firing.all.first_where(kiln => advice.contains("pick the {kiln.label}")) is some(kiln) {
+    picked = kiln
+  } else if advice.contains("put its clay back") {
+    village.play(:put_back(village.works.raw[0].origin))
+  } else {
+    layer = Layer.all.first_where(it => advice.contains(it.label)) else panic("no clay is named")
+    grass = List.filled_by(column_count, column => village.works.valley.turf(column))
+    spot = grass.first_where(it => village.works.ground.get(it) == layer) else panic("none shows")
+    village.play(:dig(spot, picked))
+  }
+}
+
+test "in every valley, obeying the guide fires the first family's color, after any false start" {
+  set_time_limit(120s)
+  (first_pick, dug_blindly) = (each(Firing.open, Firing.sawdust), each(0, 3, 5))
+  for valley in valleys {
+    var village = Village(valley), picked = copy first_pick
+    for column in 0..dug_blindly { village.play(:dig(valley.turf(column), picked)) }
+    for _ in 0..20 {
+      advice = guidance(village, picked) else panic("the guide fell silent")
+      if advice == fire_it { break }
+      obey(edit village, edit picked, advice)
+    }
+
+    expect guidance(village, picked) == fire_it
+    village.end_day()
+    wishes = village.families()[0].wishes
+    expect village.works.fired.size >= 4
+    expect village.works.fired.count(block => wishes.has(:walls(block.color()))) >= 2
+  }
+}
+
+test "two blocks of the color are enough, whichever kiln is picked, but one isn't" {
+  // The Patels want black, and these columns' grass is on iron clay.
+  valley = Valley.numbered(17)
+  var village = Village(valley)
+  for column in 0..3 { village.play(:dig(valley.turf(column), :open)) }
+  village.play(:dig(valley.turf(3), :sawdust))
+  expect guidance(village, :sawdust)
+    == "These blocks will give too little black. Click a hole to put its clay back. Then dig iron clay."
+  village.play(:dig(valley.turf(6), :sawdust))
+  expect guidance(village, :open) == fire_it
 }
