@@ -205,6 +205,43 @@ test "the focus stays with a house that passes others, and its card stays in sig
   }
 }
 
+// Clicks or taps a point of the window, whatever is there by now.
+fn press_at(tab: BrowserTab, x: F64, y: F64, is_touch: Bool) {
+  whole = tab.bounding_box(css("main"))
+  if is_touch {
+    tab.finger_down(css("main"), x - whole.x, y - whole.y)
+    tab.finger_up()
+  } else {
+    tab.point_at(css("main"), x - whole.x, y - whole.y)
+    tab.pointer_down()
+    tab.pointer_up()
+  }
+
+  wait(1s)
+}
+
+test "three presses in one place move one house, and the cards are in order when they're next opened" {
+  set_time_limit(120s)
+  (width, is_touch) = each((1366, false), (390, true))
+  var village = Village(:combe)
+  dig_turf(edit village, 0, 8, :open)
+  village.end_day()
+  for west in [19, 16] { build_house(edit village, west) }
+  tab = open_houses(village)
+  tab.resize(width, 800)
+  tab.hover(button(20, "west"))
+  box = tab.bounding_box(button(20, "west"))
+  for number in [15, 14, 13] {
+    press_at(tab, box.x + 20.0, box.y + 10.0, is_touch)
+    expect numbers(tab) == [17, number]
+    expect saved_village(tab).works.walls[16..18] == village.works.walls[16..18]
+  }
+
+  show(tab, "Waiting")
+  show(tab, "Empty houses")
+  expect numbers(tab) == [13, 17]
+}
+
 test "a held Enter or Space moves a house once" {
   set_time_limit(120s)
   key = each("enter", "space")
