@@ -179,8 +179,8 @@ test "a family judges a moved house at once, and it can't be moved at night or o
   expect tab.count(css(".cards button")) == 0
 }
 
-test "the focus stays with a house that passes others, and its card stays in sight" {
-  set_time_limit(120s)
+// Day 2, with Nos. 9, 12, 17 and 20 standing empty.
+fn with_four_houses() -> Village {
   var village = Village(:combe)
   dig_turf(edit village, 0, 8, :open)
   for column in 0..8 {
@@ -189,7 +189,13 @@ test "the focus stays with a house that passes others, and its card stays in sig
 
   village.end_day()
   for west in [8, 11, 16, 19] { build_house(edit village, west) }
-  tab = open_houses(village)
+
+  village
+}
+
+test "the focus stays with a house that passes others, and its card stays in sight" {
+  set_time_limit(120s)
+  tab = open_houses(with_four_houses())
   tab.resize(each(1366, 390), 768)
   presses = [
     ("east", 17, 23, [9, 12, 20, 23]), ("west", 23, 17, [9, 12, 17, 20]),
@@ -240,6 +246,58 @@ test "three presses in one place move one house, and the cards are in order when
   show(tab, "Waiting")
   show(tab, "Empty houses")
   expect numbers(tab) == [13, 17]
+}
+
+test "a pressed button stays put, even if it's half hidden, and no other house moves" {
+  set_time_limit(120s)
+  (width, height, is_touch) = each((1366, 768, false), (580, 500, false), (320, 640, true))
+  (number, way) = each((20, "west"), (12, "east"))
+  village = with_four_houses()
+  tab = open_houses(village)
+  tab.resize(width, height)
+  pressed = css("#{tab.attribute(button(number, way), "id") else panic("it has an id")}")
+  tab.hover(pressed)
+  (shown, cards) = (tab.bounding_box(pressed), tab.bounding_box(css(".cards")))
+  tab.scroll_by(css(".cards"), shown.x + 40.0 - cards.x - cards.width, 0.0)
+  wait(1s)
+  box = tab.bounding_box(pressed)
+
+  // These take the house past others, and on until it's refused.
+  for press in 0..9 {
+    if press == 4 { tab.press("ctrl+z") }
+    press_at(tab, box.x + 20.0, box.y + 3.0, is_touch)
+    expect tab.bounding_box(pressed) == box
+    walls = saved_village(tab).works.walls
+    for other in [9, 12, 17, 20] {
+      expect (walls[other - 1] == village.works.walls[other - 1]) == (other != number)
+    }
+  }
+
+  expect tab.count(css(".refused")) == 1
+}
+
+test "no other house's button comes under the mouse when a family takes a house overnight" {
+  set_time_limit(120s)
+
+  // The Ashbys will take the red No. 9, and nobody wants No. 17 or No. 20.
+  var village = Village(:combe)
+  dig_turf(edit village, 4, 8, :open)
+  dig_turf(edit village, 0, 4, :open)
+  for column in 0..4 {
+    village.play(:dig(Valley.combe.turf(column).moved(0, -1), :sawdust))
+  }
+
+  village.end_day()
+  for west in [8, 16, 19] { build_house(edit village, west) }
+  tab = open_houses(village)
+  number = each(9, 17)
+  box = tab.bounding_box(button(number, "east"))
+  press_at(tab, box.x + 20.0, box.y + 10.0, false)
+  tab.press("f")
+  wait(3s)
+  expect saved_village(tab).homes.map(home => home.family) == [0]
+  press_at(tab, box.x + 20.0, box.y + 10.0, false)
+  expect numbers(tab) == if number == 9 { [17, 20] } else { [24, 20] }
 }
 
 test "a held Enter or Space moves a house once" {
