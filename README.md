@@ -85,7 +85,10 @@ starts it afresh. Notices appear below the toolbar and the guide.
     change, so a cellar stays behind. It can block a neighbor's view, as if it had been built there.
   - A press that moves it is one step for Undo. One that's refused, as any is at night, changes nothing,
     and the line under the picture says why.
-  - The cards stay in order from west to east, and the keyboard's focus goes with the house.
+  - The cards are in order from west to east whenever "Empty houses" is opened. After a press they
+    keep their places, so the button stays under the mouse or finger, and keeps the keyboard's focus.
+  - A house that then stops being empty leaves a gap, until a new house fills it or the tab is opened
+    again. With no gap, a new house's card goes last.
 - A wish's tip appears above the cards, so that it covers no family's wishes.
 - In a window under 576 pixels wide, a valley opens at its first column, and the kiln yard is a scroll
   to the left.
@@ -136,6 +139,8 @@ what that leaves out.
   The ground, the kilns and the day don't change.
 - The move is refused exactly when it isn't an empty house or there's no such place, and then nothing
   changes.
+- When the cards are lined up after a press, every empty house has a place. Each keeps the one that it
+  had, and no house that had a place takes another's.
 
 **Stars**
 
@@ -220,7 +225,8 @@ and each valley's is counted afresh from its village, at once or when it's next 
 - That a save from before there were stars opens as it was left, and counts toward the bests.
 - That a phone opens with twelve columns in sight, and that the figures fit from 320 pixels up.
 - The page: its figures and cards, the mouse, touch and keys, Undo, saving, and two tabs at once.
-- That the focus stays with a house that's moved, and that its button stays in sight.
+- That the focus stays with a house that's moved, that a key's press keeps its button in sight, and
+  that a click or a tap leaves the button where it is.
 - That a wish's tip is in the window and covers no wish, at 1366 by 768. A browser without CSS anchor
   positioning puts it just above its own wish instead, where it can cover others.
 - That a notice clears the toolbar, at widths from 320 to 1400.

@@ -8,10 +8,12 @@ import ./obstacles { Subject }
 import ./pointer
 import ./rules/clay { Color }
 import ./rules/houses { House, survey }
+import ./rules/lineup { line_up }
 import ./rules/moving { Way }
 import ./rules/span { Span }
 import ./rules/valley { Spot }
 import ./rules/village { most_waiting }
+import ./saves
 import ./swatches { Brick }
 import ./wish_words { address, advice_on, label_of, verdict }
 
@@ -22,6 +24,16 @@ var group = Group.waiting
 live viewings = game.village.viewings()
 live road = game.village.on_the_road()
 live vacant = game.village.vacant_houses()
+
+// A press on a house's button holds every card in its place, until the tab is next opened.
+var held_places: List<Spot> = []
+live places = line_up(@held_places, @vacant.map(house => cornerstone(house)))
+
+task start_afresh {
+  restart on saves.valley
+
+  @held_places.clear()
+}
 
 // The families whose cards are showing.
 live carded: List<Int> = match @group {
@@ -44,6 +56,11 @@ task show_finale {
   @group = :waiting
 }
 
+fn open(chosen: Group) {
+  @group = chosen
+  @held_places.clear()
+}
+
 pub view Cards() {
   <section class="people" aria-label="Families and houses">
     <tabs.Tabs
@@ -51,7 +68,7 @@ pub view Cards() {
       aria-label="Show"
       items={Group.all}
       selected={@group}
-      on.select={@group = value}
+      on.select={open(value)}
     >
       view label(each) {
         match each {
@@ -129,45 +146,56 @@ view Settled() {
 fn cornerstone(house: House) -> Spot { game.village.works.walls[house.plot.from][0].origin }
 
 view Vacant() {
-  for house in @vacant key cornerstone(house) {
-    <article class="tile">
-      <h2>{address(house.plot)} <small>"{house.storeys} storeys"</small></h2>
-      <ul>
-        for color in Color.all {
-          count = house.colors.count(each => each == color)
-          if count > 0 { <li><Brick color={color}/>"{count} {color.name}"</li> }
-        }
-        for sight in house.sights { <li>{label_of(:view_of(sight))}</li> }
-        if house.has_cellar { <li>{label_of(:cellar)}</li> }
-      </ul>
-      <MoveButtons house={house}/>
-    </article>
-  }
   if @vacant.is_empty() {
     <p class="muted">
       "There are none. A house is at least two blocks wide and two high, on level grass."
     </p>
+  } else {
+    for stone in @places key stone {
+      if @vacant.first_where(it => cornerstone(it) == stone) is some(house) {
+        <HouseCard house={house}/>
+      } else {
+        <p class="gap">"No longer an empty house."</p>
+      }
+    }
   }
+}
+
+view HouseCard(house: House) {
+  <article class="tile">
+    <h2>{address(house.plot)} <small>"{house.storeys} storeys"</small></h2>
+    <ul>
+      for color in Color.all {
+        count = house.colors.count(each => each == color)
+        if count > 0 { <li><Brick color={color}/>"{count} {color.name}"</li> }
+      }
+      for sight in house.sights { <li>{label_of(:view_of(sight))}</li> }
+      if house.has_cellar { <li>{label_of(:cellar)}</li> }
+    </ul>
+    <MoveButtons house={house}/>
+  </article>
 }
 
 view MoveButtons(house: House) {
   <div class="moves" role="group" aria-label={address(house.plot)}>
     for way in Way.all {
       id: HtmlName = "move-{cornerstone(house).column}-{cornerstone(house).level}-{way.name}"
-      <button id={id} class="small" on.click={press_move(id, house.plot, way)}>
+      <button id={id} class="small" on.click={press_move(event, id, house.plot, way)}>
         "Move {way.name}"
       </button>
     }
   </div>
 }
 
-fn press_move(button_id: Str, plot: Span, way: Way) {
+fn press_move(event: PointerEvent, button_id: Str, plot: Span, way: Way) {
+  @held_places = @places
+
   // What a mouse on the picture is pointing at would hide the reason for a refusal.
   pointer.leave()
   game.move_house(plot, way)
 
-  // A house that passes another changes places with its card, which may be out of sight.
-  Window.scroll_into_view(button_id)
+  // A key can press a button that's out of sight. One that's under a mouse or finger mustn't shift.
+  if event.click_count == 0 { Window.scroll_into_view(button_id) }
 }
 
 // `place` is a position in the valley's list of families.

@@ -198,9 +198,9 @@ test "the focus stays with a house that passes others, and its card stays in sig
   tab = open_houses(with_four_houses())
   tab.resize(each(1366, 390), 768)
   presses = [
-    ("east", 17, 23, [9, 12, 20, 23]), ("west", 23, 17, [9, 12, 17, 20]),
-    ("east", 9, 15, [12, 15, 17, 20]), ("east", 15, 23, [12, 17, 20, 23]),
-    ("west", 23, 15, [12, 15, 17, 20]), ("west", 15, 9, [9, 12, 17, 20]),
+    ("east", 17, 23, [9, 12, 23, 20]), ("west", 23, 17, [9, 12, 17, 20]),
+    ("east", 9, 15, [15, 12, 17, 20]), ("east", 15, 23, [23, 12, 17, 20]),
+    ("west", 23, 15, [15, 12, 17, 20]), ("west", 15, 9, [9, 12, 17, 20]),
   ]
 
   for (way, from, to, all) in presses {
