@@ -1,0 +1,57 @@
+import test_tabs { BrowserTab, css, open_blank_tab, wait }
+import ./helpers { open_game }
+import ./rules/families { bound_for }
+import ./wish_words { advice_on }
+
+with test_tabs
+
+const red_walls = css(".wish", text: "Walls at least half red")
+const how_to_make_red = "For red, fire iron clay in the open kiln."
+
+fn open_phone(width: Int, height: Int) -> BrowserTab {
+  tab = open_blank_tab()
+  tab.add_touch_screen()
+  tab.resize(width, height)
+  tab.visit("/")
+  tab.set_frame_rate(2)
+  tab
+}
+
+fn tips(tab: BrowserTab) -> List<Text> {
+  wait(1s)
+  tab.texts(css(".tip"))
+}
+
+// Expects this tip and no other, wholly in a window of this size.
+fn expect_tip(tab: BrowserTab, text: Str, width: Int, height: Int) {
+  expect tips(tab) == [text]
+  tip = tab.bounding_box(css(".tip"))
+  expect 0.0 <= tip.x and tip.x + tip.width <= F64(width)
+  expect 0.0 <= tip.y and tip.y + tip.height <= F64(height)
+}
+
+test "a tap shows a wish's tip, and a tap elsewhere puts it away" {
+  set_time_limit(120s)
+  tab = open_phone(390, 800)
+  for elsewhere in ["Dig for the sawdust pit", css(".cards h2"), css(".tally")] {
+    tab.tap(red_walls)
+    expect_tip(tab, how_to_make_red, 390, 800)
+    tab.tap(elsewhere)
+    expect tips(tab).is_empty()
+  }
+}
+
+test "Tab shows the tip of each wish on a long road, where it covers no wish" {
+  set_time_limit(120s)
+  tab = open_game()
+  tab.resize(1366, 768)
+  tab.type("Valley", "Valley 100")
+  tab.click("Road (7)")
+  tab.press("tab")
+  for wish in bound_for(:numbered(100))[1..].flat_map(family => family.wishes) {
+    tab.press("tab")
+    expect_tip(tab, advice_on(wish), 1366, 768)
+    tip = tab.bounding_box(css(".tip"))
+    expect not tab.bounding_boxes(css(".wish")).any(box => box.overlaps(tip))
+  }
+}
