@@ -55,3 +55,35 @@ test "Tab shows the tip of each wish on a long road, where it covers no wish" {
     expect not tab.bounding_boxes(css(".wish")).any(box => box.overlaps(tip))
   }
 }
+
+type Asking = by_tap | by_tab | by_shift_tab
+
+test "every kind of wish shows its tip, however it's asked for and whatever the window" {
+  set_time_limit(120s)
+  asking = each(Asking.by_tap, Asking.by_tab, Asking.by_shift_tab)
+  (width, height) = each((320, 568), (844, 340))
+  tab = if asking == :by_tap { open_phone(width, height) } else { open_game() }
+  tab.resize(width, height)
+  tab.click("Road (5)")
+  var lines = List<(Text, Text)>()
+  for card, family in bound_for(:combe)[1..] {
+    for line, wish in family.wishes {
+      target = css("article:nth-child({card + 1}) .wish:nth-child({line + 1})")
+      lines.push((target, advice_on(wish)))
+    }
+  }
+
+  if asking == :by_shift_tab { lines.reverse() }
+
+  // The keys begin from here, and slide other wishes under the resting mouse.
+  if asking != :by_tap { tab.click(lines[0].0) }
+  for (target, advice) in lines[1..] {
+    match asking {
+      :by_tap => tab.tap(target)
+      :by_tab => tab.press("tab")
+      :by_shift_tab => tab.press("shift+tab")
+    }
+
+    expect_tip(tab, advice, width, height)
+  }
+}
