@@ -23,8 +23,8 @@ If a house just misses its view, move it west or east from its card under "Empty
 "Road" shows what every family still to come will wish for, so a valley can be planned from the first
 morning. Meet every wish without digging more than the par, and it has three stars.
 
-Point at a wish to see how to meet it, or at a block in a wall to see the hole that it left. "How to
-play" has the rest, and the keys. The browser keeps a village for each valley. Undo goes back as far
+Point at a wish or tap it to see how to meet it, or point at a block in a wall to see the hole that it
+left. "How to play" has the rest, and the keys. The browser keeps a village for each valley. Undo goes back as far
 as the last reload, change of valley or move in another tab. A tab that has slept through another's
 moves drops its own next move, and catches up. A browser that crashes may lose the last minute.
 
@@ -89,7 +89,8 @@ starts it afresh. Notices appear below the toolbar and the guide.
     keep their places, so the button stays under the mouse or finger, and keeps the keyboard's focus.
   - A house that then stops being empty leaves a gap, until a new house fills it or the tab is opened
     again. With no gap, a new house's card goes last.
-- A wish's tip appears above the cards, so that it covers no family's wishes.
+- A wish's tip shows when the wish is pointed at, tapped or tabbed to, wholly in the window. It's above
+  the cards, so that it covers no family's wishes. A key or a press elsewhere puts it away.
 - In a window under 576 pixels wide, a valley opens at its first column, and the kiln yard is a scroll
   to the left.
 
@@ -227,8 +228,9 @@ and each valley's is counted afresh from its village, at once or when it's next 
 - The page: its figures and cards, the mouse, touch and keys, Undo, saving, and two tabs at once.
 - That the focus stays with a house that's moved, that a key's press keeps its button in sight, and
   that a click or a tap leaves the button where it is.
-- That a wish's tip is in the window and covers no wish, at 1366 by 768. A browser without CSS anchor
-  positioning puts it just above its own wish instead, where it can cover others.
+- That a mouse, a tap and Tab each show a wish's tip in the window, and that it covers no wish at 1366
+  by 768. A browser without CSS anchor positioning puts it just above its own wish instead, where it
+  can cover others.
 - That a notice clears the toolbar, at widths from 320 to 1400.
 - Sample pixels of the picture, including each clay in the ground and each color in a wall. Bricks
   are mottled a little lighter or darker than their color. The rest was judged by eye.
@@ -246,8 +248,10 @@ and each valley's is counted afresh from its village, at once or when it's next 
     valley's is shelved under a key such as "potters-town/Valley 26", so a move costs the same however
     many there are. The bests are in "potters-town-bests".
 
-The page uses Stet's look, icons, dialog, toasts, tabs, tooltips, shortcuts, extra/undo and
-extra/gestures. It leaves out two parts that might seem to fit. In extra/zoomable a drag pans, but
+The page uses Stet's look, icons, dialog, toasts, tabs, tooltips, floating, shortcuts, extra/undo and
+extra/gestures. A wish's tip is a floating panel and not a tooltip, which a tap or a scroll would hide,
+nor a hover card, which is for a mouse or keys alone.
+It leaves out two other parts that might seem to fit. In extra/zoomable a drag pans, but
 here a drag digs, so a narrow screen scrolls the valley instead. And a kiln's row of colors is the
 label of one button, not a table for extra/data_table to sort or search. The valley picker stays the
 browser's own select, and not a combobox, since it's a list to browse for stars, and typing "Valley 12"

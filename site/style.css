@@ -33,7 +33,7 @@
 /* Only wishes have their tips on top. This lifts one clear of all the cards, as far as the window
    allows, and has to overrule the place that the widget gives it. */
 @supports (bottom: anchor(--cards top)) {
-  .tip[data-side="top"] { top: 5px !important; bottom: calc(anchor(--cards top) + 4px) !important; align-self: safe end; }
+  .tip[data-side="top"] { top: 5px !important; bottom: max(anchor(--cards top) + 4px, 5px) !important; align-self: safe end; }
 }
 
 /* Notices hang below the toolbar and the guide, which both grow as they wrap. A browser that can't

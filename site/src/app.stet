@@ -8,6 +8,7 @@ import ./kilns { Kiln }
 import ./pointer
 import ./rules/clay { Firing }
 import ./stage { Stage }
+import ./tips { WishTip }
 import ./toolbar { Toolbar }
 import ./words
 
@@ -26,6 +27,7 @@ view Page() {
     <dialog.ConfirmDialog/>
     <toasts.ToastList/>
     <tooltips.Tooltips popup_class="tip"/>
+    <WishTip/>
   </main>
 }
 

@@ -15,7 +15,8 @@ import ./rules/valley { Spot }
 import ./rules/village { most_waiting }
 import ./saves
 import ./swatches { Brick }
-import ./wish_words { address, advice_on, label_of, verdict }
+import ./tips
+import ./wish_words { address, label_of, verdict }
 
 type Group = waiting | road | vacant | settled
 
@@ -223,13 +224,25 @@ view WishLine(subject: Subject, is_met: Bool) {
     class="wish"
     class.met={is_met}
     tabindex="0"
-    data-tip={advice_on(wish)}
-    data-tip-side="top"
+    aria-describedby={if tips.shown == subject { tips.id } else { none }}
     on.pointerenter={obstacles.point_at(subject)}
-    on.pointerleave={obstacles.point_at(none)}
-    on.focus={obstacles.focus_on(subject)}
-    on.pointerup={if event.touch { obstacles.focus_on(subject) }}
-    on.blur={obstacles.lose_focus()}
+    on.pointermove={if not event.touch { tips.point_at(subject) }}
+    on.pointerleave={
+      obstacles.point_at(none)
+      tips.point_away()
+    }
+    on.focus={
+      obstacles.focus_on(subject)
+      tips.focus_on(subject)
+    }
+    on.pointerup={
+      if event.touch { obstacles.focus_on(subject) }
+      if event.touch or event.pen { tips.show(subject) }
+    }
+    on.blur={
+      obstacles.lose_focus()
+      tips.hide(subject)
+    }
   >
     <span role="img" aria-label={if is_met { "Met" } else { "Not met" }}>
       <Icon name={icons.heart}/>

@@ -2,8 +2,10 @@ import test_tabs { BrowserTab, css, wait }
 import ./helpers {
   build, click, drag, end_day, guide, open_game, open_with_blocks, remark, save_elsewhere, shows,
 }
+import ./rules/families { Family, bound_for }
 import ./rules/solutions { solved }
 import ./rules/village { Village }
+import ./wish_words { advice_on }
 
 with test_tabs
 
@@ -162,17 +164,12 @@ test "the wishes and the help say that digging a hill away opens no view" {
   }
 }
 
-fn expect_tips_clear_of_wishes(tab: BrowserTab) {
-  for card in 1..=tab.count(css(".cards article")) {
-    // A scroll hides a tip, so the card is brought into sight first.
-    tab.hover(css("article:nth-child({card}) .verdict"))
-    wait(1s)
-    wishes = "article:nth-child({card}) .wish"
-    for line in 1..=tab.count(css(wishes)) {
-      wish = css("{wishes}:nth-child({line})")
-      tab.hover(wish)
+fn expect_tips_clear_of_wishes(tab: BrowserTab, families: [Family]) {
+  for card, family in families {
+    for line, wish in family.wishes {
+      tab.hover(css("article:nth-child({card + 1}) .wish:nth-child({line + 1})"))
       wait(1s)
-      expect tab.texts(css(".tip")).first() == tab.attribute(wish, "data-tip")
+      expect tab.texts(css(".tip")) == [advice_on(wish)]
       tip = tab.bounding_box(css(".tip"))
       expect 0.0 <= tip.x and tip.x + tip.width <= 1366.0
       expect 0.0 <= tip.y and tip.y + tip.height <= 768.0
@@ -187,8 +184,8 @@ test "each wish's tip is in the window, and covers no wish on any card" {
   tab.resize(1366, 768)
   for _ in 0..2 { end_day(tab) }
   expect names(tab).size == 3
-  expect_tips_clear_of_wishes(tab)
+  expect_tips_clear_of_wishes(tab, bound_for(:combe)[..3])
   tab.type("Valley", "Valley 100")
   tab.click("Road (7)")
-  expect_tips_clear_of_wishes(tab)
+  expect_tips_clear_of_wishes(tab, bound_for(:numbered(100))[1..])
 }

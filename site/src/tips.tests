@@ -1,6 +1,7 @@
 import test_tabs { BrowserTab, css, open_blank_tab, wait }
-import ./helpers { open_game }
+import ./helpers { open_game, save_elsewhere }
 import ./rules/families { bound_for }
+import ./rules/village { Village }
 import ./wish_words { advice_on }
 
 with test_tabs
@@ -86,4 +87,34 @@ test "every kind of wish shows its tip, however it's asked for and whatever the 
 
     expect_tip(tab, advice, width, height)
   }
+}
+
+test "a mouse's tip comes after a moment, and goes when it leaves, even after a click" {
+  tab = open_game()
+  tab.hover(red_walls)
+  expect tab.count(css(".tip")) == 0 and tips(tab) == [how_to_make_red]
+  if each(false, true) { tab.click(red_walls) }
+  tab.hover(css("h1"))
+  expect tips(tab).is_empty()
+}
+
+test "a tab's tip stays in the window as the page scrolls, and goes with Escape, the focus or its card" {
+  set_time_limit(120s)
+  tab = open_game()
+  tab.resize(844, 340)
+
+  // The key that puts the mouse's tip away brings the same one back.
+  tab.hover(red_walls)
+  wait(1s)
+  tab.press_in(css(".cards"), "tab")
+  expect_tip(tab, how_to_make_red, 844, 340)
+  tab.scroll_by(css(".kiln-open"), 0.0, -1000.0)
+  expect_tip(tab, how_to_make_red, 844, 340)
+  match each("escape", "focus", "card") {
+    "escape" => tab.press("escape")
+    "focus" => tab.focus(css("canvas"))
+    else => save_elsewhere(tab, Village(:saddle))
+  }
+
+  expect tips(tab).is_empty()
 }
