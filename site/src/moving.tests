@@ -1,6 +1,7 @@
 import test_tabs { BrowserTab, css, wait }
 import ./helpers {
-  black, red, click, drag, end_day, open_game, par, point, remark, save_elsewhere, shows, tally,
+  black, red, click, drag, end_day, open_game, open_phone, par, point, remark, save_elsewhere,
+  shows, tally,
 }
 import ./rules/clay { Color, Firing }
 import ./rules/saved { read_whole }
@@ -274,6 +275,28 @@ test "a pressed button stays put, even if it's half hidden, and no other house m
   }
 
   expect tab.count(css(".refused")) == 1
+}
+
+test "a refusal's words don't shift the buttons on a touch screen, where the text is larger" {
+  set_time_limit(120s)
+  tab = open_phone(390, 800)
+  save_elsewhere(tab, with_four_houses())
+  show(tab, "Empty houses")
+  widths = [320, 330, 360, 390, 575, 576, 600, 680, 844]
+  var tops = List<List<F64>>()
+
+  // There's no refusal at first, then the longest, and then a shorter one.
+  for number in [12, 9, 9] {
+    tops.push(widths.map(width => {
+      tab.resize(width, 500)
+      (tab.bounding_box(css(".cards")).y - tab.bounding_box(css("main")).y).round()
+    }))
+
+    tab.tap(button(number, "west"))
+    expect tab.count(css(".refused")) == 1
+  }
+
+  expect tops[1] == tops[0] and tops[2] == tops[0]
 }
 
 test "no other house's button comes under the mouse when a family takes a house overnight" {

@@ -1,5 +1,5 @@
-import test_tabs { BrowserTab, css, open_blank_tab, wait }
-import ./helpers { open_game, save_elsewhere }
+import test_tabs { BrowserTab, css, wait }
+import ./helpers { open_game, open_phone, save_elsewhere }
 import ./rules/families { bound_for }
 import ./rules/village { Village }
 import ./wish_words { advice_on }
@@ -8,15 +8,6 @@ with test_tabs
 
 const red_walls = css(".wish", text: "Walls at least half red")
 const how_to_make_red = "For red, fire iron clay in the open kiln."
-
-fn open_phone(width: Int, height: Int) -> BrowserTab {
-  tab = open_blank_tab()
-  tab.add_touch_screen()
-  tab.resize(width, height)
-  tab.visit("/")
-  tab.set_frame_rate(2)
-  tab
-}
 
 fn tips(tab: BrowserTab) -> List<Text> {
   wait(1s)
