@@ -59,3 +59,9 @@
   /* There's always room for two lines, so that the picture doesn't jump as the words change. */
   .remark { min-height: 2lh; }
 }
+
+/* A touch screen's text is larger, and a house's button mustn't jump from under a finger. */
+@media (pointer: coarse) {
+  @media (width < 42rem) { .remark { min-height: 2lh; } }
+  @media (width < 22rem) { .remark { min-height: 3lh; } }
+}
