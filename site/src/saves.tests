@@ -1,8 +1,10 @@
 import json
-import test_tabs { css, wait }
+import test_tabs { BrowserTab, css, wait }
 import ./helpers {
   build, click, drag, end_day, open_game, open_with_blocks, red, save_elsewhere, shows, tally,
+  visit,
 }
+import ./rules/valley { named_valleys }
 
 with test_tabs
 
@@ -106,6 +108,45 @@ test "a damaged village is reported and set aside, and doesn't take the others w
   expect tally(tab) == [153, 1, 0, 154] and tab.is_visible(notice)
   tab.reload()
   expect tally(tab) == [153, 1, 0, 154] and not tab.is_visible(notice)
+  expect tab.stored(:local, "potters-town.unread") == damaged
+}
+
+// The main save, without its last few characters.
+fn cut_short(tab: BrowserTab, by: Int) -> Text {
+  whole = tab.stored(:local, "potters-town") else panic("there's a save")
+  whole[..whole.size - by]
+}
+
+// A game with one block dug in each named valley, and Broken Head open.
+fn open_three_villages() -> BrowserTab {
+  tab = open_game()
+  for place in named_valleys {
+    visit(tab, place.title())
+    click(tab, 0, place.turf(0).level)
+  }
+
+  tab
+}
+
+fn dug_in_each(tab: BrowserTab) -> List<Int> {
+  named_valleys.map(place => {
+    visit(tab, place.title())
+    tally(tab)[1]
+  })
+}
+
+const damage_notice = "The save was damaged. Any villages that couldn't be read begin again."
+
+test "a save that's cut short keeps the villages before the cut" {
+  set_time_limit(120s)
+  tab = open_three_villages()
+  damaged = cut_short(tab, 20)
+  tab.store(:local, "potters-town", damaged)
+  tab.reload()
+  expect dug_in_each(tab) == [1, 1, 0] and tab.is_visible(damage_notice)
+  click(tab, 1, 6)
+  tab.reload()
+  expect dug_in_each(tab) == [1, 1, 1] and tab.count(css(".toast")) == 0
   expect tab.stored(:local, "potters-town.unread") == damaged
 }
 
