@@ -150,6 +150,22 @@ test "a save that's cut short keeps the villages before the cut" {
   expect tab.stored(:local, "potters-town.unread") == damaged
 }
 
+test "a save that's cut while the page is open loses nothing, since the page has a whole copy" {
+  set_time_limit(120s)
+  is_heard = each(true, false)
+  tab = open_three_villages()
+
+  // The page has read the save as it is now, before a second block is dug in two valleys.
+  tab.reload()
+  for (title, level) in [("Ochre Combe", 6), ("The Saddle", 5)] {
+    visit(tab, title)
+    click(tab, 1, level)
+  }
+
+  tab.store(:local, "potters-town", cut_short(tab, 20), is_heard: is_heard)
+  expect dug_in_each(tab) == [2, 2, 1]
+}
+
 test "clearing the browser's data begins a new game" {
   tab = open_game()
   click(tab, 5, 6)

@@ -113,6 +113,23 @@ test "a damaged village on the shelf is reported once, and set aside" {
   expect tab.count(css(".toast")) == 0
 }
 
+test "a numbered village outlasts a cut in the main save, or one after it on the shelf" {
+  set_time_limit(120s)
+  (key, lost) = each(("potters-town", 20), ("potters-town/Valley 7", 2))
+  tab = open_game()
+  click(tab, 0, 6)
+  visit(tab, "Valley 7")
+  dig(tab, 7, 3)
+  if key != "potters-town" { visit(tab, "Ochre Combe") }
+  whole = tab.stored(:local, key) else panic("it's saved")
+  tab.store(:local, key, whole[..whole.size - lost])
+  tab.reload()
+  if key != "potters-town" { visit(tab, "Valley 7") }
+  dig(tab, 7, 4)
+  tab.reload()
+  expect dug_in(tab, "Ochre Combe") == 1 and dug_in(tab, "Valley 7") == 2
+}
+
 test "with a village in every valley, the main save has no more than four" {
   set_time_limit(120s)
   tab = open_game()

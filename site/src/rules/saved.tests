@@ -1,3 +1,4 @@
+import ./solutions { solved }
 import ./valley { named_valleys }
 
 fn begun(place: Valley) -> Village {
@@ -38,6 +39,27 @@ test "a numbered valley is still the open one when another's village is damaged"
     json.encode(Saved { valley: :numbered(26), villages: [begun(:numbered(26)), Village(:combe)] })
   expect salvage(text.replace(`"combe"`, `{"numbered":101}`))
     == Saved { valley: :numbered(26), villages: [begun(:numbered(26))] }
+}
+
+test "wherever a save is cut, just the villages before the cut are kept, as they were" {
+  set_time_limit(120s)
+
+  // The last is past day 9, so a cut between its digits would leave a village that reads well.
+  villages = [solved(:combe), begun(:saddle), solved(:numbered(100))]
+  text = json.encode(Saved { valley: :numbered(100), villages })
+  ends = villages.map(village => {
+    own = json.encode(village)
+    (text.find_bytes(own) else panic("it's in the save")) + own.size
+  })
+
+  for cut in 0..=text.size {
+    is_near_an_edge = cut < 60 or ends.any(end => (end - cut).abs() < 60)
+    if not is_near_an_edge and cut % 37 != 0 { continue }
+    whole = ends.count(end => end <= cut)
+    rescued = salvage(text[..cut])
+    expect rescued.villages == villages[..whole]
+    expect whole == 0 or rescued.valley == :numbered(100)
+  }
 }
 
 test "text that holds no village leaves a new game" {
