@@ -203,12 +203,19 @@ what that leaves out.
 
 A saved village is checked as it's read, and set aside if its blocks don't add up, a kiln or a stack
 is too full, a wall has no footing, a home is shared, too small or not level, or its day is under 1
-or over 1,000,000,000. The check can't tell whether fair play led to it. The player is told, the other
-valleys keep their villages, and the next save copies the damaged text to the browser's key
-"potters-town.unread". A shelved village is checked when its valley is opened, and copied to its own
-key with ".unread" added. If the open one is damaged in the main save alone, its shelved copy comes back
-on a later visit, unless a move has been made since. Bests that can't be read are all set aside,
-and each valley's is counted afresh from its village, at once or when it's next opened.
+or over 1,000,000,000. The check can't tell whether fair play led to it. The player is told, and the
+next save copies the damaged text to the browser's key "potters-town.unread".
+
+- A save that's cut short keeps each village that's whole before the cut.
+- After any other damage, the sound villages are kept so long as the save is still JSON with its list
+  of villages. If it isn't, as when a quote or a comma is lost from the middle, all of its villages
+  may begin again. So its notice never says how many were lost.
+- A shelved village is checked when its valley is opened. If it's damaged, it's copied to its own key
+  with ".unread" added.
+- If the open numbered village is lost from the main save alone, its shelved copy takes its place.
+  That lacks any moves that a full browser wouldn't shelve.
+- Bests that can't be read are all set aside, and each valley's is counted afresh from its village, at
+  once or when it's next opened.
 
 ### Only tested
 
@@ -218,7 +225,8 @@ and each valley's is counted afresh from its village, at once or when it's next 
 - Which family the warning of low ground names, and that the advice to dig a cellar makes one, which
   is tried on every plot of every valley.
 - That doing as the first errand says does get to "That's enough", in every valley and from either kiln.
-- That the sound villages in a damaged save are kept.
+- That the sound villages in a damaged or cut save are kept, as far as is said above, and are just as
+  they were left.
 - That three stars can be won. A test plays all 103 valleys to three stars, by ordinary moves from a
   new village.
 - All that's said above of the numbered valleys' land and families, which is checked for all hundred.

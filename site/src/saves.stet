@@ -13,7 +13,15 @@ const slot_name = "potters-town"
 var history = undo.History<Village>.new()
 
 // This stands in for a save that can't be read whole.
-var remains = salvage(Storage.get(:local, slot_name) else "")
+var remains = rescue()
+
+// If the open valley's village is lost, the next move mustn't save over its copy on the shelf.
+fn rescue() -> Saved {
+  var found = salvage(Storage.get(:local, slot_name) else "")
+  last_open = found.valley
+  found.open(last_open, shelf.fetch(last_open) catch _ { none })
+  found
+}
 
 live saved = storage.slot(slot_name, @remains, from_text: read_whole, on.outside_change: catch_up())
 
@@ -40,22 +48,19 @@ fn catch_up() {
 }
 
 task look_over_saves {
-  if @saved.is_unreadable { tell_of_damage() }
+  // There's no telling how many villages were in the part that's gone.
+  if @saved.is_unreadable {
+    tell_of_damage("The save was damaged. Any villages that couldn't be read begin again.")
+  }
+
   if @best_slot.is_unreadable {
-    toasts.show(
-      "The saved stars couldn't be read, so each valley's are counted afresh.",
-      kind: :error,
-      duration: 0s,
-    )
+    tell_of_damage("The saved stars couldn't be read, so each valley's are counted afresh.")
   }
 
   credit_saved_villages()
 }
 
-fn tell_of_damage() {
-  notice = "A saved village couldn't be read, so its valley begins again."
-  toasts.show(notice, kind: :error, duration: 0s)
-}
+fn tell_of_damage(notice: Str) { toasts.show(notice, kind: :error, duration: 0s) }
 
 pub live valley = @saved.value.valley
 
@@ -89,7 +94,7 @@ pub fn go_forward() {
 
 pub fn open(chosen: Valley) {
   shelved = shelf.fetch(chosen) catch _ {
-    tell_of_damage()
+    tell_of_damage("A saved village couldn't be read, so its valley begins again.")
     none
   }
 

@@ -91,23 +91,24 @@ test "a save with a forged block is set aside" {
   }
 }
 
+const damage_notice = "The save was damaged. Any villages that couldn't be read begin again."
+
 test "a damaged village is reported and set aside, and doesn't take the others with it" {
   set_time_limit(120s)
   tab = open_game()
   click(tab, 5, 6)
   tab.type("Valley", "The Saddle")
   click(tab, 0, 5)
-  notice = "A saved village couldn't be read, so its valley begins again."
-  expect not tab.is_visible(notice)
+  expect not tab.is_visible(damage_notice)
   damaged =
     (tab.stored(:local, "potters-town") else "").replace(`"ochre","firing"`, `"blue","firing"`)
   tab.store(:local, "potters-town", damaged)
   tab.reload()
   expect tally(tab) == [157, 0, 0, 157]
   tab.type("Valley", "Ochre Combe")
-  expect tally(tab) == [153, 1, 0, 154] and tab.is_visible(notice)
+  expect tally(tab) == [153, 1, 0, 154] and tab.is_visible(damage_notice)
   tab.reload()
-  expect tally(tab) == [153, 1, 0, 154] and not tab.is_visible(notice)
+  expect tally(tab) == [153, 1, 0, 154] and not tab.is_visible(damage_notice)
   expect tab.stored(:local, "potters-town.unread") == damaged
 }
 
@@ -134,8 +135,6 @@ fn dug_in_each(tab: BrowserTab) -> List<Int> {
     tally(tab)[1]
   })
 }
-
-const damage_notice = "The save was damaged. Any villages that couldn't be read begin again."
 
 test "a save that's cut short keeps the villages before the cut" {
   set_time_limit(120s)

@@ -1,7 +1,7 @@
 // The villages of the numbered valleys. Each has a key of its own in the browser,
 // so that a move costs the same however many there are.
 import json
-import ./rules/saved { Saved, read_whole }
+import ./rules/saved { Saved, read_whole, salvage }
 import ./rules/valley { Valley }
 import ./rules/village { Village }
 
@@ -13,6 +13,10 @@ fn key_of(valley: Valley) -> Text { "potters-town/{valley.title()}" }
 pub fn fetch(valley: Valley) -> Village? {
   text = try Storage.get(:local, key_of(valley))
   if read_whole(text) is some(saved) { return saved.village_in(valley) }
+  if salvage(text).villages.first_where(it => it.works.valley == valley) is some(village) {
+    return village
+  }
+
   if Storage.set(:local, "{key_of(valley)}.unread", text) {
     _ = Storage.set(:local, key_of(valley), none)
   }

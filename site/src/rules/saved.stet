@@ -90,11 +90,11 @@ spec fn has_fair_days(saved: Saved) -> Bool {
   every village in saved.villages { village.day <= 1_000_000_000 }
 }
 
-// Each village that can still be read, from a save that may be damaged.
+// Each village that can still be read, from a save that may be damaged or cut short.
 pub fn salvage(text: Str) -> Saved {
   claim has_fair_days(result)
 
-  doc = json.parse_object(text) else return Saved {}
+  doc = json.parse_object(text) else json.parse_object(mend_cut(text)) else return Saved {}
   villages = doc.at("villages").as_list() else json.no_items
   Saved {
     valley: json.try_decode<Valley>(doc.at("valley").json()) else Valley.combe,
@@ -102,4 +102,22 @@ pub fn salvage(text: Str) -> Saved {
       .filter_map(item => json.try_decode<Village>(item.json()))
       .filter(has_fair_day),
   }
+}
+
+// Ends a save after its last whole village. It never closes a village that's unfinished, as
+// json.complete_partial would, since what was left of that one might pass for all of it.
+fn mend_cut(text: [u8]) -> List<u8> {
+  // Between villages, only the save's brace and its list's bracket are open. No string has either.
+  var depth = 0, end = 0
+  for at, byte in text {
+    match byte {
+      '{' | '[' => depth += 1
+      '}' | ']' => depth -= 1
+      else => continue
+    }
+
+    if depth == 2 { end = at + 1 }
+  }
+
+  concat([text[..end], "]}"])
 }

@@ -46,6 +46,7 @@ test "wherever a save is cut, just the villages before the cut are kept, as they
 
   // The last is past day 9, so a cut between its digits would leave a village that reads well.
   villages = [solved(:combe), begun(:saddle), solved(:numbered(100))]
+  expect villages[2].day > 9
   text = json.encode(Saved { valley: :numbered(100), villages })
   ends = villages.map(village => {
     own = json.encode(village)
