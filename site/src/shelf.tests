@@ -142,3 +142,14 @@ test "with a village in every valley, the main save has no more than four" {
     expect tab.texts(css(".finale h2")) == ["{title} is a village ★★★"]
   }
 }
+
+test "the largest save that's cut short loses only its last village" {
+  set_time_limit(120s)
+  tab = open_game()
+  whole = json.encode(Saved { villages: valleys.map(solved) })
+  tab.store(:local, "potters-town", whole[..whole.size - 20])
+  tab.reload()
+  visit(tab, "Valley 99")
+  expect tab.texts(css(".finale h2")) == ["Valley 99 is a village ★★★"]
+  expect dug_in(tab, "Valley 100") == 0
+}
