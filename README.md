@@ -24,9 +24,10 @@ If a house just misses its view, move it west or east from its card under "Empty
 morning. Meet every wish without digging more than the par, and it has three stars.
 
 Point at a wish or tap it to see how to meet it, or point at a block in a wall to see the hole that it
-left. "How to play" has the rest, and the keys. The browser keeps a village for each valley. Undo goes back as far
-as the last reload, change of valley or move in another tab. A tab that has slept through another's
-moves drops its own next move, and catches up. A browser that crashes may lose the last minute.
+left. "How to play" has the rest, and the keys. The browser keeps a village for each valley. Undo goes
+back as far as the last reload, change of valley or move in another tab. A tab that has slept through
+another's moves drops its own next move, and catches up. A browser that crashes may lose the last
+minute.
 
 One press of Enter or Space makes one move at most, though a held arrow repeats. After you've left
 the picture, the first key only brings the cursor out where it was. A change of valley or a reload
@@ -161,8 +162,9 @@ what that leaves out.
   It finds the first such family, its first such wish, and whether putting back the unfired clay
   would end the shortage.
 - If that wouldn't end it, then no house meets the wish, and no move or night brings the color back.
-- Otherwise it warns of low ground exactly when the night's forecast moves a family that wishes for a
-  cellar into a house on ground that's too low. A house there has no cellar, whatever has been dug.
+- With neither of those warnings, it warns of low ground exactly when the night's forecast moves a
+  family that wishes for a cellar into a house on ground that's too low. A house there has no cellar,
+  whatever has been dug.
 - A dig that's refused with the advice to dig a cellar is never on such ground, and one that's
   refused as too low always is.
 - The guide says "That's enough" only of four or more unfired blocks, at least two of which will take
@@ -186,9 +188,10 @@ what that leaves out.
   - that it records the stars of every village that it keeps, and of no other, and keeps the bests;
   - all that's drawn or put into words, such as the cards, the warnings, and which house's view is
     marked on the picture.
-- The reason that's given for a refusal is only tested, but for the above on low ground. For a house with nowhere to go, part of it is
-  proved: that the search is right about the valley's end, and about whether there's level grass that
-  way. That the player gets this reason, with "west" or "east" the right way round, is not.
+- The reason that's given for a refusal is only tested, but for the above on low ground. For a house
+  with nowhere to go, part of it is proved: that the search is right about the valley's end, and about
+  whether there's level grass that way. That the player gets this reason, with "west" or "east" the
+  right way round, is not.
 - The rules of play, and words such as "rightly", "house" and "view", mean what
   site/src/rules/rulebook.stet and turns.stet say. Those files have their own copy of each rule's
   numbers, and don't use the game's code for finding houses or judging wishes. They do share its
@@ -257,10 +260,9 @@ next save copies the damaged text to the browser's key "potters-town.unread".
     many there are. The bests are in "potters-town-bests".
 
 The page uses Stet's look, icons, dialog, toasts, tabs, tooltips, floating, shortcuts, extra/undo and
-extra/gestures. A wish's tip is a floating panel and not a tooltip, which a tap or a scroll would hide,
-nor a hover card, which is for a mouse or keys alone.
-It leaves out two other parts that might seem to fit. In extra/zoomable a drag pans, but
-here a drag digs, so a narrow screen scrolls the valley instead. And a kiln's row of colors is the
-label of one button, not a table for extra/data_table to sort or search. The valley picker stays the
-browser's own select, and not a combobox, since it's a list to browse for stars, and typing "Valley 12"
-already finds one.
+extra/gestures. A wish's tip is a floating panel and not a tooltip, which a tap or a scroll would
+hide, nor a hover card, whose guide offers nothing for a tap. It leaves out two other parts that might
+seem to fit. In extra/zoomable a drag pans, but here a drag digs, so a narrow screen scrolls the
+valley instead. And a kiln's row of colors is the label of one button, not a table for
+extra/data_table to sort or search. The valley picker stays the browser's own select, and not a
+combobox, since it's a list to browse for stars, and typing "Valley 12" already finds one.

@@ -17,7 +17,9 @@ view Page() {
     <Toolbar/>
     <div class="scene">
       <Stage/>
-      if words.guidance(game.village, game.choices.kiln) is some(advice) { <p class="guide">{advice}</p> }
+      if words.guidance(game.village, game.choices.kiln) is some(advice) {
+        <p class="guide">{advice}</p>
+      }
     </div>
     <Ledger/>
     <div class="dock">

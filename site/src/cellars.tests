@@ -97,9 +97,11 @@ test "of two families on low ground the first is named, and a warning about gras
   for _ in 0..2 { village.end_day() }
   for column in [13, 13, 13, 14, 14] { village.play(:lay(column, :gray)) }
   for column in [23, 23, 24, 24] { village.play(:lay(column, :orange)) }
-  expect guidance(village, :open) is some(advice) and advice.contains("The Nagys will move into No. 24")
+  expect guidance(village, :open) is some(advice)
+    and advice.contains("The Nagys will move into No. 24")
   village.move_house(Span { from: 23, to: 25 }, :west)
-  expect guidance(village, :open) is some(advice) and advice.contains("The Keanes will move into No. 14")
+  expect guidance(village, :open) is some(advice)
+    and advice.contains("The Keanes will move into No. 14")
   for column in [6, 16, 18] { village.play(:dig(valley.turf(column), :open)) }
   expect guidance(village, :open) is some(advice) and advice.starts_with("Too little level grass")
 }
