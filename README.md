@@ -25,8 +25,8 @@ morning. Meet every wish without digging more than the par, and it has three sta
 
 Point at a wish or tap it to see how to meet it, or point at a block in a wall to see the hole that it
 left. "How to play" has the rest, and the keys. The browser keeps a village for each valley. Undo goes
-back as far as the last reload, change of valley or move in another tab. A tab that has slept through
-another's moves drops its own next move, and catches up. A browser that crashes may lose the last
+back as far as the last reload, change of valley or move in another tab, and keeps 1,000 steps at
+most. A tab that has slept through another's moves drops its own next move, and catches up. A browser that crashes may lose the last
 minute.
 
 One press of Enter or Space makes one move at most, though a held arrow repeats. After you've left
