@@ -1,12 +1,10 @@
 import test_tabs { BrowserTab, css, wait }
 import ./helpers { click, drag, end_day, guide, open_game, par, remark }
+import ./rules/fixtures { dig_turf, lay_house, row, span, with_house }
 import ./rules/houses { survey }
-import ./rules/span { Span }
 import ./rules/valley { Valley, column_count, valleys }
 import ./rules/village { Village }
 import ./words { guidance, preview }
-
-// Columns count from 0 here, so the house on columns 16 and 17 is No. 17.
 
 const on_card = "They'll move into No. 17 tonight, but can never have a cellar there."
 
@@ -92,31 +90,18 @@ test "the cellar's tip and the help say what ground is too low" with test_tabs {
 test "of two families on low ground the first is named, and a warning about grass comes before it" {
   valley = Valley.numbered(21)
   var village = Village(valley)
-  for column in 0..5 { village.play(:dig(valley.turf(column), :sawdust)) }
-  for column in 8..12 { village.play(:dig(valley.turf(column), :open)) }
+  dig_turf(edit village, row(0, 5), kiln: :sawdust)
+  dig_turf(edit village, row(8, 12))
   for _ in 0..2 { village.end_day() }
-  for column in [13, 13, 13, 14, 14] { village.play(:lay(column, :gray)) }
-  for column in [23, 23, 24, 24] { village.play(:lay(column, :orange)) }
+  lay_house(edit village, 13, [:gray; 5])
+  lay_house(edit village, 23, [:orange; 4])
   expect guidance(village, :open) is some(advice)
     and advice.contains("The Nagys will move into No. 24")
-  village.move_house(Span { from: 23, to: 25 }, :west)
+  village.move_house(span(23, 25), :west)
   expect guidance(village, :open) is some(advice)
     and advice.contains("The Keanes will move into No. 14")
-  for column in [6, 16, 18] { village.play(:dig(valley.turf(column), :open)) }
+  dig_turf(edit village, [6, 16, 18])
   expect guidance(village, :open) is some(advice) and advice.starts_with("Too little level grass")
-}
-
-// A new village with a house on this plot, made of grass from well away from it.
-fn with_house(valley: Valley, plot: Span) -> Village {
-  var village = Village(valley)
-  quarry = if plot.from < 10 { 20 } else { 0 }
-  for column in quarry..quarry + 4 { village.play(:dig(valley.turf(column), :open)) }
-  village.end_day()
-  for at in 0..4 {
-    village.play(:lay(plot.from + at % 2, village.works.fired[0].color()))
-  }
-
-  village
 }
 
 test "on every plot of every valley, the page says to dig for a cellar just where that makes one" {
@@ -124,12 +109,13 @@ test "on every plot of every valley, the page says to dig for a cellar just wher
   for valley in valleys {
     for west in 0..column_count - 1 {
       if valley.surface(west) != valley.surface(west + 1) { continue }
-      plot = Span { from: west, to: west + 2 }
-      var village = with_house(valley, plot)
+
+      // The house is made of grass from well away from it.
+      var village = with_house(west, dug_from: if west < 10 { 20 } else { 0 }, valley: valley)
       footings = [west, west + 1].map(column => valley.turf(column))
       remarks = footings.map(spot => preview(village, :dig(spot, :open)).text)
       for spot in footings { village.play(:dig(spot.moved(0, -1), :open)) }
-      has_cellar = survey(village.works, plot).has_cellar
+      has_cellar = survey(village.works, span(west, west + 2)).has_cellar
       for said in remarks {
         expect said.contains("dig the one below it") == has_cellar
         expect said.contains("too low for a cellar") == not has_cellar

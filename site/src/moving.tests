@@ -4,32 +4,12 @@ import ./helpers {
   shows, tally,
 }
 import ./rules/clay { Color, Firing }
+import ./rules/fixtures { build_house, dig_turf, row, with_fired, with_house }
 import ./rules/saved { read_whole }
 import ./rules/valley { Valley }
 import ./rules/village { Village }
 
 with test_tabs
-
-// Columns count from 0 here, so the house on columns 20 and 21 is No. 21.
-
-fn dig_turf(edit village: Village, from: Int, to: Int, kiln: Firing) {
-  for column in from..to { village.play(:dig(Valley.combe.turf(column), kiln)) }
-}
-
-fn build_house(edit village: Village, west: Int) {
-  for at in 0..4 {
-    village.play(:lay(west + at % 2, village.works.fired[0].color()))
-  }
-}
-
-// Day 2, with the grass of four columns fired and built as a house two wide and two high.
-fn with_house(dug_from: Int, kiln: Firing, west: Int) -> Village {
-  var village = Village(:combe)
-  dig_turf(edit village, dug_from, dug_from + 4, kiln)
-  village.end_day()
-  build_house(edit village, west)
-  village
-}
 
 fn open_houses(village: Village) -> BrowserTab {
   tab = open_game()
@@ -38,7 +18,7 @@ fn open_houses(village: Village) -> BrowserTab {
   tab
 }
 
-fn open_no_21() -> BrowserTab { open_houses(with_house(0, :open, 20)) }
+fn open_no_21() -> BrowserTab { open_houses(with_house(20)) }
 
 fn show(tab: BrowserTab, group: Str) {
   label = tab.texts(css("[role=tab]")).first_where(it => it.starts_with(group))
@@ -140,8 +120,8 @@ test "a cellar stays behind" {
 test "a house moves block for block, however full the kilns are" {
   set_time_limit(120s)
   var village = Village(:combe)
-  dig_turf(edit village, 4, 8, :open)
-  dig_turf(edit village, 8, 11, :sawdust)
+  dig_turf(edit village, row(4, 8))
+  dig_turf(edit village, row(8, 11), kiln: :sawdust)
   village.end_day()
   stacks: List<List<Color>> = [[:red, :red, :black], [:black, :red], [:red, :black]]
   for at, stack in stacks {
@@ -161,7 +141,7 @@ test "a house moves block for block, however full the kilns are" {
 
 test "a family judges a moved house at once, and it can't be moved at night or once it's theirs" {
   set_time_limit(120s)
-  tab = open_houses(with_house(4, :sawdust, 16))
+  tab = open_houses(with_house(16, dug_from: 4, kiln: :sawdust))
   show(tab, "Waiting")
   expect tab.texts(css(".verdict"))[1] == "No. 17 meets 1, but they need 2."
   show(tab, "Empty houses")
@@ -183,7 +163,7 @@ test "a family judges a moved house at once, and it can't be moved at night or o
 // Day 2, with Nos. 9, 12, 17 and 20 standing empty.
 fn with_four_houses() -> Village {
   var village = Village(:combe)
-  dig_turf(edit village, 0, 8, :open)
+  dig_turf(edit village, row(0, 8))
   for column in 0..8 {
     village.play(:dig(Valley.combe.turf(column).moved(0, -1), :sawdust))
   }
@@ -230,9 +210,7 @@ fn press_at(tab: BrowserTab, x: F64, y: F64, is_touch: Bool) {
 test "three presses in one place move one house, and the cards are in order when they're next opened" {
   set_time_limit(120s)
   (width, is_touch) = each((1366, false), (390, true))
-  var village = Village(:combe)
-  dig_turf(edit village, 0, 8, :open)
-  village.end_day()
+  var village = with_fired(row(0, 8))
   for west in [19, 16] { build_house(edit village, west) }
   tab = open_houses(village)
   tab.resize(width, 800)
@@ -304,8 +282,8 @@ test "no other house's button comes under the mouse when a family takes a house 
 
   // The Ashbys will take the red No. 9, and nobody wants No. 17 or No. 20.
   var village = Village(:combe)
-  dig_turf(edit village, 4, 8, :open)
-  dig_turf(edit village, 0, 4, :open)
+  dig_turf(edit village, row(4, 8))
+  dig_turf(edit village, row(0, 4))
   for column in 0..4 {
     village.play(:dig(Valley.combe.turf(column).moved(0, -1), :sawdust))
   }
@@ -336,7 +314,7 @@ test "a held Enter or Space moves a house once" {
 
 test "a refusal shows with the mouse on the picture, and leaves Undo and Redo as they were" {
   set_time_limit(120s)
-  tab = open_houses(with_house(0, :open, 24))
+  tab = open_houses(with_house(24))
   tab.click("Move west")
   tab.click("Undo")
   tab.focus("Move east")
@@ -352,7 +330,7 @@ test "two tabs move one house by turns, and one that has slept only catches up" 
   show(second, "Empty houses")
   for tab in [first, second] { tab.click("Move east") }
   expect numbers(first) == [23] and numbers(second) == [23]
-  save_elsewhere(first, with_house(0, :open, 10), is_heard: false)
+  save_elsewhere(first, with_house(10), is_heard: false)
   first.click("Move east")
   expect numbers(first) == [11] and first.is_disabled("Undo")
 }

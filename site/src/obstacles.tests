@@ -1,6 +1,6 @@
 import test_tabs { BrowserTab, css, wait }
 import ./helpers { is_in_sight, open_game, pixel_of, save_elsewhere }
-import ./rules/valley { Valley }
+import ./rules/fixtures { build_house, row, with_fired, with_house }
 
 with test_tabs
 
@@ -10,23 +10,13 @@ const sea = css(".wish", text: "A sea view")
 // The columns whose red wash shows at the bedrock, where nothing else changes.
 fn marked(tab: BrowserTab, plain: [Int]) -> List<Int> {
   now = greens(tab)
-  List.filled_by(26, column => column).filter(column => now[column] != plain[column])
+  row(0, 26).filter(column => now[column] != plain[column])
 }
 
 fn greens(tab: BrowserTab) -> List<Int> {
   wait(1s)
   ((west, y), (east, _)) = (pixel_of(tab, 0.5, 0.5), pixel_of(tab, 1.5, 0.5))
   List.filled_by(26, column => tab.color_at(css("canvas"), west + (east - west) * F64(column), y).g)
-}
-
-// Day 2, with the first four columns' grass fired and built as No. 21.
-fn with_orange_house() -> Village {
-  var village = Village(:combe)
-  for column in 0..4 { village.play(:dig(Valley.combe.turf(column), :open)) }
-  village.end_day()
-  for column in [20, 21, 20, 21] { village.play(:lay(column, :orange)) }
-
-  village
 }
 
 const first_eight: List<Int> = [0, 1, 2, 3, 4, 5, 6, 7]
@@ -37,7 +27,7 @@ test "pointing at an unmet view marks just the columns in its way, dug or not" {
   plain = greens(tab)
   tab.hover(sea)
   expect marked(tab, plain).is_empty()
-  save_elsewhere(tab, with_orange_house())
+  save_elsewhere(tab, with_house(20))
   tab.hover(mountains)
   expect marked(tab, plain) == first_eight
   for elsewhere in [sea, css(".wish", text: "A cellar"), css("h1")] {
@@ -51,7 +41,7 @@ test "tabbing to a view marks them too, and the latest of the mouse and the keys
   set_time_limit(120s)
   tab = open_game()
   plain = greens(tab)
-  save_elsewhere(tab, with_orange_house())
+  save_elsewhere(tab, with_house(20))
   tab.hover(sea)
   tab.press_in(css(".wish", text: "Walls at least half black"), "tab")
   expect marked(tab, plain) == first_eight
@@ -69,7 +59,7 @@ test "on a phone, a tap marks them and brings them into sight" {
   tab = open_game()
   tab.resize(390, 800)
   plain = greens(tab)
-  save_elsewhere(tab, with_orange_house())
+  save_elsewhere(tab, with_house(20))
   tab.scroll_by(css(".stage"), 1000.0, 0.0)
   expect not is_in_sight(tab, 7)
   tab.tap(mountains)
@@ -82,11 +72,8 @@ test "the marks go with the card, and a settled family's show a neighbor's wall"
   set_time_limit(120s)
 
   // The Ashbys live in No. 21, and a stack as high as their house stands between it and the sea.
-  var village = Village(:combe)
-  for column in 8..13 { village.play(:dig(Valley.combe.turf(column), :open)) }
-  village.play(:dig(Valley.combe.turf(7), :open))
-  village.end_day()
-  for column in [20, 21, 20, 21] { village.play(:lay(column, :red)) }
+  var village = with_fired(row(7, 13))
+  build_house(edit village, 20)
   village.end_day()
   for _ in 0..2 { village.play(:lay(24, :red)) }
   tab = open_game()

@@ -1,5 +1,6 @@
 import test_tabs { BrowserTab, css, wait }
 import ./helpers { is_in_sight, open_game, open_with_blocks, point, remark, save_elsewhere, tally }
+import ./rules/fixtures { with_fired }
 import ./rules/village { Village }
 
 with test_tabs
@@ -87,9 +88,7 @@ fn run_errand(tab: BrowserTab, errand: Errand) {
 test "however the picture was left, any first key only brings the cursor back, in sight" {
   set_time_limit(120s)
   errand = Errand.all[each(0..Errand.all.size)]
-  var village = Village(:combe)
-  village.play(:dig(village.works.valley.turf(22), :open))
-  village.end_day()
+  var village = with_fired([22])
   village.play(:lay(21, :rose))
   tab = open_game()
   tab.resize(390, 600)

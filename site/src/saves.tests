@@ -4,6 +4,7 @@ import ./helpers {
   build, click, drag, end_day, open_game, open_with_blocks, red, save_elsewhere, shows, tally,
   visit,
 }
+import ./rules/fixtures { begun }
 import ./rules/valley { named_valleys }
 
 with test_tabs
@@ -220,14 +221,6 @@ test "a day that two tabs end has only one night" {
   for tab in [first, second] { expect tab.texts(css(".day")) == ["Day 2"] }
 }
 
-// A village on this day, with one block that's waiting to be fired.
-fn begun(place: Valley, day: Int) -> Village {
-  var made = Village(place)
-  for _ in 1..day { made.end_day() }
-  made.play(:dig(place.turf(0), :open))
-  made
-}
-
 // The orders that are carried out some time after they're given.
 type Order = night | fresh_start
 
@@ -236,9 +229,9 @@ test "an order that waits is carried out only on the village that it was given f
   order = each(Order.night, Order.fresh_start)
   (place, day) = each((Valley.combe, 1), (Valley.combe, 2), (Valley.combe, 3), (Valley.saddle, 2))
   tab = open_game()
-  save_elsewhere(tab, begun(:combe, 2))
+  save_elsewhere(tab, begun(:combe, day: 2))
   tab.click(if order == :night { "Fire, and end the day" } else { "Start over" })
-  save_elsewhere(tab, begun(place, day))
+  save_elsewhere(tab, begun(place, day: day))
   if order == :night { wait(3s) } else { tab.click("Level the village") }
 
   (new_day, unfired) = match (order, place, day) {
@@ -255,7 +248,7 @@ test "a tab that slept through another's work catches up, and doesn't save over 
   tab = open_game()
   tab.focus(css("canvas"))
   for key in ["left", "enter", "right", "enter", "ctrl+z"] { tab.press(key) }
-  save_elsewhere(tab, begun(:combe, 9), is_heard: false)
+  save_elsewhere(tab, begun(:combe, day: 9), is_heard: false)
   tab.press(each("enter", "f", "ctrl+z", "ctrl+shift+z"))
   wait(3s)
   expect tab.texts(css(".day")) == ["Day 9"] and tab.is_disabled("Undo") and tab.is_disabled("Redo")
@@ -273,7 +266,7 @@ test "the game goes on when the browser won't save it" {
 
 // A save that's open at Ochre Combe, on this day, and has The Saddle on day 2.
 fn save_on_day(day: Int) -> Text {
-  honest = json.encode(Saved { villages: [begun(:combe, 1), begun(:saddle, 2)] })
+  honest = json.encode(Saved { villages: [begun(:combe), begun(:saddle, day: 2)] })
   honest.replace(`"day":1`, "\"day\":{day}")
 }
 

@@ -1,11 +1,12 @@
 import test_tabs { BrowserTab, css }
 import ./helpers { end_day, is_in_sight, open_game, save_elsewhere, visit }
+import ./rules/fixtures { row }
 import ./rules/solutions { solved }
 
 with test_tabs
 
 fn columns_in_sight(tab: BrowserTab) -> List<Int> {
-  List.filled_by(26, column => column).filter(column => is_in_sight(tab, column))
+  row(0, 26).filter(column => is_in_sight(tab, column))
 }
 
 fn is_in_window(tab: BrowserTab, part: Str, width: F64, height: F64) -> Bool {
@@ -20,7 +21,7 @@ test "on a phone, a valley opens with its first twelve columns and its figures i
   tab.reload()
   for title in ["Ochre Combe", "Valley 1"] {
     if title == "Valley 1" { visit(tab, title) }
-    expect columns_in_sight(tab)[..12] == List.filled_by(12, column => column)
+    expect columns_in_sight(tab)[..12] == row(0, 12)
     for part in [".day", ".score", ".par", ".end-day", ".stage"] {
       expect is_in_window(tab, part, 390.0, 800.0)
     }

@@ -4,7 +4,7 @@ import ./helpers {
   shows, tally,
 }
 import ./rules/clay { Firing }
-import ./rules/valley { Spot }
+import ./rules/fixtures { at, with_fired }
 import ./rules/village { Village }
 
 with test_tabs
@@ -116,7 +116,7 @@ const brown = (119, 78, 49)
 fn with_every_color() -> Village {
   var village = Village(:combe)
   for (column, kiln) in [(2, Firing.open), (3, Firing.sawdust)] {
-    for level in reverse 1..7 { village.play(:dig(Spot { column, level }, kiln)) }
+    for level in reverse 1..7 { village.play(:dig(at(column, level), kiln)) }
     village.end_day()
     for along in 16..22 { village.play(:lay(along, village.works.fired[0].color())) }
   }
@@ -128,12 +128,12 @@ test "a wall is painted in the color that each clay takes in each kiln" {
   set_time_limit(120s)
   tab = open_game()
   save_elsewhere(tab, with_every_color())
-  for at, color in [orange, red, red, white, rose, yellow] {
-    expect shows(tab, 16.2 + F64(at), 5.12, color)
+  for along, color in [orange, red, red, white, rose, yellow] {
+    expect shows(tab, 16.2 + F64(along), 5.12, color)
   }
 
-  for at, color in [brown, black, black, gray, slate, black] {
-    expect shows(tab, 16.2 + F64(at), 6.12, color)
+  for along, color in [brown, black, black, gray, slate, black] {
+    expect shows(tab, 16.2 + F64(along), 6.12, color)
   }
 }
 
@@ -149,11 +149,8 @@ test "the color in hand doesn't change until it runs out, in whatever order the 
     hands.insert(0, "1 red")
   }
 
-  var village = Village(:combe)
-  for column in columns { village.play(:dig(village.works.valley.turf(column), :open)) }
-  village.end_day()
   tab = open_game()
-  save_elsewhere(tab, village)
+  save_elsewhere(tab, with_fired(columns))
   for in_hand in hands {
     expect tab.texts(css(".fired[aria-pressed=true]")) == [in_hand]
     click(tab, 20, 10)

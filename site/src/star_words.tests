@@ -1,9 +1,9 @@
 import json
 import test_tabs { BrowserTab, css, open_blank_tab }
 import ./helpers { click, drag, end_day, open_game, par, save_elsewhere, tally, visit }
+import ./rules/fixtures { dig_turf, row }
 import ./rules/saved { Saved }
 import ./rules/solutions { solved }
-import ./rules/valley { Spot }
 
 with test_tabs
 
@@ -22,8 +22,7 @@ fn start_over(tab: BrowserTab) {
 // A finished Ochre Combe that's two blocks over par. The grass of columns 12 to 14 isn't yet fired.
 fn over_par() -> Village {
   var village = solved(:combe)
-  for column in 12..15 { village.play(:dig(Spot { column, level: 5 }, :open)) }
-
+  dig_turf(edit village, row(12, 15))
   village
 }
 

@@ -1,6 +1,6 @@
 import test_tabs { css }
 import ./helpers { click, drag, end_day, guide, open_game, save_elsewhere }
-import ./rules/helpers as digging { quarried }
+import ./rules/fixtures { dig_turf, quarried, row }
 import ./rules/clay { Layer }
 import ./rules/valley { Valley, column_count, valleys }
 
@@ -62,7 +62,7 @@ test "the warning names a family that's still on the road, and its color" {
 test "the warning about grass comes before the one about a color" {
   var village = quarried(:iron, 31, :sawdust)
   expect guidance(village, :open) == put_red_back
-  for column in [1, 3, 19] { village.play(:dig(village.works.valley.turf(column), :open)) }
+  dig_turf(edit village, [1, 3, 19])
   expect guidance(village, :open) == too_little_grass
 }
 
@@ -109,7 +109,7 @@ test "in every valley, obeying the guide fires the first family's color, after a
   (first_pick, dug_blindly) = (each(Firing.open, Firing.sawdust), each(0, 3, 5))
   for valley in valleys {
     var village = Village(valley), picked = copy first_pick
-    for column in 0..dug_blindly { village.play(:dig(valley.turf(column), picked)) }
+    dig_turf(edit village, row(0, dug_blindly), kiln: picked)
     for _ in 0..20 {
       advice = guidance(village, picked) else panic("the guide fell silent")
       if advice == fire_it { break }
@@ -128,10 +128,10 @@ test "two blocks of the color are enough, whichever kiln is picked, but one isn'
   // The Patels want black, and these columns' grass is on iron clay.
   valley = Valley.numbered(17)
   var village = Village(valley)
-  for column in 0..3 { village.play(:dig(valley.turf(column), :open)) }
-  village.play(:dig(valley.turf(3), :sawdust))
+  dig_turf(edit village, row(0, 3))
+  dig_turf(edit village, [3], kiln: :sawdust)
   expect guidance(village, :sawdust)
     == "These blocks will give too little black. Click a hole to put its clay back. Then dig iron clay."
-  village.play(:dig(valley.turf(6), :sawdust))
+  dig_turf(edit village, [6], kiln: :sawdust)
   expect guidance(village, :open) == fire_it
 }

@@ -1,8 +1,6 @@
-import ./helpers { dug, stack }
+import ./fixtures { at, dug, stack }
 
 const choices = Choices { kiln: :sawdust, color: :red }
-
-fn at(column: Int, level: Int) -> Spot { Spot { column, level } }
 
 test "a block is taken, and a gap is filled" {
   var works = dug([(4, 6)])

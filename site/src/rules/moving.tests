@@ -1,13 +1,11 @@
 import json
 import random
 import ./clay { Color }
-import ./helpers { dug, stack }
+import ./fixtures { dug, row, span, stack, with_fired }
 import ./valley { Valley }
 import ./village { Village }
 
-// Columns count from 0 here. Ochre Combe's grass steps down after column 7, and again after 15.
-
-fn span(from: Int, to: Int) -> Span { Span { from, to } }
+// Ochre Combe's grass steps down after column 7, and again after 15.
 
 // A house on columns 20 and 21, and other stacks of these heights eastward from a column.
 fn with_neighbors(from: Int, heights: [Int]) -> Works {
@@ -44,9 +42,7 @@ test "a refusal tells the valley's end from a lack of grass, and from walls in t
 }
 
 test "only the whole of a house that nobody lives in can be moved" {
-  var village = Village(:combe)
-  for column in 6..12 { village.play(:dig(Valley.combe.turf(column), :open)) }
-  village.end_day()
+  var village = with_fired(row(6, 12))
   for column in [20, 21, 22, 20, 21, 22] { village.play(:lay(column, :red)) }
   for plot in [span(20, 22), span(20, 24), span(0, 2), span(-1, 99)] {
     expect village.move_house(plot, :west) fails Refusal.no_empty_house
@@ -83,8 +79,9 @@ fn colors(village: Village) -> List<List<Color>> {
   village.works.walls.map(blocks => blocks.map(block => block.color()))
 }
 
-// The ticket's "just as if I had built it there": takes a house down, and lays it again by ordinary
-// moves. It gives none if a move is refused, or if what's built isn't that house.
+// A slow model of moving a house, which must end up just as if it had been built there. This takes
+// it down and lays it again by ordinary moves. It gives none if a move is refused, or if what's
+// built isn't that house.
 fn rebuilt(village: Village, plot: Span, shift: Int) -> Village? {
   var after = copy village
   site = span(plot.from + shift, plot.to + shift)

@@ -1,11 +1,6 @@
+import ./fixtures { begun }
 import ./solutions { solved }
 import ./valley { named_valleys }
-
-fn begun(place: Valley) -> Village {
-  var made = Village(place)
-  made.play(:dig(place.turf(0), :open))
-  made
-}
 
 // Each is some text in a village's JSON, and what it's changed to.
 const harms = [

@@ -1,4 +1,4 @@
-import ./helpers { quarried, quarry }
+import ./fixtures { quarried, quarry }
 import ./valley { valleys }
 
 const ashbys = 0

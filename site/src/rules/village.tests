@@ -1,4 +1,5 @@
 import random
+import ./fixtures { dig_turf, lay_house }
 import ./valley { column_count }
 
 // The Ashbys wish for red walls and a sea view, and the Okafors for black walls, a mountain view
@@ -17,10 +18,6 @@ fn with_blocks(red: Int, black: Int) -> Village {
   village
 }
 
-fn build(edit village: Village, from: Int, colors: [Color]) {
-  for at, color in colors { village.play(:lay(from + at % 2, color)) }
-}
-
 fn addresses(village: Village) -> List<(Int, Int)> {
   village.homes.map(home => (home.family, home.plot.from))
 }
@@ -36,7 +33,7 @@ test "families come one a day, until three are waiting" {
 test "the road has everyone who's neither housed nor waiting, in order" {
   expect Village(:combe).on_the_road() == [1, 2, 3, 4, 5]
   var village = with_blocks(0, 4)
-  build(edit village, 0, [:black; 4])
+  lay_house(edit village, 0, [:black; 4])
   expect village.on_the_road() == [2, 3, 4, 5]
   village.end_day()
   expect village.waiting() == [0, 2, 3] and village.on_the_road() == [4, 5]
@@ -44,8 +41,8 @@ test "the road has everyone who's neither housed nor waiting, in order" {
 
 test "a family passes over the first house for a better one" {
   var village = with_blocks(4, 4)
-  build(edit village, 14, [:black, :black, :black, :red])
-  build(edit village, 20, [:red, :red, :red, :black])
+  lay_house(edit village, 14, [:black, :black, :black, :red])
+  lay_house(edit village, 20, [:red, :red, :red, :black])
   expect village.homes.is_empty()
   village.end_day()
   expect addresses(village) == [(0, 20), (1, 14)] and village.waiting() == [2, 3, 4]
@@ -54,14 +51,14 @@ test "a family passes over the first house for a better one" {
 
 test "of two houses that are as good, a family takes the westmost" {
   var village = with_blocks(8, 0)
-  for from in [20, 14] { build(edit village, from, [:red; 4]) }
+  for from in [20, 14] { lay_house(edit village, from, [:red; 4]) }
   village.end_day()
   expect addresses(village) == [(0, 14)]
 }
 
 test "when two families want one house, the one that came first gets it" {
   var village = with_blocks(2, 2)
-  build(edit village, 0, [:red, :red, :black, :black])
+  lay_house(edit village, 0, [:red, :red, :black, :black])
   expect village.viewings().map(it => (it.house?.plot.from, it.moves_in))
     == [(some(0), true), (none, false)]
   village.end_day()
@@ -70,14 +67,14 @@ test "when two families want one house, the one that came first gets it" {
 
 test "a family waits rather than take a house that meets only half of its wishes" {
   var village = with_blocks(0, 4)
-  build(edit village, 20, [:black; 4])
+  lay_house(edit village, 20, [:black; 4])
   village.end_day()
   expect village.homes.is_empty()
 }
 
 test "a home can be altered but not pulled down, and its wishes are counted afresh" {
   var village = with_blocks(2, 3)
-  build(edit village, 20, [:red, :red, :black, :black])
+  lay_house(edit village, 20, [:red, :red, :black, :black])
   village.end_day()
   expect village.play(:take_down(20, 0)) fails Refusal.someones_home
   expect village.wishes_met() == 2
@@ -88,7 +85,7 @@ test "a home can be altered but not pulled down, and its wishes are counted afre
 
 test "a saved home that straddles a step in the ground is refused" {
   var village = with_blocks(8, 0)
-  for from in [14, 16] { build(edit village, from, [:red; 4]) }
+  for from in [14, 16] { lay_house(edit village, from, [:red; 4]) }
   village.end_day()
   saved = json.encode(village)
   expect addresses(village) == [(0, 14)]
@@ -100,28 +97,28 @@ test "a saved home that straddles a step in the ground is refused" {
 
 test "the room for six houses runs out as the grass is dug" {
   var village = Village(:combe)
-  for column in [1, 3, 5, 7, 9, 11, 13] { village.play(:dig(Valley.combe.turf(column), :open)) }
+  dig_turf(edit village, [1, 3, 5, 7, 9, 11, 13])
   expect village.has_room()
-  village.play(:dig(Valley.combe.turf(14), :open))
+  dig_turf(edit village, [14])
   expect not village.has_room()
 }
 
 test "the grass under a home is no room for anyone else, but that under an empty house is" {
   var village = with_blocks(4, 0)
-  build(edit village, 24, [:red; 4])
-  for column in [1, 3, 5, 7, 13] { village.play(:dig(Valley.combe.turf(column), :open)) }
+  lay_house(edit village, 24, [:red; 4])
+  dig_turf(edit village, [1, 3, 5, 7, 13])
   expect village.has_room()
   village.end_day()
   expect addresses(village) == [(0, 24)] and village.has_room()
-  village.play(:dig(Valley.combe.turf(14), :open))
+  dig_turf(edit village, [14])
   expect not village.has_room()
 }
 
 test "a home in the middle of a field wastes the odd column on each side of it" {
   for (from, has_room) in [(18, true), (19, false)] {
     var village = with_blocks(4, 0)
-    build(edit village, from, [:red; 4])
-    for column in [1, 3, 5, 7, 13] { village.play(:dig(Valley.combe.turf(column), :open)) }
+    lay_house(edit village, from, [:red; 4])
+    dig_turf(edit village, [1, 3, 5, 7, 13])
     village.end_day()
     expect addresses(village) == [(0, from)] and village.has_room() == has_room
   }

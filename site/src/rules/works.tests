@@ -1,18 +1,13 @@
-fn at(column: Int, level: Int) -> Spot { Spot { column, level } }
+import ./fixtures { at, row, with_fired }
 
 // In Ochre Combe the grass grows on ochre in columns 0 to 3, and on iron in 4 to 12.
-fn with_turf_fired(columns: [Int], kiln: Firing) -> Works {
-  var works = Works(:combe)
-  for column in columns { works.dig(Valley.combe.turf(column), kiln) }
-  works.fire()
-  works
-}
 
 fn colors(blocks: [Block]) -> List<Color> { blocks.map(block => block.color()) }
 
 test "the same clays come out of the two kilns in different colors" {
-  expect colors(with_turf_fired([0, 4, 13, 25], :open).fired) == [:orange, :red, :white, :rose]
-  expect colors(with_turf_fired([0, 4, 13, 25], :sawdust).fired) == [:brown, :black, :gray, :slate]
+  expect colors(with_fired([0, 4, 13, 25]).works.fired) == [:orange, :red, :white, :rose]
+  expect colors(with_fired([0, 4, 13, 25], kiln: :sawdust).works.fired)
+    == [:brown, :black, :gray, :slate]
 }
 
 test "a block goes from the ground to a kiln, and to a wall only once it's fired" {
@@ -40,7 +35,7 @@ test "buried clay is reached from a hole above, beside or below it" {
 }
 
 test "a wall keeps its footing, but has a hatch to the block under that" {
-  var works = with_turf_fired([4], :open)
+  var works = with_fired([4]).works
   expect works.lay(4, :red) fails Refusal.no_footing
   works.lay(1, :red)
   expect works.dig(at(1, 6), :open) fails Refusal.holds_a_wall
@@ -53,12 +48,12 @@ test "clay can be put back until it's fired" {
   works.dig(at(4, 6), :open)
   works.put_back(at(4, 6))
   expect works == Works(:combe)
-  works = with_turf_fired([4], :open)
+  works = with_fired([4]).works
   expect works.put_back(at(4, 6)) fails Refusal.already_fired
 }
 
 test "a block that's taken down keeps its color, and those above it drop" {
-  var works = with_turf_fired([0, 4, 13], :open)
+  var works = with_fired([0, 4, 13]).works
   for color in [Color.orange, Color.red, Color.white] { works.lay(20, color) }
   works.take_down(20, 1)
   works.fire()
@@ -67,7 +62,7 @@ test "a block that's taken down keeps its color, and those above it drop" {
 }
 
 test "a kiln holds twelve blocks, fired or not, and a stack holds five" {
-  var works = with_turf_fired([1, 2, 3, 4, 5, 6, 7, 8, 9, 10, 11, 12], :open)
+  var works = with_fired(row(1, 13)).works
   expect works.dig(at(13, 5), :open) fails Refusal.kiln_full(:open)
   works.dig(at(13, 5), :sawdust)
   works.lay(20, :red)

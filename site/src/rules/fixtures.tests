@@ -1,13 +1,67 @@
-import ./clay { Firing, Layer }
+// Works and villages for tests to start from. Columns count from 0 in all of the tests, so the
+// house on columns 20 and 21 is No. 21.
+import ./clay { Color, Firing, Layer }
+import ./span { Span }
 import ./valley { Spot, Valley, column_count }
 import ./village { Village }
 import ./works { Works, kiln_capacity }
 
+pub fn at(column: Int, level: Int) -> Spot { Spot { column, level } }
+pub fn span(from: Int, to: Int) -> Span { Span { from, to } }
+
+// Digs the top block of each of these columns.
+pub fn dig_turf(edit village: Village, columns: [Int], kiln: Firing = :open) {
+  for column in columns { village.play(:dig(village.works.valley.turf(column), kiln)) }
+}
+
+// The columns from `from` up to, but not including, `to`.
+pub fn row(from: Int, to: Int) -> List<Int> { List.filled_by(to - from, along => from + along) }
+
+// Lays these colors by turns on a column and the one east of it.
+pub fn lay_house(edit village: Village, west: Int, colors: [Color]) {
+  for laid, color in colors { village.play(:lay(west + laid % 2, color)) }
+}
+
+// Builds a house two wide and two high, of the four blocks that were fired first.
+pub fn build_house(edit village: Village, west: Int) {
+  colors = village.works.fired[..4].map(block => block.color())
+  lay_house(edit village, west, colors)
+}
+
+// Day 2, with the top blocks of these columns fired.
+pub fn with_fired(columns: [Int], kiln: Firing = :open, valley: Valley = :combe) -> Village {
+  var village = Village(valley)
+  dig_turf(edit village, columns, kiln: kiln)
+  village.end_day()
+  village
+}
+
+// Day 2, with a small house made of the top blocks of four columns, eastward from `dug_from`. In
+// Ochre Combe it's orange, unless other clay or the other kiln is asked for.
+pub fn with_house(
+  west: Int,
+  dug_from: Int = 0,
+  kiln: Firing = :open,
+  valley: Valley = :combe,
+) -> Village {
+  var village = with_fired(row(dug_from, dug_from + 4), kiln: kiln, valley: valley)
+  build_house(edit village, west)
+  village
+}
+
+// A village on this day, with one block that's waiting to be fired.
+pub fn begun(valley: Valley, day: Int = 1) -> Village {
+  var village = Village(valley)
+  for _ in 1..day { village.end_day() }
+  dig_turf(edit village, [0])
+  village
+}
+
 // Ochre Combe after these (column, level) blocks are dug. The open kiln is filled first.
 pub fn dug(spots: [(Int, Int)]) -> Works {
   var works = Works(:combe)
-  for at, (column, level) in spots {
-    works.dig(Spot { column, level }, if at < kiln_capacity { :open } else { :sawdust })
+  for count, (column, level) in spots {
+    works.dig(at(column, level), if count < kiln_capacity { :open } else { :sawdust })
   }
 
   works
