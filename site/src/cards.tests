@@ -1,6 +1,7 @@
 import test_tabs { BrowserTab, css, wait }
 import ./helpers {
-  build, click, drag, end_day, guide, open_game, open_with_blocks, remark, save_elsewhere, shows,
+  build, click, drag, end_day, guide, open_game, open_with_blocks, remark, save_elsewhere,
+  show_cards, shows, verdicts, visit, wish_line,
 }
 import ./rules/families { Family, bound_for }
 import ./rules/solutions { solved }
@@ -32,20 +33,19 @@ test "each card foretells its family's choice" {
   set_time_limit(120s)
   tab = open_with_blocks()
   build(tab, 2, ["black", "black", "black", "red"])
-  expect tab.texts(css(".verdict"))
-    == ["No. 3 meets 1, but they need 2.", "They'll move into No. 3 tonight."]
+  expect verdicts(tab) == ["No. 3 meets 1, but they need 2.", "They'll move into No. 3 tonight."]
   expect tab.texts(css(".met")) == ["A sea view", "Walls at least half black", "A mountain view"]
   build(tab, 20, ["red", "red", "black", "black"])
-  expect tab.texts(css(".verdict"))[0] == "They'll move into No. 21 tonight."
-  tab.click("Empty houses (2)")
+  expect verdicts(tab)[0] == "They'll move into No. 21 tonight."
+  show_cards(tab, "Empty houses (2)")
   expect tab.texts(css(".cards h2 small")) == ["2 storeys", "2 storeys"]
   expect tab.texts(css(".cards li")) == [
     "1 red", "3 black", "A mountain view", "A sea view", "A lane view", "2 red", "2 black",
     "A sea view",
   ]
   end_day(tab)
-  tab.click("Settled (2 of 6)")
-  expect tab.texts(css(".verdict")) == ["At home in No. 21.", "At home in No. 3."]
+  show_cards(tab, "Settled (2 of 6)")
+  expect verdicts(tab) == ["At home in No. 21.", "At home in No. 3."]
 }
 
 test "a home can't be pulled down, and a cellar that's dug later still counts" {
@@ -78,7 +78,7 @@ test "a house's card gains a pond view only when the well beside it is widened" 
   tab = open_with_blocks()
   build(tab, 16, ["black"; 4])
   expect guide(tab).starts_with("That's a house, but it meets too few wishes.")
-  tab.click("Empty houses (1)")
+  show_cards(tab, "Empty houses (1)")
   drag(tab, [(19, 4), (19, 3)])
   expect tab.texts(css(".cards li")) == ["4 black", "A sea view", "A lane view"]
   drag(tab, [(20, 4), (20, 3)])
@@ -106,10 +106,10 @@ test "the road's families and their wishes can be read from day 1, in order" {
   expect names(tab) == ["Okafors", "Linds", "Morels", "Tanakas", "Quills"]
   expect tab.texts(css("article:last-child .wish"))
     == ["Walls at least half orange", "2 gray blocks", "A mountain view", "A lane view"]
-  expect tab.texts(css(".verdict"))[..2] == ["Next to arrive.", "After the Okafors."]
+  expect verdicts(tab)[..2] == ["Next to arrive.", "After the Okafors."]
   end_day(tab)
   expect names(tab) == ["Linds", "Morels", "Tanakas", "Quills"]
-  tab.click("Waiting (2)")
+  show_cards(tab, "Waiting (2)")
   expect names(tab) == ["Ashbys", "Okafors"]
 }
 
@@ -117,23 +117,23 @@ test "a family on the road passes no judgment on a house, and the road ends up e
   set_time_limit(120s)
   tab = open_with_blocks()
   build(tab, 2, ["black"; 4])
-  tab.click("Road (4)")
+  show_cards(tab, "Road (4)")
   expect tab.count(css(".wish")) == 14 and tab.count(css(".met")) == 0
   save_elsewhere(tab, solved(:combe))
-  tab.click("Road (0)")
+  show_cards(tab, "Road (0)")
   expect tab.is_visible("The road is empty. Every family has arrived.")
 }
 
 test "the cards follow a change to a valley with fewer families" {
   set_time_limit(120s)
   tab = open_game()
-  tab.type("Valley", "Valley 100")
-  tab.click("Road (7)")
+  visit(tab, "Valley 100")
+  show_cards(tab, "Road (7)")
   tab.hover(css("article:last-child .wish:last-child"))
-  tab.type("Valley", "Valley 1")
+  visit(tab, "Valley 1")
   expect names(tab) == Village(:numbered(1)).families()[1..].map(family => "{family.name}s")
   save_elsewhere(tab, solved(:numbered(100)))
-  tab.click("Settled (8 of 8)")
+  show_cards(tab, "Settled (8 of 8)")
   save_elsewhere(tab, Village(:numbered(1)))
   expect names(tab).is_empty() and tab.is_visible("Settled (0 of 5)")
 }
@@ -144,7 +144,7 @@ test "the kilns and the wishes say how each color is made" {
     "ochre › orange iron › red chalk › white blue › rose green › yellow",
     "ochre › brown iron › black chalk › gray blue › slate green › black",
   ]
-  tab.hover(css(".wish", text: "Walls at least half red"))
+  tab.hover(wish_line("Walls at least half red"))
   wait(1s)
   expect tab.is_visible("For red, fire iron clay in the open kiln.")
 }
@@ -155,7 +155,7 @@ test "the wishes and the help say that digging a hill away opens no view" {
   for (wish, side) in [("A mountain view", "left"), ("A sea view", "right")] {
     advice = "The house's top block must be above every wall and hill to its {side}. "
       + "Digging a hill away opens no view, since it still stands behind the pit."
-    tab.hover(css(".wish", text: wish))
+    tab.hover(wish_line(wish))
     wait(1s)
     expect tab.is_visible(advice)
     tab.click("How to play")
@@ -185,7 +185,7 @@ test "each wish's tip is in the window, and covers no wish on any card" {
   for _ in 0..2 { end_day(tab) }
   expect names(tab).size == 3
   expect_tips_clear_of_wishes(tab, bound_for(:combe)[..3])
-  tab.type("Valley", "Valley 100")
-  tab.click("Road (7)")
+  visit(tab, "Valley 100")
+  show_cards(tab, "Road (7)")
   expect_tips_clear_of_wishes(tab, bound_for(:numbered(100))[1..])
 }

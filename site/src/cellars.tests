@@ -1,5 +1,7 @@
 import test_tabs { BrowserTab, css, wait }
-import ./helpers { click, drag, end_day, guide, open_game, par, remark }
+import ./helpers {
+  click, drag, end_day, guide, open_game, par, remark, show_cards, verdicts, wish_line,
+}
 import ./rules/fixtures { dig_turf, lay_house, row, span, with_house }
 import ./rules/houses { survey }
 import ./rules/valley { Valley, column_count, valleys }
@@ -10,8 +12,6 @@ const on_card = "They'll move into No. 17 tonight, but can never have a cellar t
 
 const in_guide = "Low ground! The Okafors will move into No. 17 tonight, "
   + "but can never have a cellar there. Move the house uphill first."
-
-fn verdicts(tab: BrowserTab) -> List<Text> { tab.texts(css(".verdict")) }
 
 fn build_no_17(tab: BrowserTab) {
   for column in [16, 16, 16, 17, 17] { click(tab, column, 9) }
@@ -43,9 +43,9 @@ test "a family is warned off ground that's too low for its cellar, and moves in 
 test "moving the house uphill ends the warnings, and there the cellar can be dug" with test_tabs {
   set_time_limit(120s)
   tab = open_no_17()
-  tab.click("Empty houses (1)")
+  show_cards(tab, "Empty houses (1)")
   tab.click("Move west")
-  tab.click("Waiting (2)")
+  show_cards(tab, "Waiting (2)")
   expect verdicts(tab)[1] == "They'll move into No. 15 tonight."
   expect guide(tab).starts_with("They like it!")
   tab.click("Undo")
@@ -55,7 +55,7 @@ test "moving the house uphill ends the warnings, and there the cellar can be dug
   click(tab, 14, 5)
   expect remark(tab) == "That block holds up a wall. For a cellar, dig the one below it."
   drag(tab, [(14, 4), (15, 4)])
-  tab.click("Settled (1 of 6)")
+  show_cards(tab, "Settled (1 of 6)")
   expect tab.texts(css(".met")) == ["Walls at least half black", "A mountain view", "A cellar"]
 }
 
@@ -80,7 +80,7 @@ test "the cellar's tip and the help say what ground is too low" with test_tabs {
   low = "Ground is too low for a cellar where the block below its grass is under the waterline."
   tab = open_game()
   end_day(tab)
-  tab.hover(css(".wish", text: "A cellar"))
+  tab.hover(wish_line("A cellar"))
   wait(1s)
   expect tab.has_text(css(".tip"), low)
   tab.click("How to play")

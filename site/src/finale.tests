@@ -1,18 +1,12 @@
-import test_tabs { BrowserTab, becomes_true, css }
-import ./helpers { click, open_game, par, save_elsewhere, tally }
+import test_tabs { becomes_true, css }
+import ./helpers { click, open_village, par, save_elsewhere, stars, start_over, tally }
 import ./rules/solutions { solved }
 
 with test_tabs
 
-fn open_finished() -> BrowserTab {
-  tab = open_game()
-  save_elsewhere(tab, solved(:combe))
-  tab
-}
-
 test "a finished village is summed up, and can still lose a wish" {
   set_time_limit(120s)
-  tab = open_finished()
+  tab = open_village(solved(:combe))
   expect tab.texts(css(".finale p")) == [
     "27 blocks of the ground now stand as walls, and the holes have become 1 pond, 1 sunken lane and 1 cellar.",
     "Every wish is met. You kept to the par of 30, and have all three stars.",
@@ -26,11 +20,9 @@ test "a finished village is summed up, and can still lose a wish" {
   expect tally(tab) == [157, 0, 0, 157] and tab.count(css(".finale")) == 0
 }
 
-fn stars(tab: BrowserTab) -> Text { tab.texts(css(".stars")).join("") }
-
 test "the ending's stars follow the village as it stands" {
   set_time_limit(120s)
-  tab = open_finished()
+  tab = open_village(solved(:combe))
   expect (par(tab), stars(tab)) == ("29 dug, par 30", "★★★")
   click(tab, 12, 5)
   expect (par(tab), stars(tab)) == ("30 dug, par 30", "★★★")
@@ -44,15 +36,13 @@ test "the ending's stars follow the village as it stands" {
   // A third storey here takes the Morels' walls under half rose.
   click(tab, 20, 9)
   expect stars(tab) == "★☆☆" and tab.attribute(css(".stars"), "aria-label") == "1 of 3 stars"
-  tab.click("Start over")
-  tab.click("Level the village")
+  start_over(tab)
   expect (par(tab), stars(tab)) == ("0 dug, par 30", "")
 }
 
 test "Broken Head's ending offers Valley 1, and Valley 100's offers nothing" {
   set_time_limit(120s)
-  tab = open_game()
-  save_elsewhere(tab, solved(:headland))
+  tab = open_village(solved(:headland))
   tab.click("On to Valley 1")
   expect par(tab) == "0 dug, par 25"
   save_elsewhere(tab, solved(:numbered(100)))
@@ -63,7 +53,7 @@ test "Broken Head's ending offers Valley 1, and Valley 100's offers nothing" {
 }
 
 test "the postcard is a PNG that's named for the valley" {
-  tab = open_finished()
+  tab = open_village(solved(:combe))
   tab.click("Keep a postcard")
   expect becomes_true(10s, () => tab.downloads().size == 1)
   card = tab.downloads()[0]

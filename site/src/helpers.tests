@@ -1,6 +1,10 @@
+// Ways to open, work and read the page, for all of its tests. rules/fixtures.tests has villages to
+// open it on.
 import json
 import test_tabs { BrowserTab, css, open_blank_tab, open_tab, wait }
 import ./rules/village { Village }
+
+// Opening the page
 
 pub fn open_game() -> BrowserTab {
   tab = open_tab("/")
@@ -17,11 +21,38 @@ pub fn open_phone(width: Int, height: Int) -> BrowserTab {
   tab
 }
 
+pub fn open_village(village: Village) -> BrowserTab {
+  tab = open_game()
+  save_elsewhere(tab, village)
+  tab
+}
+
+// Day 2, with three red blocks in the open kiln and five black ones in the sawdust pit.
+pub fn open_with_blocks() -> BrowserTab {
+  tab = open_game()
+  drag(tab, [(4, 6), (6, 6)])
+  tab.click("Dig for the sawdust pit")
+  drag(tab, [(8, 5), (12, 5)])
+  end_day(tab)
+  tab
+}
+
+// The save
+
 // Saves a village and opens its valley, as another tab would. A frozen tab doesn't hear of that.
 pub fn save_elsewhere(tab: BrowserTab, village: Village, is_heard: Bool = true) {
   saved = json.fill(`{"valley": ?, "villages": [?]}`, village.works.valley, village)
   tab.store(:local, "potters-town", saved, is_heard: is_heard)
 }
+
+pub fn main_save(tab: BrowserTab) -> Text {
+  tab.stored(:local, "potters-town") else panic("nothing is saved")
+}
+
+// The picture
+
+pub const red = (195, 55, 40)
+pub const black = (43, 40, 46)
 
 // Where a point of the valley is on the canvas. The valley is 32.5 blocks by 13.25, its middle is
 // at column 11.25, and a quarter of a block of bedrock shows below it.
@@ -62,41 +93,6 @@ pub fn drag(tab: BrowserTab, spots: [(Int, Int)]) {
 
 pub fn click(tab: BrowserTab, column: Int, level: Int) { drag(tab, [(column, level)]) }
 
-pub fn guide(tab: BrowserTab) -> Text { tab.texts(css(".guide")).join("") }
-
-pub fn par(tab: BrowserTab) -> Text { tab.texts(css(".par"))[0] }
-
-// Picks a valley, whatever stars are beside its title.
-pub fn visit(tab: BrowserTab, title: Str) {
-  label = tab.texts(css("option")).first_where(it => it == title or it.starts_with("{title} ★"))
-  tab.type("Valley", label else panic("{title} isn't listed"))
-}
-
-pub fn remark(tab: BrowserTab) -> Text { tab.texts(css(".remark"))[0] }
-
-// The blocks in the ground, in kilns and in walls, and the starting number.
-pub fn tally(tab: BrowserTab) -> List<Int> {
-  tab.texts(css(".tally b")).filter_map(it => it.to_int())
-}
-
-pub fn end_day(tab: BrowserTab) {
-  tab.click(css(".end-day"))
-  wait(3s)
-}
-
-// Day 2, with three red blocks in the open kiln and five black ones in the sawdust pit.
-pub fn open_with_blocks() -> BrowserTab {
-  tab = open_game()
-  drag(tab, [(4, 6), (6, 6)])
-  tab.click("Dig for the sawdust pit")
-  drag(tab, [(8, 5), (12, 5)])
-  end_day(tab)
-  tab
-}
-
-pub const red = (195, 55, 40)
-pub const black = (43, 40, 46)
-
 // Lays red and black blocks by turns on a column and the one east of it.
 pub fn build(tab: BrowserTab, from: Int, colors: [Str]) {
   for at, color in colors {
@@ -105,4 +101,49 @@ pub fn build(tab: BrowserTab, from: Int, colors: [Str]) {
     )
     click(tab, from + at % 2, 10)
   }
+}
+
+// The controls
+
+pub fn end_day(tab: BrowserTab) {
+  tab.click(css(".end-day"))
+  wait(3s)
+}
+
+// Picks a valley, whatever stars are beside its title.
+pub fn visit(tab: BrowserTab, title: Str) {
+  label = tab.texts(css("option")).first_where(it => it == title or it.starts_with("{title} ★"))
+  tab.type("Valley", label else panic("{title} isn't listed"))
+}
+
+pub fn start_over(tab: BrowserTab) {
+  tab.click("Start over")
+  tab.click("Level the village")
+}
+
+pub fn hold(tab: BrowserTab, key: Str, repeats: Int) {
+  tab.key_down(key)
+  for _ in 0..repeats { tab.key_repeat(key) }
+  tab.key_up(key)
+}
+
+// Opens a tab of the cards, by its whole label, as in "Road (4)", or without its count.
+pub fn show_cards(tab: BrowserTab, group: Str) {
+  label = tab.texts(css("[role=tab]")).first_where(it => it.starts_with(group))
+  tab.click(label else panic("{group} isn't a tab"))
+}
+
+pub fn wish_line(label: Str) -> Text { css(".wish", text: label) }
+
+// What the page says
+
+pub fn guide(tab: BrowserTab) -> Text { tab.texts(css(".guide")).join("") }
+pub fn remark(tab: BrowserTab) -> Text { tab.texts(css(".remark"))[0] }
+pub fn par(tab: BrowserTab) -> Text { tab.texts(css(".par"))[0] }
+pub fn stars(tab: BrowserTab) -> Text { tab.texts(css(".stars")).join("") }
+pub fn verdicts(tab: BrowserTab) -> List<Text> { tab.texts(css(".verdict")) }
+
+// The blocks in the ground, in kilns and in walls, and the starting number.
+pub fn tally(tab: BrowserTab) -> List<Int> {
+  tab.texts(css(".tally b")).filter_map(it => it.to_int())
 }

@@ -1,7 +1,7 @@
 import test_tabs { BrowserTab, css, wait }
 import ./helpers {
-  black, red, click, drag, end_day, open_game, open_phone, par, point, remark, save_elsewhere,
-  shows, tally,
+  black, click, drag, hold, main_save, open_game, open_phone, open_village, par, point, red, remark,
+  save_elsewhere, show_cards, shows, tally, verdicts,
 }
 import ./rules/clay { Color, Firing }
 import ./rules/fixtures { build_house, dig_turf, row, with_fired, with_house }
@@ -12,18 +12,12 @@ import ./rules/village { Village }
 with test_tabs
 
 fn open_houses(village: Village) -> BrowserTab {
-  tab = open_game()
-  save_elsewhere(tab, village)
-  show(tab, "Empty houses")
+  tab = open_village(village)
+  show_cards(tab, "Empty houses")
   tab
 }
 
 fn open_no_21() -> BrowserTab { open_houses(with_house(20)) }
-
-fn show(tab: BrowserTab, group: Str) {
-  label = tab.texts(css("[role=tab]")).first_where(it => it.starts_with(group))
-  tab.click(label else panic("{group} isn't a tab"))
-}
 
 fn numbers(tab: BrowserTab) -> List<Int> {
   tab.texts(css(".cards h2")).filter_map(it => it.words().list()[1].to_int())
@@ -37,7 +31,7 @@ fn button(number: Int, way: Str) -> Text {
 }
 
 fn saved_village(tab: BrowserTab) -> Village {
-  saved = read_whole(tab.stored(:local, "potters-town") else "") else panic("the save is sound")
+  saved = read_whole(main_save(tab)) else panic("the save is sound")
   saved.village_in(:combe)
 }
 
@@ -60,7 +54,7 @@ test "Enter moves a house again and again, and each move is saved and can be und
   tab.click("Redo")
   expect numbers(tab) == [25]
   tab.reload()
-  show(tab, "Empty houses")
+  show_cards(tab, "Empty houses")
   expect numbers(tab) == [25]
 }
 
@@ -142,21 +136,21 @@ test "a house moves block for block, however full the kilns are" {
 test "a family judges a moved house at once, and it can't be moved at night or once it's theirs" {
   set_time_limit(120s)
   tab = open_houses(with_house(16, dug_from: 4, kiln: :sawdust))
-  show(tab, "Waiting")
-  expect tab.texts(css(".verdict"))[1] == "No. 17 meets 1, but they need 2."
-  show(tab, "Empty houses")
+  show_cards(tab, "Waiting")
+  expect verdicts(tab)[1] == "No. 17 meets 1, but they need 2."
+  show_cards(tab, "Empty houses")
   tab.click("Move west")
-  show(tab, "Waiting")
-  expect tab.texts(css(".verdict"))[1] == "They'll move into No. 15 tonight."
-  show(tab, "Empty houses")
+  show_cards(tab, "Waiting")
+  expect verdicts(tab)[1] == "They'll move into No. 15 tonight."
+  show_cards(tab, "Empty houses")
   tab.click(css(".end-day"))
   tab.click("Move west")
   expect numbers(tab) == [15] and remark(tab) == "No house can be moved until morning."
   wait(3s)
   expect tab.count(css(".refused")) == 0
-  show(tab, "Settled")
+  show_cards(tab, "Settled")
   expect tab.texts(css(".cards h2")) == ["The Okafors cheese makers"]
-  expect tab.texts(css(".verdict")) == ["At home in No. 15."]
+  expect verdicts(tab) == ["At home in No. 15."]
   expect tab.count(css(".cards button")) == 0
 }
 
@@ -222,8 +216,8 @@ test "three presses in one place move one house, and the cards are in order when
     expect saved_village(tab).works.walls[16..18] == village.works.walls[16..18]
   }
 
-  show(tab, "Waiting")
-  show(tab, "Empty houses")
+  show_cards(tab, "Waiting")
+  show_cards(tab, "Empty houses")
   expect numbers(tab) == [13, 17]
 }
 
@@ -259,7 +253,7 @@ test "a refusal's words don't shift the buttons on a touch screen, where the tex
   set_time_limit(120s)
   tab = open_phone(390, 800)
   save_elsewhere(tab, with_four_houses())
-  show(tab, "Empty houses")
+  show_cards(tab, "Empty houses")
   widths = [320, 330, 360, 390, 575, 576, 600, 680, 844]
   var tops = List<List<F64>>()
 
@@ -306,9 +300,7 @@ test "a held Enter or Space moves a house once" {
   key = each("enter", "space")
   tab = open_no_21()
   tab.focus("Move east")
-  tab.key_down(key)
-  for _ in 0..2 { tab.key_repeat(key) }
-  tab.key_up(key)
+  hold(tab, key, 2)
   expect numbers(tab) == [22]
 }
 
@@ -327,7 +319,7 @@ test "a refusal shows with the mouse on the picture, and leaves Undo and Redo as
 test "two tabs move one house by turns, and one that has slept only catches up" {
   set_time_limit(120s)
   (first, second) = (open_no_21(), open_game())
-  show(second, "Empty houses")
+  show_cards(second, "Empty houses")
   for tab in [first, second] { tab.click("Move east") }
   expect numbers(first) == [23] and numbers(second) == [23]
   save_elsewhere(first, with_house(10), is_heard: false)

@@ -1,11 +1,11 @@
 import test_tabs { BrowserTab, css, wait }
-import ./helpers { is_in_sight, open_game, pixel_of, save_elsewhere }
+import ./helpers { is_in_sight, open_game, pixel_of, save_elsewhere, show_cards, wish_line }
 import ./rules/fixtures { build_house, row, with_fired, with_house }
 
 with test_tabs
 
-const mountains = css(".wish", text: "A mountain view")
-const sea = css(".wish", text: "A sea view")
+const mountains = wish_line("A mountain view")
+const sea = wish_line("A sea view")
 
 // The columns whose red wash shows at the bedrock, where nothing else changes.
 fn marked(tab: BrowserTab, plain: [Int]) -> List<Int> {
@@ -30,7 +30,7 @@ test "pointing at an unmet view marks just the columns in its way, dug or not" {
   save_elsewhere(tab, with_house(20))
   tab.hover(mountains)
   expect marked(tab, plain) == first_eight
-  for elsewhere in [sea, css(".wish", text: "A cellar"), css("h1")] {
+  for elsewhere in [sea, wish_line("A cellar"), css("h1")] {
     tab.hover(mountains)
     tab.hover(elsewhere)
     expect marked(tab, plain).is_empty()
@@ -43,7 +43,7 @@ test "tabbing to a view marks them too, and the latest of the mouse and the keys
   plain = greens(tab)
   save_elsewhere(tab, with_house(20))
   tab.hover(sea)
-  tab.press_in(css(".wish", text: "Walls at least half black"), "tab")
+  tab.press_in(wish_line("Walls at least half black"), "tab")
   expect marked(tab, plain) == first_eight
   tab.hover(css("h1"))
   tab.hover(sea)
@@ -79,7 +79,7 @@ test "the marks go with the card, and a settled family's show a neighbor's wall"
   tab = open_game()
   plain = greens(tab)
   save_elsewhere(tab, village)
-  tab.click("Settled (1 of 6)")
+  show_cards(tab, "Settled (1 of 6)")
   tab.focus(sea)
   expect marked(tab, plain) == [24]
 

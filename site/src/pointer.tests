@@ -1,5 +1,8 @@
 import test_tabs { BrowserTab, css, wait }
-import ./helpers { is_in_sight, open_game, open_with_blocks, point, remark, save_elsewhere, tally }
+import ./helpers {
+  hold, is_in_sight, open_game, open_with_blocks, point, remark, save_elsewhere, tally, visit,
+  wish_line,
+}
 import ./rules/fixtures { with_fired }
 import ./rules/village { Village }
 
@@ -8,12 +11,6 @@ with test_tabs
 fn press_on_picture(tab: BrowserTab, keys: [Str]) {
   tab.focus(css("canvas"))
   for key in keys { tab.press(key) }
-}
-
-fn hold(tab: BrowserTab, key: Str, repeats: Int) {
-  tab.key_down(key)
-  for _ in 0..repeats { tab.key_repeat(key) }
-  tab.key_up(key)
 }
 
 test "holding Enter digs a block, and doesn't put it back" {
@@ -80,7 +77,7 @@ fn run_errand(tab: BrowserTab, errand: Errand) {
     }
     :scroll_away => {
       tab.scroll_by(css(".stage"), -1000.0, 0.0)
-      tab.focus(css(".wish", text: "A sea view"))
+      tab.focus(wish_line("A sea view"))
     }
   }
 }
@@ -110,7 +107,7 @@ test "the cursor starts afresh after a reload, or a change of valley in any tab"
   press_on_picture(tab, ["right"; 5])
   match each("reload", "there and back", "another tab") {
     "reload" => tab.reload()
-    "there and back" => for title in ["The Saddle", "Ochre Combe"] { tab.type("Valley", title) }
+    "there and back" => for title in ["The Saddle", "Ochre Combe"] { visit(tab, title) }
     else => save_elsewhere(tab, Village(:saddle))
   }
 

@@ -1,8 +1,8 @@
 import json
 import test_tabs { BrowserTab, css, wait }
 import ./helpers {
-  build, click, drag, end_day, open_game, open_with_blocks, red, save_elsewhere, shows, tally,
-  visit,
+  build, click, drag, end_day, main_save, open_game, open_village, open_with_blocks, red,
+  save_elsewhere, shows, start_over, tally, visit,
 }
 import ./rules/fixtures { begun }
 import ./rules/valley { named_valleys }
@@ -33,7 +33,7 @@ test "a night is called off by Undo, or by leaving the valley" {
   wait(5s)
   expect tab.texts(css(".unfired")) == ["1 orange tomorrow"]
   tab.click(css(".end-day"))
-  tab.type("Valley", "The Saddle")
+  visit(tab, "The Saddle")
   wait(5s)
   expect tab.texts(css(".day")) == ["Day 1"]
 }
@@ -54,12 +54,12 @@ test "each valley keeps its own village through a reload" {
   tab = open_with_blocks()
   build(tab, 20, ["black", "black", "red", "red"])
   end_day(tab)
-  tab.type("Valley", "The Saddle")
+  visit(tab, "The Saddle")
   expect tab.is_disabled("Undo")
   click(tab, 0, 5)
   tab.reload()
   expect tally(tab) == [156, 1, 0, 157]
-  tab.type("Valley", "Ochre Combe")
+  visit(tab, "Ochre Combe")
   expect tally(tab) == [146, 4, 4, 154] and shows(tab, 20.2, 6.12, red)
   expect tab.texts(css(".score")) == ["2 of 19 wishes"]
 }
@@ -70,8 +70,7 @@ test "starting over asks first, and can be undone" {
   tab.click("Start over")
   tab.click("Cancel")
   expect tally(tab) == [153, 1, 0, 154]
-  tab.click("Start over")
-  tab.click("Level the village")
+  start_over(tab)
   expect tally(tab) == [154, 0, 0, 154]
   tab.click("Undo")
   expect tally(tab) == [153, 1, 0, 154]
@@ -80,7 +79,7 @@ test "starting over asks first, and can be undone" {
 test "a save with a forged block is set aside" {
   tab = open_game()
   click(tab, 0, 6)
-  honest = tab.stored(:local, "potters-town") else ""
+  honest = main_save(tab)
   extra = `"fired":[{"origin":{"column":5,"level":6},"layer":"iron","firing":"open"}]`
   for forged in [
     honest.replace(`"fired":[]`, extra),
@@ -98,15 +97,14 @@ test "a damaged village is reported and set aside, and doesn't take the others w
   set_time_limit(120s)
   tab = open_game()
   click(tab, 5, 6)
-  tab.type("Valley", "The Saddle")
+  visit(tab, "The Saddle")
   click(tab, 0, 5)
   expect not tab.is_visible(damage_notice)
-  damaged =
-    (tab.stored(:local, "potters-town") else "").replace(`"ochre","firing"`, `"blue","firing"`)
+  damaged = main_save(tab).replace(`"ochre","firing"`, `"blue","firing"`)
   tab.store(:local, "potters-town", damaged)
   tab.reload()
   expect tally(tab) == [157, 0, 0, 157]
-  tab.type("Valley", "Ochre Combe")
+  visit(tab, "Ochre Combe")
   expect tally(tab) == [153, 1, 0, 154] and tab.is_visible(damage_notice)
   tab.reload()
   expect tally(tab) == [153, 1, 0, 154] and not tab.is_visible(damage_notice)
@@ -115,7 +113,7 @@ test "a damaged village is reported and set aside, and doesn't take the others w
 
 // The main save, without its last few characters.
 fn cut_short(tab: BrowserTab, by: Int) -> Text {
-  whole = tab.stored(:local, "potters-town") else panic("there's a save")
+  whole = main_save(tab)
   whole[..whole.size - by]
 }
 
@@ -188,11 +186,11 @@ test "two tabs dig in one village, and neither can undo the other's work" {
 test "a night is called off if another tab leaves the valley" {
   set_time_limit(120s)
   (first, second) = (open_game(), open_game())
-  second.type("Valley", "The Saddle")
+  visit(second, "The Saddle")
   click(second, 0, 5)
-  second.type("Valley", "Ochre Combe")
+  visit(second, "Ochre Combe")
   first.click(css(".end-day"))
-  second.type("Valley", "The Saddle")
+  visit(second, "The Saddle")
   wait(3s)
   for tab in [first, second] {
     expect tab.texts(css(".day")) == ["Day 1"]
@@ -204,7 +202,7 @@ test "a yes to starting one valley over doesn't level the one that another tab h
   set_time_limit(120s)
   (first, second) = (open_game(), open_game())
   first.click("Start over")
-  second.type("Valley", "The Saddle")
+  visit(second, "The Saddle")
   click(second, 0, 5)
   expect first.has_text(css("dialog"), "Start Ochre Combe over?")
   first.click("Level the village")
@@ -228,8 +226,7 @@ test "an order that waits is carried out only on the village that it was given f
   set_time_limit(120s)
   order = each(Order.night, Order.fresh_start)
   (place, day) = each((Valley.combe, 1), (Valley.combe, 2), (Valley.combe, 3), (Valley.saddle, 2))
-  tab = open_game()
-  save_elsewhere(tab, begun(:combe, day: 2))
+  tab = open_village(begun(:combe, day: 2))
   tab.click(if order == :night { "Fire, and end the day" } else { "Start over" })
   save_elsewhere(tab, begun(place, day: day))
   if order == :night { wait(3s) } else { tab.click("Level the village") }
@@ -278,7 +275,7 @@ test "a village on the largest possible day is set aside, and the day can be end
   expect tab.texts(css(".day")) == ["Day 1"] and tab.has_text(css(".toast"), "couldn't be read")
   end_day(tab)
   expect tab.texts(css(".day")) == ["Day 2"] and tally(tab) == [154, 0, 0, 154]
-  tab.type("Valley", "The Saddle")
+  visit(tab, "The Saddle")
   expect tally(tab) == [156, 1, 0, 157]
 }
 
@@ -289,10 +286,10 @@ test "day 1,000,000,000 ends like any other, and then only its village is lost t
   tab.reload()
   end_day(tab)
   expect tab.texts(css(".day")) == ["Day 1000000001"] and tab.count(css(".toast")) == 0
-  tab.type("Valley", "The Saddle")
+  visit(tab, "The Saddle")
   click(tab, 1, 5)
   tab.reload()
   expect tally(tab) == [155, 2, 0, 157] and tab.has_text(css(".toast"), "couldn't be read")
-  tab.type("Valley", "Ochre Combe")
+  visit(tab, "Ochre Combe")
   expect tab.texts(css(".day")) == ["Day 1"]
 }

@@ -1,5 +1,5 @@
 import test_tabs { BrowserTab, css }
-import ./helpers { end_day, is_in_sight, open_game, save_elsewhere, visit }
+import ./helpers { end_day, is_in_sight, open_game, open_village, visit }
 import ./rules/fixtures { row }
 import ./rules/solutions { solved }
 
@@ -64,8 +64,7 @@ test "at any width, the figures and the ending fit" {
   set_time_limit(120s)
   var village = solved(:headland)
   village.play(:dig(village.works.valley.turf(0).moved(0, -2), :open))
-  tab = open_game()
-  save_elsewhere(tab, village)
+  tab = open_village(village)
   for width in [320, 360, 390, 480, 540, 576, 700, 992, 1280] {
     tab.resize(width, 800)
     expect not tab.overflows_horizontally(css("html"))

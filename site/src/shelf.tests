@@ -1,5 +1,5 @@
 import test_tabs { BrowserTab, css, open_tab }
-import ./helpers { click, open_game, par, tally, visit }
+import ./helpers { click, main_save, open_game, par, stars, start_over, tally, visit }
 import ./rules/solutions { solved }
 import ./rules/valley { valleys }
 
@@ -15,15 +15,13 @@ fn dug_in(tab: BrowserTab, title: Str) -> Int {
   tally(tab)[3] - tally(tab)[0]
 }
 
-fn main_save(tab: BrowserTab) -> Text { tab.stored(:local, "potters-town") else "" }
-
 test "a numbered valley keeps its own village, and another browser finds it undug" {
   set_time_limit(120s)
   tab = open_game()
-  tab.type("Valley", "Valley 26")
+  visit(tab, "Valley 26")
   (counts, wishes) = (tally(tab), tab.texts(css(".wish")))
   dig(tab, 26, 3)
-  tab.type("Valley", "Valley 27")
+  visit(tab, "Valley 27")
   tab.reload()
   expect par(tab) == "0 dug, par 30" and dug_in(tab, "Valley 26") == 1
 
@@ -34,18 +32,17 @@ test "a numbered valley keeps its own village, and another browser finds it undu
   expect dug_in(tab, "Valley 27") == 0 and dug_in(tab, "Valley 26") == 1
 
   fresh = open_tab("/", browser: "another")
-  fresh.type("Valley", "Valley 26")
+  visit(fresh, "Valley 26")
   expect tally(fresh) == counts and fresh.texts(css(".wish")) == wishes
 }
 
 test "a shelved village that's started over stays that way" {
   set_time_limit(120s)
   tab = open_game()
-  tab.type("Valley", "Valley 1")
+  visit(tab, "Valley 1")
   dig(tab, 1, 3)
   expect dug_in(tab, "Valley 2") == 0 and dug_in(tab, "Valley 1") == 1
-  tab.click("Start over")
-  tab.click("Level the village")
+  start_over(tab)
   tab.reload()
   expect dug_in(tab, "Valley 2") == 0 and dug_in(tab, "Valley 1") == 0
 }
@@ -53,10 +50,10 @@ test "a shelved village that's started over stays that way" {
 test "two tabs share the numbered valleys, whichever of them does the shelving" {
   set_time_limit(120s)
   (first, second) = (open_game(), open_game())
-  first.type("Valley", "Valley 1")
+  visit(first, "Valley 1")
   dig(first, 1, 3)
   dig(second, 1, 4)
-  second.type("Valley", "Valley 2")
+  visit(second, "Valley 2")
   dig(first, 2, 3)
   expect dug_in(first, "Valley 1") == 2 and par(second) == "2 dug, par 25"
   expect dug_in(second, "Valley 2") == 1
@@ -67,20 +64,20 @@ test "a tab that slept while its valley was dug and shelved doesn't save over it
   tab = open_game()
 
   // It's showing a new village, which is just what the main save has for a valley that's shelved.
-  tab.type("Valley", "Valley 1")
+  visit(tab, "Valley 1")
   elsewhere = json.encode(Saved { villages: [solved(:numbered(1))] })
   tab.store(:local, "potters-town/Valley 1", elsewhere, is_heard: false)
   tab.store(:local, "potters-town", json.encode(Saved { valley: :saddle }), is_heard: false)
   dig(tab, 1, 3)
   expect par(tab) == "0 dug, par 35"
   visit(tab, "Valley 1")
-  expect tab.texts(css(".stars")) == ["★★★"]
+  expect stars(tab) == "★★★"
 }
 
 test "the open village outlasts a tab that knows only the named valleys" {
   set_time_limit(120s)
   tab = open_game()
-  tab.type("Valley", "Valley 1")
+  visit(tab, "Valley 1")
   dig(tab, 1, 3)
   tab.store(:local, "potters-town", `{"valley":"saddle","villages":[]}`)
   expect par(tab) == "0 dug, par 35" and dug_in(tab, "Valley 1") == 1
@@ -89,13 +86,13 @@ test "the open village outlasts a tab that knows only the named valleys" {
 test "a village that can't be shelved is kept until it can" {
   set_time_limit(120s)
   tab = open_game()
-  tab.type("Valley", "Valley 1")
+  visit(tab, "Valley 1")
   tab.set_storage_full(true)
   dig(tab, 1, 3)
   expect dug_in(tab, "Valley 2") == 0 and dug_in(tab, "Valley 1") == 1
-  tab.type("Valley", "Valley 2")
+  visit(tab, "Valley 2")
   tab.set_storage_full(false)
-  tab.type("Valley", "Valley 3")
+  visit(tab, "Valley 3")
   tab.reload()
   expect dug_in(tab, "Valley 1") == 1
 }

@@ -1,11 +1,10 @@
 import test_tabs { css }
 import ./helpers {
-  black, click, drag, open_game, open_with_blocks, pixel_of, point, red, remark, save_elsewhere,
+  black, click, drag, open_game, open_village, open_with_blocks, pixel_of, point, red, remark,
   shows, tally,
 }
 import ./rules/clay { Firing }
 import ./rules/fixtures { at, with_fired }
-import ./rules/village { Village }
 
 with test_tabs
 
@@ -126,8 +125,7 @@ fn with_every_color() -> Village {
 
 test "a wall is painted in the color that each clay takes in each kiln" {
   set_time_limit(120s)
-  tab = open_game()
-  save_elsewhere(tab, with_every_color())
+  tab = open_village(with_every_color())
   for along, color in [orange, red, red, white, rose, yellow] {
     expect shows(tab, 16.2 + F64(along), 5.12, color)
   }
@@ -149,8 +147,7 @@ test "the color in hand doesn't change until it runs out, in whatever order the 
     hands.insert(0, "1 red")
   }
 
-  tab = open_game()
-  save_elsewhere(tab, with_fired(columns))
+  tab = open_village(with_fired(columns))
   for in_hand in hands {
     expect tab.texts(css(".fired[aria-pressed=true]")) == [in_hand]
     click(tab, 20, 10)

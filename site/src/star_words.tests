@@ -1,6 +1,9 @@
 import json
 import test_tabs { BrowserTab, css, open_blank_tab }
-import ./helpers { click, drag, end_day, open_game, par, save_elsewhere, tally, visit }
+import ./helpers {
+  click, drag, end_day, open_game, open_village, par, save_elsewhere, stars, start_over, tally,
+  visit,
+}
 import ./rules/fixtures { dig_turf, row }
 import ./rules/saved { Saved }
 import ./rules/solutions { solved }
@@ -13,11 +16,6 @@ const old_save: Str = embed "save_before_stars.json"
 
 // The picker's lines that have stars.
 fn bests(tab: BrowserTab) -> List<Text> { tab.texts(css("option")).filter(it => it.contains("★")) }
-
-fn start_over(tab: BrowserTab) {
-  tab.click("Start over")
-  tab.click("Level the village")
-}
 
 // A finished Ochre Combe that's two blocks over par. The grass of columns 12 to 14 isn't yet fired.
 fn over_par() -> Village {
@@ -32,9 +30,9 @@ test "a best doesn't fall when the village loses its stars, or is started over" 
   expect bests(tab).is_empty()
   save_elsewhere(tab, solved(:combe))
   drag(tab, [(12, 5), (13, 5)])
-  expect tab.texts(css(".stars")) == ["★★☆"] and bests(tab) == ["Ochre Combe ★★★"]
+  expect stars(tab) == "★★☆" and bests(tab) == ["Ochre Combe ★★★"]
   click(tab, 20, 9)
-  expect tab.texts(css(".stars")) == ["★☆☆"]
+  expect stars(tab) == "★☆☆"
   start_over(tab)
   tab.reload()
   visit(tab, "The Saddle")
@@ -70,8 +68,7 @@ test "the night that houses the last family sets a best, but one that's called o
 
 test "a move that a sleeping tab drops earns nothing" {
   set_time_limit(120s)
-  tab = open_game()
-  save_elsewhere(tab, over_par())
+  tab = open_village(over_par())
   click(tab, 12, 5)
   save_elsewhere(tab, Village(:combe), is_heard: false)
   click(tab, 13, 5)
@@ -106,8 +103,7 @@ test "a save from before there were stars opens as it was left, and its stars co
 
 test "the bests outlast a damaged save, and damaged bests are counted afresh" {
   set_time_limit(120s)
-  tab = open_game()
-  save_elsewhere(tab, solved(:saddle))
+  tab = open_village(solved(:saddle))
   tab.store(:local, "potters-town", "[")
   tab.reload()
   expect bests(tab) == ["The Saddle ★★★"]

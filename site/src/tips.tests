@@ -1,12 +1,11 @@
 import test_tabs { BrowserTab, css, wait }
-import ./helpers { open_game, open_phone, save_elsewhere }
+import ./helpers { open_game, open_phone, save_elsewhere, show_cards, visit, wish_line }
 import ./rules/families { bound_for }
 import ./rules/village { Village }
-import ./wish_words { advice_on }
 
 with test_tabs
 
-const red_walls = css(".wish", text: "Walls at least half red")
+const red_walls = wish_line("Walls at least half red")
 const how_to_make_red = "For red, fire iron clay in the open kiln."
 
 fn tips(tab: BrowserTab) -> List<Text> {
@@ -37,8 +36,8 @@ test "Tab shows the tip of each wish on a long road, where it covers no wish" {
   set_time_limit(120s)
   tab = open_game()
   tab.resize(1366, 768)
-  tab.type("Valley", "Valley 100")
-  tab.click("Road (7)")
+  visit(tab, "Valley 100")
+  show_cards(tab, "Road (7)")
   tab.press("tab")
   for wish in bound_for(:numbered(100))[1..].flat_map(family => family.wishes) {
     tab.press("tab")
@@ -56,7 +55,7 @@ test "every kind of wish shows its tip, however it's asked for and whatever the 
   (width, height) = each((320, 568), (844, 340))
   tab = if asking == :by_tap { open_phone(width, height) } else { open_game() }
   tab.resize(width, height)
-  tab.click("Road (5)")
+  show_cards(tab, "Road (5)")
   var lines = List<(Text, Text)>()
   for card, family in bound_for(:combe)[1..] {
     for line, wish in family.wishes {

@@ -1,5 +1,5 @@
 import test_tabs { css, wait }
-import ./helpers { build, click, drag, end_day, open_game, open_with_blocks, par }
+import ./helpers { build, click, drag, end_day, open_game, open_with_blocks, par, visit }
 
 with test_tabs
 
@@ -13,7 +13,7 @@ test "the blocks dug and the par are shown from the start" {
   end_day(tab)
   expect par(tab) == "2 dug, par 30" and tab.count(css(".stars")) == 0
   for (title, figures) in [("The Saddle", "0 dug, par 35"), ("Broken Head", "0 dug, par 40")] {
-    tab.type("Valley", title)
+    visit(tab, title)
     expect par(tab) == figures
   }
 }
@@ -26,7 +26,7 @@ test "the picker lists a hundred numbered valleys, whose families and par grow" 
   for (number, families, blocks) in [
     (1, 5, 25), (25, 5, 25), (26, 6, 30), (75, 7, 35), (76, 8, 40), (100, 8, 40),
   ] {
-    tab.type("Valley", "Valley {number}")
+    visit(tab, "Valley {number}")
     expect par(tab) == "0 dug, par {blocks}" and tab.is_visible("Settled (0 of {families})")
   }
 }

@@ -1,7 +1,7 @@
 import test_tabs { css }
-import ./helpers { click, drag, end_day, guide, open_game, save_elsewhere }
-import ./rules/fixtures { dig_turf, quarried, row }
+import ./helpers { click, drag, end_day, guide, open_game, open_village, visit }
 import ./rules/clay { Layer }
+import ./rules/fixtures { dig_turf, quarried, row }
 import ./rules/valley { Valley, column_count, valleys }
 
 const put_red_back =
@@ -15,8 +15,7 @@ const red_is_gone =
 
 test "the page warns as a color runs short, and stops when the clay's put back" with test_tabs {
   set_time_limit(120s)
-  tab = open_game()
-  save_elsewhere(tab, quarried(:iron, 30, :sawdust))
+  tab = open_village(quarried(:iron, 30, :sawdust))
   expect guide(tab).starts_with(not_red_yet)
   tab.click("Dig for the sawdust pit")
   click(tab, 15, 0)
@@ -30,8 +29,7 @@ test "the page warns as a color runs short, and stops when the clay's put back" 
 
 test "once the clay is fired, the page says that the wish can't be met" with test_tabs {
   set_time_limit(120s)
-  tab = open_game()
-  save_elsewhere(tab, quarried(:iron, 31, :sawdust))
+  tab = open_village(quarried(:iron, 31, :sawdust))
   end_day(tab)
   expect guide(tab) == red_is_gone
   tab.click("Undo")
@@ -48,8 +46,7 @@ test "a warning keeps nobody from moving in, and still shows afterward" with tes
 
   // This joins the two black stacks on the hilltop into a house.
   for _ in 0..2 { village.play(:lay(1, :black)) }
-  tab = open_game()
-  save_elsewhere(tab, village)
+  tab = open_village(village)
   end_day(tab)
   expect tab.is_visible("The Okafors moved into No. 1.") and guide(tab) == red_is_gone
 }
@@ -76,7 +73,7 @@ test "the first errand says which kiln to pick, and when the clay won't do" with
   expect guide(tab)
     == "The Ashbys want red walls. Click four blocks of iron clay, for the open kiln."
 
-  tab.type("Valley", "The Saddle")
+  visit(tab, "The Saddle")
   expect guide(tab)
     == "The Vargas want brown walls. First pick the sawdust pit, then click four blocks of ochre clay."
   drag(tab, [(0, 5), (3, 5)])
