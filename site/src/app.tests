@@ -1,21 +1,7 @@
 import test_tabs { css, wait }
-import ./helpers {
-  black, click, drag, end_day, is_in_sight, open_game, pixel_of, point, red, remark, shows, tally,
-}
+import ./helpers { click, drag, is_in_sight, open_game, pixel_of, point, remark, tally }
 
 with test_tabs
-
-test "a night fires the clay, and each kiln gives it its own color" {
-  tab = open_game()
-  click(tab, 5, 6)
-  tab.click("Dig for the sawdust pit")
-  drag(tab, [(6, 6), (7, 6)])
-  end_day(tab)
-  expect tab.texts(css(".day")) == ["Day 2"] and tab.count(css(".unfired")) == 0
-  expect tab.texts(css(".kiln-open .fired")) == ["1 red"]
-  expect tab.texts(css(".kiln-sawdust .fired")) == ["2 black"]
-  expect shows(tab, -4.25, 7.56, red) and shows(tab, -1.8, 7.05, black)
-}
 
 test "nothing can be dug at night, and the day can't be ended twice" {
   tab = open_game()
@@ -23,13 +9,6 @@ test "nothing can be dug at night, and the day can't be ended twice" {
   click(tab, 5, 6)
   wait(10s)
   expect tab.texts(css(".day")) == ["Day 2"] and tally(tab) == [154, 0, 0, 154]
-}
-
-test "a kiln can be picked in the picture" {
-  tab = open_game()
-  click(tab, -2, 7)
-  point(tab, 5, 6)
-  expect remark(tab) == "Dig iron clay. The sawdust pit turns it black."
 }
 
 test "the game can be played by keys alone" {

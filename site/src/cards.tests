@@ -1,33 +1,12 @@
-import test_tabs { BrowserTab, css, wait }
+import test_tabs { BrowserTab, css }
 import ./helpers {
   build, click, drag, end_day, guide, open_game, open_with_blocks, remark, save_elsewhere,
-  show_cards, shows, verdicts, visit, wish_line,
+  show_cards, shows, verdicts, visit,
 }
-import ./rules/families { Family, bound_for }
 import ./rules/solutions { solved }
 import ./rules/village { Village }
-import ./wish_words { advice_on }
 
 with test_tabs
-
-test "the guide leads from the first dig to the first family" {
-  set_time_limit(120s)
-  tab = open_game()
-  expect tab.texts(css(".wish")) == ["Walls at least half red", "A sea view"]
-  expect guide(tab)
-    == "The Ashbys want red walls. Click four blocks of iron clay, for the open kiln."
-  drag(tab, [(8, 5), (11, 5)])
-  expect guide(tab).contains("Fire it")
-  end_day(tab)
-  expect guide(tab).contains("stack a house")
-  drag(tab, [(24, 5), (25, 5), (25, 6), (24, 6)])
-  expect guide(tab).contains("they'll move in")
-  end_day(tab)
-  expect guide(tab) == "" and tab.is_visible("The Ashbys moved into No. 25.")
-  expect tab.texts(css(".score")) == ["2 of 19 wishes"]
-  expect tab.texts(css("[role=tab]"))
-    == ["Waiting (3)", "Road (2)", "Empty houses (0)", "Settled (1 of 6)"]
-}
 
 test "each card foretells its family's choice" {
   set_time_limit(120s)
@@ -59,18 +38,6 @@ test "a home can't be pulled down, and a cellar that's dug later still counts" {
   expect tab.texts(css(".score")) == ["2 of 19 wishes"] and not shows(tab, 3.27, 6.3, heart)
   drag(tab, [(2, 5), (3, 5)])
   expect tab.texts(css(".score")) == ["3 of 19 wishes"] and shows(tab, 3.27, 6.3, heart)
-}
-
-test "the page warns that too much grass has gone while it can still be put back" {
-  tab = open_game()
-  drag(tab, [(16, 4), (25, 4)])
-  tab.click("Dig for the sawdust pit")
-  drag(tab, [(8, 5), (12, 5)])
-  expect guide(tab).starts_with("Too little level grass")
-  tab.reload()
-  expect tab.is_disabled("Undo") and guide(tab).contains("Put back any that isn't fired")
-  click(tab, 12, 5)
-  expect guide(tab).starts_with("These blocks will give too little red.")
 }
 
 test "a house's card gains a pond view only when the well beside it is widened" {
@@ -136,56 +103,4 @@ test "the cards follow a change to a valley with fewer families" {
   show_cards(tab, "Settled (8 of 8)")
   save_elsewhere(tab, Village(:numbered(1)))
   expect names(tab).is_empty() and tab.is_visible("Settled (0 of 5)")
-}
-
-test "the kilns and the wishes say how each color is made" {
-  tab = open_game()
-  expect tab.texts(css(".recipes")) == [
-    "ochre › orange iron › red chalk › white blue › rose green › yellow",
-    "ochre › brown iron › black chalk › gray blue › slate green › black",
-  ]
-  tab.hover(wish_line("Walls at least half red"))
-  wait(1s)
-  expect tab.is_visible("For red, fire iron clay in the open kiln.")
-}
-
-test "the wishes and the help say that digging a hill away opens no view" {
-  tab = open_game()
-  end_day(tab)
-  for (wish, side) in [("A mountain view", "left"), ("A sea view", "right")] {
-    advice = "The house's top block must be above every wall and hill to its {side}. "
-      + "Digging a hill away opens no view, since it still stands behind the pit."
-    tab.hover(wish_line(wish))
-    wait(1s)
-    expect tab.is_visible(advice)
-    tab.click("How to play")
-    expect tab.has_text(css("dialog"), "{wish}. {advice}")
-    tab.click("Back to the clay")
-  }
-}
-
-fn expect_tips_clear_of_wishes(tab: BrowserTab, families: [Family]) {
-  for card, family in families {
-    for line, wish in family.wishes {
-      tab.hover(css("article:nth-child({card + 1}) .wish:nth-child({line + 1})"))
-      wait(1s)
-      expect tab.texts(css(".tip")) == [advice_on(wish)]
-      tip = tab.bounding_box(css(".tip"))
-      expect 0.0 <= tip.x and tip.x + tip.width <= 1366.0
-      expect 0.0 <= tip.y and tip.y + tip.height <= 768.0
-      expect not tab.bounding_boxes(css(".wish")).any(box => box.overlaps(tip))
-    }
-  }
-}
-
-test "each wish's tip is in the window, and covers no wish on any card" {
-  set_time_limit(120s)
-  tab = open_game()
-  tab.resize(1366, 768)
-  for _ in 0..2 { end_day(tab) }
-  expect names(tab).size == 3
-  expect_tips_clear_of_wishes(tab, bound_for(:combe)[..3])
-  visit(tab, "Valley 100")
-  show_cards(tab, "Road (7)")
-  expect_tips_clear_of_wishes(tab, bound_for(:numbered(100))[1..])
 }

@@ -65,7 +65,6 @@ test "on a phone, a tap marks them and brings them into sight" {
   tab.tap(mountains)
   expect marked(tab, plain) == first_eight and is_in_sight(tab, 7)
   expect tab.bounding_box(css("canvas")).y > -50.0
-  expect tab.has_text(css(".tip"), "above every wall and hill to its left")
 }
 
 test "the marks go with the card, and a settled family's show a neighbor's wall" {

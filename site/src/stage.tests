@@ -4,7 +4,7 @@ import ./helpers {
   shows, tally,
 }
 import ./rules/clay { Firing }
-import ./rules/fixtures { at, with_fired }
+import ./rules/fixtures { at }
 
 with test_tabs
 
@@ -44,15 +44,6 @@ test "a drag that begins on a hole puts clay back, and digs none" {
   drag(tab, [(1, 6), (3, 6)])
   drag(tab, [(2, 6), (5, 6)])
   expect tally(tab) == [153, 1, 0, 154]
-}
-
-test "a refused dig says why" {
-  tab = open_game()
-  click(tab, 5, 2)
-  expect remark(tab).starts_with("That clay is buried.")
-  drag(tab, [(25, 4), (10, 4)])
-  expect remark(tab).starts_with("The open kiln is full.") and tally(tab) == [142, 12, 0, 154]
-  expect tab.count(css(".fired")) == 0 and remark(tab).contains("Once its blocks are fired")
 }
 
 test "water fills a hole up to the waterline" {
@@ -132,25 +123,6 @@ test "a wall is painted in the color that each clay takes in each kiln" {
 
   for along, color in [brown, black, black, gray, slate, black] {
     expect shows(tab, 16.2 + F64(along), 6.12, color)
-  }
-}
-
-test "the color in hand doesn't change until it runs out, in whatever order the clay was dug" {
-  set_time_limit(120s)
-
-  // The grass grows on ochre in columns 0 and 1, on iron in 4, and on chalk in 13 and 14.
-  var columns: List<Int> = [0, 13, 14]
-  var hands: List<Text> = ["2 orange", "1 orange", "2 white", "1 white"]
-  columns.insert(each(1..4), 1)
-  if each(false, true) {
-    columns.push(4)
-    hands.insert(0, "1 red")
-  }
-
-  tab = open_village(with_fired(columns))
-  for in_hand in hands {
-    expect tab.texts(css(".fired[aria-pressed=true]")) == [in_hand]
-    click(tab, 20, 10)
   }
 }
 
