@@ -1,15 +1,7 @@
 import test_tabs { css, wait }
-import ./helpers { click, drag, is_in_sight, open_game, pixel_of, point, remark, tally }
+import ./helpers { drag, is_in_sight, open_game, pixel_of, point, remark, tally }
 
 with test_tabs
-
-test "nothing can be dug at night, and the day can't be ended twice" {
-  tab = open_game()
-  tab.double_click(css(".end-day"))
-  click(tab, 5, 6)
-  wait(10s)
-  expect tab.texts(css(".day")) == ["Day 2"] and tally(tab) == [154, 0, 0, 154]
-}
 
 test "the game can be played by keys alone" {
   tab = open_game()

@@ -2,6 +2,7 @@
 // open it on.
 import json
 import test_tabs { BrowserTab, css, open_blank_tab, open_tab, wait }
+import ./rules/valley { Valley }
 import ./rules/village { Village }
 
 // Opening the page
@@ -93,6 +94,11 @@ pub fn drag(tab: BrowserTab, spots: [(Int, Int)]) {
 
 pub fn click(tab: BrowserTab, column: Int, level: Int) { drag(tab, [(column, level)]) }
 
+// Clicks the top block of a column in this valley, which has to be open.
+pub fn click_turf(tab: BrowserTab, valley: Valley, column: Int) {
+  click(tab, column, valley.turf(column).level)
+}
+
 // Lays red and black blocks by turns on a column and the one east of it.
 pub fn build(tab: BrowserTab, from: Int, colors: [Str]) {
   for at, color in colors {
@@ -146,4 +152,10 @@ pub fn verdicts(tab: BrowserTab) -> List<Text> { tab.texts(css(".verdict")) }
 // The blocks in the ground, in kilns and in walls, and the starting number.
 pub fn tally(tab: BrowserTab) -> List<Int> {
   tab.texts(css(".tally b")).filter_map(it => it.to_int())
+}
+
+// Opens a valley, and counts the blocks that have been dug there.
+pub fn dug_in(tab: BrowserTab, title: Str) -> Int {
+  visit(tab, title)
+  tally(tab)[3] - tally(tab)[0]
 }

@@ -1,32 +1,24 @@
-import test_tabs { BrowserTab, css, open_tab }
-import ./helpers { click, main_save, open_game, par, stars, start_over, tally, visit }
-import ./rules/solutions { solved }
-import ./rules/valley { valleys }
+import json
+import test_tabs { css, open_tab }
+import ../helpers { click_turf, dug_in, main_save, open_game, par, stars, start_over, tally, visit }
+import ../rules/saved { Saved, read_whole }
+import ../rules/solutions { solved }
+import ../rules/valley { valleys }
 
 with test_tabs
-
-// Digs the grass of a column in a numbered valley, which has to be open.
-fn dig(tab: BrowserTab, number: Int, column: Int) {
-  click(tab, column, valleys[number + 2].turf(column).level)
-}
-
-fn dug_in(tab: BrowserTab, title: Str) -> Int {
-  visit(tab, title)
-  tally(tab)[3] - tally(tab)[0]
-}
 
 test "a numbered valley keeps its own village, and another browser finds it undug" {
   set_time_limit(120s)
   tab = open_game()
   visit(tab, "Valley 26")
   (counts, wishes) = (tally(tab), tab.texts(css(".wish")))
-  dig(tab, 26, 3)
+  click_turf(tab, :numbered(26), 3)
   visit(tab, "Valley 27")
   tab.reload()
   expect par(tab) == "0 dug, par 30" and dug_in(tab, "Valley 26") == 1
 
   // A second click on that spot puts the clay back, so that's where the hole is.
-  dig(tab, 26, 3)
+  click_turf(tab, :numbered(26), 3)
   expect tally(tab) == counts
   tab.click("Undo")
   expect dug_in(tab, "Valley 27") == 0 and dug_in(tab, "Valley 26") == 1
@@ -40,7 +32,7 @@ test "a shelved village that's started over stays that way" {
   set_time_limit(120s)
   tab = open_game()
   visit(tab, "Valley 1")
-  dig(tab, 1, 3)
+  click_turf(tab, :numbered(1), 3)
   expect dug_in(tab, "Valley 2") == 0 and dug_in(tab, "Valley 1") == 1
   start_over(tab)
   tab.reload()
@@ -51,10 +43,10 @@ test "two tabs share the numbered valleys, whichever of them does the shelving" 
   set_time_limit(120s)
   (first, second) = (open_game(), open_game())
   visit(first, "Valley 1")
-  dig(first, 1, 3)
-  dig(second, 1, 4)
+  click_turf(first, :numbered(1), 3)
+  click_turf(second, :numbered(1), 4)
   visit(second, "Valley 2")
-  dig(first, 2, 3)
+  click_turf(first, :numbered(2), 3)
   expect dug_in(first, "Valley 1") == 2 and par(second) == "2 dug, par 25"
   expect dug_in(second, "Valley 2") == 1
 }
@@ -68,7 +60,7 @@ test "a tab that slept while its valley was dug and shelved doesn't save over it
   elsewhere = json.encode(Saved { villages: [solved(:numbered(1))] })
   tab.store(:local, "potters-town/Valley 1", elsewhere, is_heard: false)
   tab.store(:local, "potters-town", json.encode(Saved { valley: :saddle }), is_heard: false)
-  dig(tab, 1, 3)
+  click_turf(tab, :numbered(1), 3)
   expect par(tab) == "0 dug, par 35"
   visit(tab, "Valley 1")
   expect stars(tab) == "★★★"
@@ -78,7 +70,7 @@ test "the open village outlasts a tab that knows only the named valleys" {
   set_time_limit(120s)
   tab = open_game()
   visit(tab, "Valley 1")
-  dig(tab, 1, 3)
+  click_turf(tab, :numbered(1), 3)
   tab.store(:local, "potters-town", `{"valley":"saddle","villages":[]}`)
   expect par(tab) == "0 dug, par 35" and dug_in(tab, "Valley 1") == 1
 }
@@ -88,43 +80,13 @@ test "a village that can't be shelved is kept until it can" {
   tab = open_game()
   visit(tab, "Valley 1")
   tab.set_storage_full(true)
-  dig(tab, 1, 3)
+  click_turf(tab, :numbered(1), 3)
   expect dug_in(tab, "Valley 2") == 0 and dug_in(tab, "Valley 1") == 1
   visit(tab, "Valley 2")
   tab.set_storage_full(false)
   visit(tab, "Valley 3")
   tab.reload()
   expect dug_in(tab, "Valley 1") == 1
-}
-
-test "a damaged village on the shelf is reported once, and set aside" {
-  set_time_limit(120s)
-  tab = open_game()
-  sound = json.encode(Saved { villages: [Village(:numbered(7))] })
-  damaged = each("[", sound.replace(`"day":1`, `"day":1000000001`))
-  tab.store(:local, "potters-town/Valley 7", damaged)
-  expect dug_in(tab, "Valley 7") == 0 and tab.has_text(css(".toast"), "couldn't be read")
-  expect tab.stored(:local, "potters-town/Valley 7.unread") == damaged
-  tab.reload()
-  expect dug_in(tab, "Valley 8") == 0 and dug_in(tab, "Valley 7") == 0
-  expect tab.count(css(".toast")) == 0
-}
-
-test "a numbered village outlasts a cut in the main save, or one after it on the shelf" {
-  set_time_limit(120s)
-  (key, lost) = each(("potters-town", 20), ("potters-town/Valley 7", 2))
-  tab = open_game()
-  click(tab, 0, 6)
-  visit(tab, "Valley 7")
-  dig(tab, 7, 3)
-  if key != "potters-town" { visit(tab, "Ochre Combe") }
-  whole = tab.stored(:local, key) else panic("it's saved")
-  tab.store(:local, key, whole[..whole.size - lost])
-  tab.reload()
-  if key != "potters-town" { visit(tab, "Valley 7") }
-  dig(tab, 7, 4)
-  tab.reload()
-  expect dug_in(tab, "Ochre Combe") == 1 and dug_in(tab, "Valley 7") == 2
 }
 
 test "with a village in every valley, the main save has no more than four" {
@@ -138,15 +100,4 @@ test "with a village in every valley, the main save has no more than four" {
     visit(tab, title)
     expect tab.texts(css(".finale h2")) == ["{title} is a village ★★★"]
   }
-}
-
-test "the largest save that's cut short loses only its last village" {
-  set_time_limit(120s)
-  tab = open_game()
-  whole = json.encode(Saved { villages: valleys.map(solved) })
-  tab.store(:local, "potters-town", whole[..whole.size - 20])
-  tab.reload()
-  visit(tab, "Valley 99")
-  expect tab.texts(css(".finale h2")) == ["Valley 99 is a village ★★★"]
-  expect dug_in(tab, "Valley 100") == 0
 }

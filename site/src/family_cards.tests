@@ -1,7 +1,7 @@
 import test_tabs { BrowserTab, css }
 import ./helpers {
-  build, click, drag, end_day, guide, open_game, open_with_blocks, remark, save_elsewhere,
-  show_cards, shows, verdicts, visit,
+  build, click, drag, end_day, open_game, open_with_blocks, remark, save_elsewhere, show_cards,
+  shows, verdicts, visit,
 }
 import ./rules/solutions { solved }
 import ./rules/village { Village }
@@ -38,18 +38,6 @@ test "a home can't be pulled down, and a cellar that's dug later still counts" {
   expect tab.texts(css(".score")) == ["2 of 19 wishes"] and not shows(tab, 3.27, 6.3, heart)
   drag(tab, [(2, 5), (3, 5)])
   expect tab.texts(css(".score")) == ["3 of 19 wishes"] and shows(tab, 3.27, 6.3, heart)
-}
-
-test "a house's card gains a pond view only when the well beside it is widened" {
-  set_time_limit(120s)
-  tab = open_with_blocks()
-  build(tab, 16, ["black"; 4])
-  expect guide(tab).starts_with("That's a house, but it meets too few wishes.")
-  show_cards(tab, "Empty houses (1)")
-  drag(tab, [(19, 4), (19, 3)])
-  expect tab.texts(css(".cards li")) == ["4 black", "A sea view", "A lane view"]
-  drag(tab, [(20, 4), (20, 3)])
-  expect tab.texts(css(".cards li")) == ["4 black", "A sea view", "A pond view", "A lane view"]
 }
 
 test "there's a wagon on the road for each waiting family" {

@@ -1,0 +1,43 @@
+import test_tabs { css, wait }
+import ./helpers { click, drag, end_day, open_game, start_over, tally }
+
+with test_tabs
+
+test "Undo takes back a whole drag or a night, and skips moves that were refused" {
+  set_time_limit(120s)
+  tab = open_game()
+  click(tab, 5, 2)
+  expect tab.is_disabled("Undo")
+  click(tab, 0, 6)
+  drag(tab, [(4, 6), (6, 6)])
+  end_day(tab)
+  tab.click("Undo")
+  expect tab.texts(css(".day")) == ["Day 1"] and tab.count(css(".fired")) == 0
+  tab.click("Undo")
+  expect tally(tab) == [153, 1, 0, 154]
+  tab.click("Redo")
+  expect tally(tab) == [150, 4, 0, 154]
+}
+
+test "starting over asks first, and can be undone" {
+  tab = open_game()
+  click(tab, 0, 6)
+  tab.click("Start over")
+  tab.click("Cancel")
+  expect tally(tab) == [153, 1, 0, 154]
+  start_over(tab)
+  expect tally(tab) == [154, 0, 0, 154]
+  tab.click("Undo")
+  expect tally(tab) == [153, 1, 0, 154]
+}
+
+test "two tabs dig in one village, and neither can undo the other's work" {
+  set_time_limit(120s)
+  (first, second) = (open_game(), open_game())
+  click(first, 0, 6)
+  first.click(css(".end-day"))
+  click(second, 5, 6)
+  expect first.is_disabled("Undo")
+  wait(3s)
+  for tab in [first, second] { expect tab.texts(css(".fired")) == ["1 red", "1 orange"] }
+}
