@@ -55,6 +55,17 @@ test "the first errand says which kiln to pick, and when the clay won't do" with
   expect guide(tab) == "That's enough for a small house. Fire it, and end the day."
 }
 
+test "the guide has fired blocks laid before it calls the next clay enough" with test_tabs {
+  set_time_limit(120s)
+  tab = open_game()
+  click(tab, 0, 6)
+  end_day(tab)
+  drag(tab, [(4, 6), (7, 6)])
+  expect guide(tab) == "Click above level grass to stack a house, two blocks wide and two high."
+  click(tab, 20, 5)
+  expect guide(tab) == fire_it
+}
+
 // Does what the guide says, by its words alone, with the grass that's in sight.
 fn obey(edit village: Village, edit picked: Firing, advice: Str) {
   if Firing.all.first_where(kiln => advice.contains("pick the {kiln.label}")) is some(kiln) {

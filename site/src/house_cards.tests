@@ -4,7 +4,7 @@ import ./helpers {
   open_with_blocks, par, point, red, remark, save_elsewhere, show_cards, shows, tally, verdicts,
 }
 import ./rules/clay { Color, Firing }
-import ./rules/fixtures { build_house, dig_turf, row, with_fired, with_house }
+import ./rules/fixtures { build_house, dig_turf, lay_house, row, with_fired, with_house }
 import ./rules/saved { read_whole }
 import ./rules/valley { Valley }
 import ./rules/village { Village }
@@ -305,6 +305,38 @@ test "no other house's button comes under the mouse when a family takes a house 
   expect saved_village(tab).homes.map(home => home.family) == [0]
   press_at(tab, box.x + 20.0, box.y + 10.0, false)
   expect numbers(tab) == if number == 9 { [17, 20] } else { [24, 20] }
+}
+
+// The heading of each card, and the words of each gap, from left to right.
+fn places(tab: BrowserTab) -> List<Text> { tab.texts(css(".cards h2, .cards .gap")) }
+
+test "a house that's taken down leaves a gap, until it's rebuilt or the tab is opened again" {
+  set_time_limit(120s)
+  (no_17, no_21) = ("No. 17 2 storeys", "No. 21 2 storeys")
+  var village = with_fired(row(0, 8))
+  lay_house(edit village, 16, [:red; 4])
+  lay_house(edit village, 19, [:orange; 4])
+  tab = open_houses(village)
+  tab.click(button(20, "east"))
+  click(tab, 16, 6)
+  expect places(tab) == ["No longer an empty house.", no_21]
+  click(tab, 16, 6)
+  expect places(tab) == [no_17, no_21]
+  click(tab, 16, 6)
+  for group in ["Waiting", "Empty houses"] { show_cards(tab, group) }
+  expect places(tab) == [no_21]
+}
+
+test "a house that's kept off the grass by another wall says so, and stays where it is" {
+  set_time_limit(120s)
+  var village = with_fired(row(0, 5))
+  village.play(:lay(25, :red))
+  build_house(edit village, 23)
+  tab = open_houses(village)
+  tab.click("Move east")
+  expect remark(tab)
+    == "On the level grass to the east, this house would land on other walls or join them."
+  expect numbers(tab) == [24]
 }
 
 test "a held Enter or Space moves a house once" {

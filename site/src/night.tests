@@ -11,6 +11,18 @@ test "nothing can be dug at night, and the day can't be ended twice" {
   expect tab.texts(css(".day")) == ["Day 2"] and tally(tab) == [154, 0, 0, 154]
 }
 
+test "a click at night gets no refusal, and is no step for Undo" {
+  tab = open_game()
+  tab.click(css(".end-day"))
+  click(tab, 0, 6)
+  expect tab.is_visible("The night passes…") and tally(tab) == [154, 0, 0, 154]
+  expect tab.count(css(".refused")) == 0
+  wait(3s)
+  expect tab.texts(css(".day")) == ["Day 2"]
+  tab.click("Undo")
+  expect tab.texts(css(".day")) == ["Day 1"] and tab.is_disabled("Undo")
+}
+
 test "a night is called off by Undo, or by leaving the valley" {
   tab = open_game()
   click(tab, 0, 6)

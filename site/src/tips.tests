@@ -1,7 +1,5 @@
 import test_tabs { BrowserTab, css, wait }
-import ./helpers {
-  end_day, is_in_sight, open_game, open_phone, save_elsewhere, show_cards, visit, wish_line,
-}
+import ./helpers { end_day, is_in_sight, open_game, open_phone, save_elsewhere, show_cards, visit, wish_line }
 import ./rules/families { Family, bound_for }
 import ./rules/fixtures { with_house }
 import ./rules/village { Village }

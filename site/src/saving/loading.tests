@@ -1,6 +1,6 @@
 import json
 import test_tabs { BrowserTab, css }
-import ../helpers { click, click_turf, dug_in, end_day, main_save, open_game, tally, visit }
+import ../helpers { click, click_turf, dug_in, end_day, main_save, open_game, par, tally, visit }
 import ../rules/fixtures { begun }
 import ../rules/saved { Saved }
 import ../rules/solutions { solved }
@@ -55,6 +55,17 @@ test "a damaged village on the shelf is reported once, and set aside" {
   tab.reload()
   expect dug_in(tab, "Valley 8") == 0 and dug_in(tab, "Valley 7") == 0
   expect tab.count(css(".toast")) == 0
+}
+
+test "a numbered village that's damaged in the main save alone opens from the shelf" {
+  set_time_limit(120s)
+  tab = open_game()
+  visit(tab, "Valley 1")
+  click_turf(tab, :numbered(1), 10)
+  tab.store(:local, "potters-town", main_save(tab).replace(`"day":1`, `"day":0`))
+  tab.reload()
+  expect tab.texts(css("option:checked")) == ["Valley 1"] and par(tab) == "1 dug, par 25"
+  expect tab.is_visible(damage_notice)
 }
 
 // The main save, without its last few characters.
