@@ -1,7 +1,5 @@
 import test_tabs { BrowserTab, css }
-import ./helpers {
-  click, drag, end_day, guide, open_game, open_village, par, remark, show_cards, verdicts, visit,
-}
+import ./helpers { click, drag, end_day, guide, open_game, open_village, par, remark, show_cards, verdicts, visit }
 import ./rules/clay { Firing, Layer }
 import ./rules/fixtures { dig_turf, lay_house, quarried, row, span }
 import ./rules/valley { Valley, column_count, valleys }

@@ -1,5 +1,5 @@
 import test_tabs { css, wait }
-import ./helpers { click, drag, end_day, open_game, start_over, tally }
+import ./helpers { click, drag, end_day, open_game, par, point, start_over, tally }
 
 with test_tabs
 
@@ -40,4 +40,20 @@ test "two tabs dig in one village, and neither can undo the other's work" {
   expect first.is_disabled("Undo")
   wait(3s)
   for tab in [first, second] { expect tab.texts(css(".fired")) == ["1 red", "1 orange"] }
+}
+
+test "a drag that's held through a night is one step before it, and another after" {
+  set_time_limit(120s)
+  tab = open_game()
+  point(tab, 0, 6)
+  tab.pointer_down()
+  point(tab, 1, 6)
+  tab.press("f")
+  wait(3s)
+  for column in [2, 3] { point(tab, column, 6) }
+  tab.pointer_up()
+  for (day, dug) in [(2, 2), (1, 2), (1, 0)] {
+    tab.click("Undo")
+    expect tab.texts(css(".day")) == ["Day {day}"] and par(tab) == "{dug} dug, par 30"
+  }
 }

@@ -1,8 +1,5 @@
 import test_tabs { BrowserTab, css, wait }
-import ./helpers {
-  black, build, click, drag, guide, hold, main_save, open_game, open_phone, open_village,
-  open_with_blocks, par, point, red, remark, save_elsewhere, show_cards, shows, tally, verdicts,
-}
+import ./helpers { black, build, click, drag, guide, hold, main_save, open_game, open_phone, open_village, open_with_blocks, par, point, red, remark, save_elsewhere, show_cards, shows, tally, verdicts }
 import ./rules/clay { Color, Firing }
 import ./rules/fixtures { build_house, dig_turf, lay_house, row, with_fired, with_house }
 import ./rules/saved { read_whole }

@@ -1,5 +1,5 @@
 import test_tabs { BrowserTab, css, wait }
-import ./helpers { is_in_sight, open_game, pixel_of, save_elsewhere, show_cards, wish_line }
+import ./helpers { is_in_sight, open_game, open_village, pixel_of, save_elsewhere, show_cards, wish_line }
 import ./rules/fixtures { build_house, row, with_fired, with_house }
 
 with test_tabs
@@ -86,4 +86,31 @@ test "the marks go with the card, and a settled family's show a neighbor's wall"
   save_elsewhere(tab, Village(:combe))
   save_elsewhere(tab, village)
   expect marked(tab, plain).is_empty()
+}
+
+test "the marks follow a wish that slides under a resting mouse, but the tip stays with the focus" {
+  set_time_limit(120s)
+  tab = open_game()
+  plain = greens(tab)
+  save_elsewhere(tab, with_house(20))
+  tab.press_in(wish_line("Walls at least half red"), "tab")
+  tab.fire_event(mountains, "pointerenter")
+  expect marked(tab, plain) == first_eight
+  expect tab.has_text(css(".tip"), "above every wall and hill to its right")
+}
+
+test "a change of valley takes the marks away, but leaves the tip of a wish that's still there" {
+  set_time_limit(120s)
+
+  // In both valleys, the second family wishes for a mountain view, which this house lacks.
+  elsewhere = with_house(16, valley: :numbered(66))
+  tab = open_village(elsewhere)
+  plain = greens(tab)
+  save_elsewhere(tab, with_house(20))
+  tab.press_in(wish_line("Walls at least half black"), "tab")
+  save_elsewhere(tab, elsewhere)
+  expect marked(tab, plain).is_empty()
+  expect tab.has_text(css(".tip"), "above every wall and hill to its left")
+  tab.hover(mountains)
+  expect marked(tab, plain) == first_eight
 }

@@ -1,6 +1,6 @@
 import json
 import test_tabs { BrowserTab, css }
-import ../helpers { click, click_turf, dug_in, end_day, main_save, open_game, par, tally, visit }
+import ../helpers { click, click_turf, dug_in, end_day, main_save, open_game, open_village, par, tally, visit }
 import ../rules/fixtures { begun }
 import ../rules/saved { Saved }
 import ../rules/solutions { solved }
@@ -66,6 +66,16 @@ test "a numbered village that's damaged in the main save alone opens from the sh
   tab.reload()
   expect tab.texts(css("option:checked")) == ["Valley 1"] and par(tab) == "1 dug, par 25"
   expect tab.is_visible(damage_notice)
+}
+
+test "the main save's copy of a village wins, and a damaged one on the shelf goes quietly" {
+  set_time_limit(120s)
+  shelved = each(json.encode(Saved { villages: [solved(:numbered(1))] }), "[")
+  tab = open_village(begun(:numbered(1)))
+  tab.store(:local, "potters-town/Valley 1", shelved)
+  tab.reload()
+  expect par(tab) == "1 dug, par 25" and tab.count(css(".toast")) == 0
+  expect (tab.stored(:local, "potters-town/Valley 1.unread") == shelved) == (shelved == "[")
 }
 
 // The main save, without its last few characters.
