@@ -4,20 +4,20 @@ import widgets/tooltips
 import ./cards { Cards }
 import ./commands
 import ./game
+import ./guide { guidance }
 import ./kilns { Kiln }
 import ./pointer
 import ./rules/clay { Firing }
 import ./stage { Stage }
 import ./tips { WishTip }
 import ./toolbar { Toolbar }
-import ./words
 
 view Page() {
   <main class="game light" on.keydown={commands.press(event)}>
     <Toolbar/>
     <div class="scene">
       <Stage/>
-      if words.guidance(game.village, game.choices.kiln) is some(advice) {
+      if guidance(game.village, game.choices.kiln) is some(advice) {
         <p class="guide">{advice}</p>
       }
     </div>

@@ -1,5 +1,8 @@
 import test_tabs { BrowserTab, css }
-import ./helpers { build, click, drag, end_day, open_game, open_with_blocks, remark, save_elsewhere, show_cards, shows, verdicts, visit }
+import ./helpers {
+  build, click, drag, end_day, open_game, open_with_blocks, remark, save_elsewhere, show_cards,
+  shows, verdicts, visit,
+}
 import ./rules/solutions { solved }
 import ./rules/village { Village }
 

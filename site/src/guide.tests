@@ -1,10 +1,10 @@
 import test_tabs { BrowserTab, css }
-import ./helpers { click, drag, end_day, guide, open_game, open_village, par, remark, show_cards, verdicts, visit }
-import ./rules/clay { Firing, Layer }
-import ./rules/fixtures { dig_turf, lay_house, quarried, row, span }
+import ./helpers {
+  click, drag, end_day, guide, open_game, open_village, par, remark, show_cards, verdicts, visit,
+}
+import ./rules/clay { Layer }
+import ./rules/fixtures { dig_turf, lay_house, quarried, row, span, with_house }
 import ./rules/valley { Valley, column_count, valleys }
-import ./rules/village { Village }
-import ./words { guidance }
 
 // The way to the first family
 
@@ -17,11 +17,11 @@ test "the guide leads from the first dig to the first family" with test_tabs {
   expect guide(tab)
     == "The Ashbys want red walls. Click four blocks of iron clay, for the open kiln."
   drag(tab, [(8, 5), (11, 5)])
-  expect guide(tab).contains("Fire it")
+  expect guide(tab) == fire_it
   end_day(tab)
   expect guide(tab).contains("stack a house")
   drag(tab, [(24, 5), (25, 5), (25, 6), (24, 6)])
-  expect guide(tab).contains("they'll move in")
+  expect guide(tab) == "They like it! End the day, and they'll move in."
   end_day(tab)
   expect guide(tab) == "" and tab.is_visible("The Ashbys moved into No. 25.")
   expect tab.texts(css(".score")) == ["2 of 19 wishes"]
@@ -51,6 +51,12 @@ test "the first errand says which kiln to pick, and when the clay won't do" with
   tab.click("Dig for the sawdust pit")
   drag(tab, [(0, 5), (1, 5)])
   expect guide(tab) == "That's enough for a small house. Fire it, and end the day."
+}
+
+test "a house that nobody would take sends the player to the wishes" with test_tabs {
+  tab = open_village(with_house(16, dug_from: 4, kiln: :sawdust))
+  expect guide(tab)
+    == "That's a house, but it meets too few wishes. Point at a wish to see how to meet it."
 }
 
 test "the guide has fired blocks laid before it calls the next clay enough" with test_tabs {

@@ -5,7 +5,7 @@ import ./rules/houses { Sight }
 import ./rules/stars { par_for_a_family }
 import ./rules/wishes { Wish }
 import ./rules/works { kiln_capacity, tallest_wall }
-import ./wish_words { advice_on, label_of }
+import ./wish_words { how_to_meet, label_of }
 
 pub view Help(on.close) {
   <dialog.Dialog class="help" aria-label="How to play" on.close={on.close()}>
@@ -46,7 +46,7 @@ pub view Help(on.close) {
       </ol>
       <ul>
         for at, wish in Sight.all.map(sight => Wish.view_of(sight)) + [Wish.cellar] key at {
-          <li><b>"{label_of(wish)}. "</b>{advice_on(wish)}</li>
+          <li><b>"{label_of(wish)}. "</b>{how_to_meet(wish)}</li>
         }
         <li>
           <b>"Par. "</b>

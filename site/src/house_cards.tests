@@ -1,5 +1,8 @@
 import test_tabs { BrowserTab, css, wait }
-import ./helpers { black, build, click, drag, guide, hold, main_save, open_game, open_phone, open_village, open_with_blocks, par, point, red, remark, save_elsewhere, show_cards, shows, tally, verdicts }
+import ./helpers {
+  black, build, click, drag, hold, main_save, open_game, open_phone, open_village, open_with_blocks,
+  par, point, red, remark, save_elsewhere, show_cards, shows, tally, verdicts,
+}
 import ./rules/clay { Color, Firing }
 import ./rules/fixtures { build_house, dig_turf, lay_house, row, with_fired, with_house }
 import ./rules/saved { read_whole }
@@ -36,7 +39,6 @@ test "a house's card gains a pond view only when the well beside it is widened" 
   set_time_limit(120s)
   tab = open_with_blocks()
   build(tab, 16, ["black"; 4])
-  expect guide(tab).starts_with("That's a house, but it meets too few wishes.")
   show_cards(tab, "Empty houses (1)")
   drag(tab, [(19, 4), (19, 3)])
   expect tab.texts(css(".cards li")) == ["4 black", "A sea view", "A lane view"]

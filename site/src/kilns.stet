@@ -3,7 +3,8 @@ import ./game
 import ./rules/clay { Color, Firing, Layer, fired_color }
 import ./rules/works { Block, kiln_capacity }
 import ./swatches { Brick, Lump }
-import ./words { capitalized }
+
+fn capitalized(words: Str) -> Text { words[..1].upper_ascii() + words[1..] }
 
 fn count_of(blocks: [Block], kiln: Firing, color: Color) -> Int {
   blocks.count(block => block.firing == kiln and block.color() == color)

@@ -1,5 +1,7 @@
 import test_tabs { BrowserTab, css, wait }
-import ./helpers { is_in_sight, open_game, open_village, pixel_of, save_elsewhere, show_cards, wish_line }
+import ./helpers {
+  is_in_sight, open_game, open_village, pixel_of, save_elsewhere, show_cards, wish_line,
+}
 import ./rules/fixtures { build_house, row, with_fired, with_house }
 
 with test_tabs

@@ -1,5 +1,8 @@
 import test_tabs { BrowserTab, css, wait }
-import ./helpers { hold, is_in_sight, open_game, open_with_blocks, point, remark, save_elsewhere, tally, visit, wish_line }
+import ./helpers {
+  hold, is_in_sight, open_game, open_with_blocks, point, remark, save_elsewhere, tally, visit,
+  wish_line,
+}
 import ./rules/fixtures { with_fired }
 import ./rules/village { Village }
 

@@ -1,5 +1,8 @@
 import test_tabs { css }
-import ./helpers { black, click, drag, open_game, open_village, open_with_blocks, pixel_of, point, red, remark, shows, tally }
+import ./helpers {
+  black, click, drag, open_game, open_village, open_with_blocks, pixel_of, point, red, remark,
+  shows, tally,
+}
 import ./rules/clay { Firing }
 import ./rules/fixtures { at }
 

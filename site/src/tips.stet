@@ -3,7 +3,7 @@
 import page
 import widgets/floating
 import ./obstacles { Subject }
-import ./wish_words { advice_on }
+import ./wish_words { how_to_meet }
 
 pub const id: HtmlName = "wish-tip"
 
@@ -75,6 +75,6 @@ view Tip(subject: Subject) {
     placement={floating.Placement { side: :top, align: :center }}
     popup_class="tip"
   >
-    <div role="tooltip">{advice_on(subject.wish)}</div>
+    <div role="tooltip">{how_to_meet(subject.wish)}</div>
   </floating.Panel>
 }

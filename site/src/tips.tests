@@ -1,5 +1,7 @@
 import test_tabs { BrowserTab, css, wait }
-import ./helpers { end_day, is_in_sight, open_game, open_phone, save_elsewhere, show_cards, visit, wish_line }
+import ./helpers {
+  end_day, is_in_sight, open_game, open_phone, save_elsewhere, show_cards, visit, wish_line,
+}
 import ./rules/families { Family, bound_for }
 import ./rules/fixtures { with_house }
 import ./rules/village { Village }
@@ -33,7 +35,7 @@ fn lines_of(families: [Family]) -> List<(Text, Text)> {
   for card, family in families {
     for line, wish in family.wishes {
       target = css("article:nth-child({card + 1}) .wish:nth-child({line + 1})")
-      lines.push((target, advice_on(wish)))
+      lines.push((target, how_to_meet(wish)))
     }
   }
 
@@ -60,7 +62,7 @@ test "Tab shows the tip of each wish on a long road, where it covers no wish" {
   tab.press("tab")
   for wish in bound_for(:numbered(100))[1..].flat_map(family => family.wishes) {
     tab.press("tab")
-    expect_tip(tab, advice_on(wish), 1366, 768)
+    expect_tip(tab, how_to_meet(wish), 1366, 768)
     expect_no_wish_covered(tab)
   }
 }

@@ -19,7 +19,7 @@ pub fn label_of(wish: Wish) -> Text {
 }
 
 // How to meet a wish.
-pub fn advice_on(wish: Wish) -> Text {
+pub fn how_to_meet(wish: Wish) -> Text {
   nearby =
     "at most {farthest_view} blocks from the house, with nothing as high as the house between."
   hills_stay = "Digging a hill away opens no view, since it still stands behind the pit."

@@ -1,9 +1,19 @@
 // The families that come to each valley, in the order in which they arrive.
+import ./clay { Color }
 import ./puzzles { all_puzzles }
 import ./valley { Valley }
 import ./wishes { Wish }
 
 pub data Family { key name: Text, trade: Text, wishes: List<Wish> }
+
+// Every family wishes for just one.
+pub fn Family.wall_color(self) -> Color? {
+  for wish in @wishes {
+    if wish is :walls(color) { return color }
+  }
+
+  none
+}
 
 fn family(name: Str, trade: Str, take wishes: List<Wish>) -> Family {
   Family { name, trade, wishes }

@@ -16,7 +16,7 @@ test "a valley's families all differ, and between them ask for a pond, a lane an
     expect 2 <= family.wishes.size <= 4 and Set.of(family.wishes).size == family.wishes.size
     expect family.wishes.any(wish => wish is :view_of(_))
     expect family.wishes.count(wish => wish is :walls(_)) == 1
-    :walls(color) = family.wishes[0] else panic("the guide looks for the walls first")
+    :walls(color) = family.wishes[0] else panic("a card lists the walls first")
     expect asked.count(wish => wish == :walls(color)) == 1 and not family.wishes.has(:trim(color))
   }
 }

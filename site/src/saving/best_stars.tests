@@ -1,6 +1,9 @@
 import json
 import test_tabs { BrowserTab, css, open_blank_tab }
-import ../helpers { click, drag, end_day, open_game, open_village, par, save_elsewhere, stars, start_over, tally, visit }
+import ../helpers {
+  click, drag, end_day, open_game, open_village, par, save_elsewhere, stars, start_over, tally,
+  visit,
+}
 import ../rules/fixtures { dig_turf, row }
 import ../rules/saved { Saved }
 import ../rules/solutions { solved }

@@ -1,6 +1,8 @@
 import json
 import test_tabs { BrowserTab, css }
-import ../helpers { click, click_turf, dug_in, end_day, main_save, open_game, open_village, par, tally, visit }
+import ../helpers {
+  click, click_turf, dug_in, end_day, main_save, open_game, open_village, par, tally, visit,
+}
 import ../rules/fixtures { begun }
 import ../rules/saved { Saved }
 import ../rules/solutions { solved }

@@ -1,5 +1,8 @@
 import test_tabs { css, wait }
-import ../helpers { build, click, drag, end_day, open_game, open_village, open_with_blocks, red, save_elsewhere, shows, tally, visit }
+import ../helpers {
+  build, click, drag, end_day, open_game, open_village, open_with_blocks, red, save_elsewhere,
+  shows, tally, visit,
+}
 import ../rules/fixtures { begun }
 import ../rules/valley { Valley }
 
