@@ -2,9 +2,9 @@
 // have settled.
 import icons { Icon }
 import widgets/tabs
+import ./attention { Subject }
 import ./finale { Finale }
 import ./game
-import ./obstacles { Subject }
 import ./pointer
 import ./rules/clay { Color }
 import ./rules/houses { House, survey }
@@ -37,17 +37,11 @@ task start_afresh {
 }
 
 // The families whose cards are showing.
-live carded: List<Int> = match @group {
+pub live families_shown: List<Int> = match @group {
   :waiting => @viewings.map(viewing => viewing.family)
   :road => @road
   :vacant => []
   :settled => game.village.homes.map(home => home.family)
-}
-
-task follow_cards {
-  restart on @carded
-
-  obstacles.forget_all_but(@carded)
 }
 
 // The finale mustn't be missed because another tab was open.
@@ -224,25 +218,13 @@ view WishLine(subject: Subject, is_met: Bool) {
     class="wish"
     class.met={is_met}
     tabindex="0"
-    aria-describedby={if tips.shown == subject { tips.id } else { none }}
-    on.pointerenter={obstacles.point_at(subject)}
-    on.pointermove={if not event.touch { tips.point_at(subject) }}
-    on.pointerleave={
-      obstacles.point_at(none)
-      tips.point_away()
-    }
-    on.focus={
-      obstacles.focus_on(subject)
-      tips.focus_on(subject)
-    }
-    on.pointerup={
-      if event.touch { obstacles.focus_on(subject) }
-      if event.touch or event.pen { tips.show(subject) }
-    }
-    on.blur={
-      obstacles.lose_focus()
-      tips.hide(subject)
-    }
+    aria-describedby={if attention.tipped == subject { tips.id } else { none }}
+    on.pointerenter={attention.enter(subject)}
+    on.pointermove={attention.move_over(subject, event)}
+    on.pointerleave={attention.leave()}
+    on.pointerup={attention.lift(subject, event)}
+    on.focus={attention.focus(subject)}
+    on.blur={attention.blur(subject)}
   >
     <span role="img" aria-label={if is_met { "Met" } else { "Not met" }}>
       <Icon name={icons.heart}/>

@@ -1,7 +1,7 @@
 // The canvas, and the loop that paints it.
 import browser
+import ./attention
 import ./game
-import ./obstacles
 import ./picture/camera { Camera }
 import ./picture/scene
 import ./pointer
@@ -43,7 +43,7 @@ fn frame_at(seconds: F64, darkness: F64) -> scene.Frame {
     darkness,
     lit_kilns: game.lit_kilns,
     mark: pointer.mark(),
-    obstacles: obstacles.columns,
+    obstacles: attention.marked_columns,
     in_flight: if is_still { [] } else { game.in_flight },
   }
 }

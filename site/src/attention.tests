@@ -3,6 +3,7 @@ import ./helpers {
   is_in_sight, open_game, open_village, pixel_of, save_elsewhere, show_cards, wish_line,
 }
 import ./rules/fixtures { build_house, row, with_fired, with_house }
+import ./rules/village { Village }
 
 with test_tabs
 
