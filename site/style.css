@@ -23,6 +23,8 @@
 .dock { display: grid; grid-template-columns: 15.5rem 15.5rem minmax(0, 1fr); gap: 0.6rem; height: 13.5rem; padding: 0.6rem 1rem; }
 .tile { min-height: 0; padding: 0.55rem 0.7rem; overflow: auto; border: 1px solid var(--edge); border-radius: 10px; background: var(--tile); }
 
+/* This stands among the cards where there is none to show. */
+.dashed { display: grid; place-content: center; justify-items: center; gap: 0.3rem; padding: 0.6rem; border: 1px dashed #b7a384; border-radius: 10px; color: var(--muted-foreground); font: italic 1rem var(--font-heading); text-align: center; }
 
 .scene { position: relative; display: grid; flex: 1; grid-template-columns: minmax(0, 1fr); }
 .guide { position: absolute; inset: 0.8rem 0.6rem auto; width: fit-content; margin: 0 auto; padding: 0.35rem 1rem; border-radius: 1.1rem; background: rgb(255 250 240 / 0.92); font: italic 1.05rem var(--font-heading); text-align: center; pointer-events: none; anchor-name: --guide; }

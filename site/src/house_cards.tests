@@ -3,7 +3,7 @@ import ./helpers {
   black, build, click, drag, hold, main_save, open_game, open_phone, open_village, open_with_blocks,
   par, point, red, remark, save_elsewhere, show_cards, shows, tally, verdicts,
 }
-import ./rules/clay { Color, Firing }
+import ./rules/clay { Firing }
 import ./rules/fixtures { build_house, dig_turf, lay_house, row, with_fired, with_house }
 import ./rules/saved { read_whole }
 import ./rules/valley { Valley }
@@ -307,7 +307,7 @@ test "no other house's button comes under the mouse when a family takes a house 
 }
 
 // The heading of each card, and the words of each gap, from left to right.
-fn places(tab: BrowserTab) -> List<Text> { tab.texts(css(".cards h2, .cards .gap")) }
+fn headings(tab: BrowserTab) -> List<Text> { tab.texts(css(".cards h2, .cards .gap")) }
 
 test "a house that's taken down leaves a gap, until it's rebuilt or the tab is opened again" {
   set_time_limit(120s)
@@ -318,12 +318,12 @@ test "a house that's taken down leaves a gap, until it's rebuilt or the tab is o
   tab = open_houses(village)
   tab.click(button(20, "east"))
   click(tab, 16, 6)
-  expect places(tab) == ["No longer an empty house.", no_21]
+  expect headings(tab) == ["No longer an empty house.", no_21]
   click(tab, 16, 6)
-  expect places(tab) == [no_17, no_21]
+  expect headings(tab) == [no_17, no_21]
   click(tab, 16, 6)
   for group in ["Waiting", "Empty houses"] { show_cards(tab, group) }
-  expect places(tab) == [no_21]
+  expect headings(tab) == [no_21]
 }
 
 test "a house that's kept off the grass by another wall says so, and stays where it is" {
