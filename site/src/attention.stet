@@ -16,7 +16,7 @@ import ./cards
 import ./game
 import ./obstacles
 import ./rules/wishes { Wish }
-import ./saves
+import ./saving/villages
 import ./scrolling
 
 // A wish on a family's card. `family` is a position in the valley's list of families.
@@ -104,7 +104,7 @@ fn stop_seeking() {
 // A card that's taken away doesn't report that it has lost the pointer or the focus. It may even go
 // before its tip has come.
 task forget_lost_cards {
-  restart on cards.families_shown, saves.valley, @tipped
+  restart on cards.families_shown, villages.valley, @tipped
 
   @pointed = if_on_a_card(@pointed)
   @focused = if_on_a_card(@focused)
@@ -119,7 +119,7 @@ fn if_on_a_card(attended: Subject?) -> Subject? {
 
 // The marks are about a house, so they don't carry over to the same wish in another valley.
 task start_afresh {
-  restart on saves.valley
+  restart on villages.valley
 
   @pointed = none
   @focused = none

@@ -1,5 +1,6 @@
 // The game that's being played, and what the player has picked.
 import widgets/toasts
+import ./history
 import ./picture/tosses { Toss, seconds_in_air, toss_for }
 import ./rules/aim { Choices }
 import ./rules/clay { Color, Firing }
@@ -7,13 +8,13 @@ import ./rules/moving { Way }
 import ./rules/span { Span }
 import ./rules/valley { Valley }
 import ./rules/village { Home, Move, Village }
-import ./saves
+import ./saving/villages
 import ./wish_words { address }
 import ./words { Remark }
 
 const night_length = 2200ms
 
-pub live village = saves.village
+pub live village = villages.village
 pub live is_night = end_day.running
 
 // Why the latest move was refused, if it was.
@@ -62,9 +63,9 @@ pub fn play(move: Move) {
   @complaint = none
   if move is :lay(_, laid) { @picked_color = laid }
   if toss_for(@village.works, move) is some(toss) { @in_flight.push(toss) }
-  if not @is_step_open { saves.mark_step() }
+  if not @is_step_open { history.record(@village) }
   @is_step_open = true
-  saves.keep(next)
+  villages.keep(next)
 }
 
 pub fn move_house(plot: Span, way: Way) {
@@ -89,12 +90,12 @@ pub action end_day() {
 
   @complaint = none
   @lit_kilns = Firing.all.filter(each => @village.works.raw.any(block => block.firing == each))
-  dusk = (saves.valley, @village.day)
+  dusk = (villages.valley, @village.day)
   await sleep(night_length)
   @complaint = none
 
   // Another tab may have gone to a different valley or day, which nobody has asked to end.
-  if (saves.valley, @village.day) != dusk { return }
+  if (villages.valley, @village.day) != dusk { return }
   var morning = copy @village
   morning.end_day()
   announce(morning.homes[@village.homes.size..])
@@ -103,8 +104,8 @@ pub action end_day() {
 
 fn step_to(next: Village) {
   begin_gesture()
-  saves.mark_step()
-  saves.keep(next)
+  history.record(@village)
+  villages.keep(next)
 }
 
 // Drops whatever is under way, before another village takes this one's place.
@@ -117,24 +118,24 @@ fn break_off() {
 
 // In the night, this only calls the night off.
 pub fn undo() {
-  if not @is_night { saves.go_back() }
+  if not @is_night and history.step_back(@village) is some(earlier) { villages.keep(earlier) }
   break_off()
 }
 
 pub fn redo() {
-  if not saves.can_go_forward { return }
+  later = history.step_forward(@village) else return
   break_off()
-  saves.go_forward()
+  villages.keep(later)
 }
 
 pub fn visit(valley: Valley) {
   break_off()
-  saves.open(valley)
+  villages.open(valley)
 }
 
 pub fn start_over(valley: Valley) {
   // Another tab may have opened a different valley while the player was being asked.
-  if saves.valley != valley { return }
+  if villages.valley != valley { return }
   break_off()
   step_to(Village(valley))
 }

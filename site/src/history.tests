@@ -1,9 +1,7 @@
 import test_tabs { css, wait }
 import ./helpers { click, drag, end_day, open_game, par, point, start_over, tally }
 
-with test_tabs
-
-test "Undo takes back a whole drag or a night, and skips moves that were refused" {
+test "Undo takes back a whole drag or a night, and skips moves that were refused" with test_tabs {
   set_time_limit(120s)
   tab = open_game()
   click(tab, 5, 2)
@@ -19,7 +17,7 @@ test "Undo takes back a whole drag or a night, and skips moves that were refused
   expect tally(tab) == [150, 4, 0, 154]
 }
 
-test "starting over asks first, and can be undone" {
+test "starting over asks first, and can be undone" with test_tabs {
   tab = open_game()
   click(tab, 0, 6)
   tab.click("Start over")
@@ -31,7 +29,7 @@ test "starting over asks first, and can be undone" {
   expect tally(tab) == [153, 1, 0, 154]
 }
 
-test "two tabs dig in one village, and neither can undo the other's work" {
+test "two tabs dig in one village, and neither can undo the other's work" with test_tabs {
   set_time_limit(120s)
   (first, second) = (open_game(), open_game())
   click(first, 0, 6)
@@ -42,7 +40,7 @@ test "two tabs dig in one village, and neither can undo the other's work" {
   for tab in [first, second] { expect tab.texts(css(".fired")) == ["1 red", "1 orange"] }
 }
 
-test "a drag that's held through a night is one step before it, and another after" {
+test "a drag that's held through a night is one step before it, and another after" with test_tabs {
   set_time_limit(120s)
   tab = open_game()
   point(tab, 0, 6)
@@ -56,4 +54,11 @@ test "a drag that's held through a night is one step before it, and another afte
     tab.click("Undo")
     expect tab.texts(css(".day")) == ["Day {day}"] and par(tab) == "{dug} dug, par 30"
   }
+}
+
+test "Undo keeps 1,000 steps, and forgets any before them" {
+  var kept = no_steps(), village = Village(:combe)
+  for _ in 0..1003 { kept.change(edit village, it => it.end_day()) }
+  while kept.can_undo() { kept.undo(edit village) }
+  expect village.day == 4
 }

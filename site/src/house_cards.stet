@@ -8,7 +8,7 @@ import ./rules/lineup { line_up }
 import ./rules/moving { Way }
 import ./rules/span { Span }
 import ./rules/valley { Spot }
-import ./saves
+import ./saving/villages
 import ./swatches { Brick }
 import ./wish_words { address, label_of }
 
@@ -21,7 +21,7 @@ live places = line_up(@held_places, @vacant.map(house => cornerstone(house)))
 pub fn release_places() { @held_places.clear() }
 
 task start_afresh {
-  restart on saves.valley
+  restart on villages.valley
 
   release_places()
 }

@@ -9,7 +9,7 @@ import ./rules/aim { Stroke, move_at }
 import ./rules/valley { Spot, column_count }
 import ./rules/village { Move }
 import ./rules/works { tallest_wall }
-import ./saves
+import ./saving/villages
 import ./scrolling
 import ./words { Remark }
 
@@ -21,7 +21,7 @@ var fingers = gestures.Pointers.new()
 var left_at: Spot? = none
 
 task start_afresh {
-  restart on saves.valley
+  restart on villages.valley
 
   leave()
   @left_at = none

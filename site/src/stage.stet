@@ -6,7 +6,7 @@ import ./picture/camera { Camera }
 import ./picture/scene
 import ./pointer
 import ./rules/village { Village }
-import ./saves
+import ./saving/villages
 import ./scrolling
 
 const seconds_of_dusk = 0.7
@@ -58,7 +58,7 @@ fn camera_for(canvas: HTMLCanvasElement) -> Camera {
 
 pub view Stage() {
   task frame_valley {
-    restart on saves.valley
+    restart on villages.valley
 
     await next_draw()
     await scrolling.skip_yard_on_phones()

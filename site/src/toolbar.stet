@@ -3,16 +3,18 @@ import icons { Icon }
 import widgets/dialog
 import ./game
 import ./help { Help }
+import ./history
 import ./postcard
 import ./rules/stars { blocks_dug, par_of }
 import ./rules/valley { valleys }
-import ./saves
+import ./saving/best_stars
+import ./saving/villages
 import ./star_words { title_with_best }
 
 action ask_to_start_over() {
   skip if running
 
-  valley = saves.valley
+  valley = villages.valley
   detail = "Every block goes back into the ground, and the families leave."
   if await dialog.confirm(
     "Start {valley.title()} over?",
@@ -31,10 +33,10 @@ pub view Toolbar() {
     <h1>"The Potters Dig Their Town"</h1>
     <div class="tools">
       <Picker/>
-      <Tool label="Undo" disabled={not saves.can_go_back} on.click={game.undo()}>
+      <Tool label="Undo" disabled={not history.can_undo} on.click={game.undo()}>
         <Icon name={icons.undo_2}/>
       </Tool>
-      <Tool label="Redo" disabled={not saves.can_go_forward} on.click={game.redo()}>
+      <Tool label="Redo" disabled={not history.can_redo} on.click={game.redo()}>
         <Icon name={icons.redo_2}/>
       </Tool>
       <Tool label="Start over" on.click={ask_to_start_over()}><Icon name={icons.eraser}/></Tool>
@@ -59,11 +61,11 @@ pub view Toolbar() {
 }
 
 view Picker() {
-  live place = valleys.find(saves.valley) else panic("every valley is listed")
+  live place = valleys.find(villages.valley) else panic("every valley is listed")
 
   <select aria-label="Valley" value={@place} on.change={game.visit(valleys[value])}>
     for at, valley in valleys key at {
-      <option value="{at}">{title_with_best(valley, saves.bests.best_in(valley))}</option>
+      <option value="{at}">{title_with_best(valley, best_stars.all.best_in(valley))}</option>
     }
   </select>
 }
@@ -74,7 +76,7 @@ view Tool(label: Str, children: view(), ...button) {
 
 view Par() {
   live dug = blocks_dug(game.village.works)
-  live par = par_of(saves.valley)
+  live par = par_of(villages.valley)
 
   <span class="par" class.over={@dug > @par}>
     <Icon name={icons.shovel}/>"{@dug} dug, par {@par}"

@@ -7,7 +7,6 @@ import ../helpers {
 import ../rules/fixtures { dig_turf, row }
 import ../rules/saved { Saved }
 import ../rules/solutions { solved }
-import ../rules/village { Village }
 
 with test_tabs
 

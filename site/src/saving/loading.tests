@@ -4,10 +4,8 @@ import ../helpers {
   click, click_turf, dug_in, end_day, main_save, open_game, open_village, par, tally, visit,
 }
 import ../rules/fixtures { begun }
-import ../rules/saved { Saved }
 import ../rules/solutions { solved }
 import ../rules/valley { named_valleys, valleys }
-import ../rules/village { Village }
 
 with test_tabs
 

@@ -1,7 +1,6 @@
-import json
 import test_tabs { css, open_tab }
 import ../helpers { click_turf, dug_in, main_save, open_game, par, stars, start_over, tally, visit }
-import ../rules/saved { Saved, read_whole }
+import ../rules/saved { read_whole }
 import ../rules/solutions { solved }
 import ../rules/valley { valleys }
 

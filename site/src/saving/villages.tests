@@ -4,7 +4,6 @@ import ../helpers {
   shows, tally, visit,
 }
 import ../rules/fixtures { begun }
-import ../rules/valley { Valley }
 
 with test_tabs
 
