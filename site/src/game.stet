@@ -1,6 +1,6 @@
 // The game that's being played, and what the player has picked.
 import widgets/toasts
-import ./history
+import ./history { Undone }
 import ./picture/tosses { Toss, seconds_in_air, toss_for }
 import ./rules/aim { Choices }
 import ./rules/clay { Color, Firing }
@@ -8,6 +8,7 @@ import ./rules/moving { Way }
 import ./rules/span { Span }
 import ./rules/valley { Valley }
 import ./rules/village { Home, Move, Village }
+import ./rules/works { Refusal }
 import ./saving/villages
 import ./wish_words { address }
 import ./words { Remark }
@@ -25,7 +26,6 @@ pub var lit_kilns: List<Firing> = []
 
 pub var in_flight: List<Toss> = []
 
-var is_step_open = false
 var kiln = Firing.open
 var picked_color = Color.red
 
@@ -49,39 +49,42 @@ pub fn choose_next_color() {
   @picked_color = ready[(at + 1) % ready.size]
 }
 
-// The moves from now until the next gesture are one step for Undo.
-pub fn begin_gesture() { @is_step_open = false }
-
+// The picture offers no move at night, so a press on it then has nothing to be refused.
 pub fn play(move: Move) {
   if @is_night { return }
-  var next = copy @village
-  next.play(move) catch why {
-    @complaint = words.refusal(why)
-    return
-  }
-
-  @complaint = none
+  next = attempt(it => it.play(move)) else return
   if move is :lay(_, laid) { @picked_color = laid }
   if toss_for(@village.works, move) is some(toss) { @in_flight.push(toss) }
-  if not @is_step_open { history.record(@village) }
-  @is_step_open = true
-  villages.keep(next)
+  advance_to(next, :with_gesture)
 }
 
+// A house's buttons look as ready at night as by day, so a press on one has to be answered.
 pub fn move_house(plot: Span, way: Way) {
   if @is_night {
     @complaint = words.not_at_night
     return
   }
 
+  next = attempt(it => it.move_house(plot, way)) else return
+  advance_to(next, :alone)
+}
+
+// The village as a change would leave it, or none if that's refused. The player is then told why.
+fn attempt(change: fn(edit Village) fails Refusal) -> Village? {
   var next = copy @village
-  next.move_house(plot, way) catch why {
+  change(edit next) catch why {
     @complaint = words.refusal(why)
-    return
+    return none
   }
 
   @complaint = none
-  step_to(next)
+  next
+}
+
+// Every change that Undo can take back is made here.
+fn advance_to(next: Village, undone: Undone) {
+  history.record(@village, undone)
+  villages.keep(next)
 }
 
 // Nothing can be dug or built until it's morning again.
@@ -99,19 +102,13 @@ pub action end_day() {
   var morning = copy @village
   morning.end_day()
   announce(morning.homes[@village.homes.size..])
-  step_to(morning)
-}
-
-fn step_to(next: Village) {
-  begin_gesture()
-  history.record(@village)
-  villages.keep(next)
+  advance_to(morning, :alone)
 }
 
 // Drops whatever is under way, before another village takes this one's place.
 fn break_off() {
   end_day.stop()
-  begin_gesture()
+  history.begin_gesture()
   @complaint = none
   @in_flight.clear()
 }
@@ -137,7 +134,7 @@ pub fn start_over(valley: Valley) {
   // Another tab may have opened a different valley while the player was being asked.
   if villages.valley != valley { return }
   break_off()
-  step_to(Village(valley))
+  advance_to(Village(valley), :alone)
 }
 
 fn announce(newcomers: [Home]) {

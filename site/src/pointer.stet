@@ -2,6 +2,7 @@
 // finger only by a tap, since its drags scroll the valley.
 import extra/gestures
 import ./game
+import ./history
 import ./picture/camera { Camera }
 import ./picture/marks { Mark }
 import ./picture/yard
@@ -50,7 +51,7 @@ fn spot_under(event: PointerEvent) -> Spot {
 
 fn act_at(here: Spot) {
   if yard.kiln_at(game.village.works.valley, here) is some(kiln) { game.choose_kiln(kiln) }
-  game.begin_gesture()
+  history.begin_gesture()
   game.play(move_at(game.village.works, here, game.choices) else return)
 }
 
