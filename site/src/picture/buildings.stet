@@ -40,21 +40,17 @@ pub fn draw_block(pen: Pen, color: Color, seed: Int) {
   }
 }
 
-fn top_of(works: Works, column: Int) -> Int {
-  works.valley.surface(column) + works.walls[column].size
-}
-
 pub fn chimney_of(works: Works, plot: Span) -> Point {
-  (F64(plot.to) - 0.55, F64(top_of(works, plot.to - 1)) + 1.0)
+  (F64(plot.to) - 0.55, F64(works.top_of(plot.to - 1)) + 1.0)
 }
 
 fn draw_roofs(pen: Pen, works: Works, plot: Span) {
   (x, y) = chimney_of(works, plot)
   pen.box("#8a8078", x - 0.1, y - 0.8, 0.2, 0.8)
   pen.box("#6b625b", x - 0.13, y - 0.07, 0.26, 0.08)
-  for run in runs(List.filled_by(plot.width(), at => some(top_of(works, plot.from + at)))) {
+  for run in runs(List.filled_by(plot.width(), at => some(works.top_of(plot.from + at)))) {
     west = plot.from + run.from
-    pen.at(F64(west), F64(top_of(works, west)), () => draw_thatch(pen, run.width()))
+    pen.at(F64(west), F64(works.top_of(west)), () => draw_thatch(pen, run.width()))
   }
 }
 
@@ -83,7 +79,7 @@ fn windows_of(works: Works, plot: Span) -> List<Point> {
   var windows = List<Point>()
   for column in plot.from..plot.to {
     lowest = works.valley.surface(column) + Int(column == plot.from)
-    for level in lowest..top_of(works, column) {
+    for level in lowest..works.top_of(column) {
       windows.push((F64(column) + 0.5, F64(level) + 0.5))
     }
   }
@@ -96,7 +92,7 @@ fn draw_front(pen: Pen, works: Works, plot: Span, family: Int?) {
   shadow = "rgb(30 15 10 / 0.22)"
   pen.box(shadow, west, base, 0.07, F64(works.walls[plot.from].size))
   for column in plot.from..plot.to {
-    pen.box(shadow, F64(column), F64(top_of(works, column)) - 0.1, 1.0, 0.11)
+    pen.box(shadow, F64(column), F64(works.top_of(column)) - 0.1, 1.0, 0.11)
   }
 
   for (x, y) in windows_of(works, plot) { pen.at(x, y, () => draw_window(pen, family)) }

@@ -21,10 +21,9 @@ pub fn draw(pen: Pen, works: Works, mark: Mark) {
       })
     }
     :lay(column, color) => if not mark.is_refused {
-      landing = works.wall_spot(column, works.walls[column].size)
       pen.at(
         F64(column),
-        F64(landing.level),
+        F64(works.top_of(column)),
         () => pen.faintly(0.6, () => draw_block(pen, color, 0)),
       )
     }
@@ -34,7 +33,7 @@ pub fn draw(pen: Pen, works: Works, mark: Mark) {
 
 // A red wash over the whole column, hill and wall, with a cross above it.
 pub fn draw_obstacle(pen: Pen, works: Works, column: Int) {
-  top = F64(works.valley.surface(column) + works.walls[column].size)
+  top = F64(works.top_of(column))
   pen.at(F64(column), 0.0, () => {
     pen.fade("rgb(200 30 20 / 0.55)", "rgb(200 30 20 / 0.2)", 0.06, 0.0, 0.88, top)
     pen.frame(chalk, 0.04, 0.08, 0.02, 0.84, top - 0.04)

@@ -22,7 +22,7 @@ pub fn toss_for(works: Works, move: Move) -> Toss? {
       kiln: none,
     }
     :lay(column, color) => {
-      spot = works.wall_spot(column, works.walls[column].size)
+      spot = Spot { column, level: works.top_of(column) }
       Toss { spot, paint: fired_paint(color), kiln: none }
     }
     :take_down(column, height) => {

@@ -35,13 +35,20 @@ pub data House {
 pub fn is_standing(works: Works, plot: Span) -> Bool {
   claim result == rulebook.is_built(works, plot)
 
-  if not (0 <= plot.from < plot.to <= column_count) { return false }
+  if not plot.is_in_valley() { return false }
   for column in plot.from..plot.to {
     is_level = works.valley.surface(column) == works.valley.surface(plot.from)
     if not is_level or works.walls[column].size < lowest_house { return false }
   }
 
   plot.width() >= narrowest_house
+}
+
+// The level that a column's stack stands on, if it could be part of an empty house.
+pub fn vacant_footing(works: Works, taken: [Span], column: Int) -> Int? {
+  stack = try works.walls.get(column)
+  if stack.size < lowest_house or taken.any(home => home.has(column)) { return none }
+  works.valley.surface(column)
 }
 
 // The plots of the houses outside those that are `taken`, from west to east. Stacks that touch make
@@ -54,10 +61,7 @@ pub fn vacant_plots(works: Works, taken: [Span]) -> List<Span> {
     every other in taken { not other.overlaps(plot) }
   }
 
-  footings = List.filled_by(column_count, column => {
-    is_vacant = works.walls[column].size >= lowest_house and not taken.any(plot => plot.has(column))
-    if is_vacant { some(works.valley.surface(column)) } else { none }
-  })
+  footings = List.filled_by(column_count, column => vacant_footing(works, taken, column))
 
   // A taken column has no footing, so no run of footings can reach into a taken plot.
   prove every other in taken {
@@ -73,7 +77,7 @@ pub fn vacant_plots(works: Works, taken: [Span]) -> List<Span> {
 }
 
 pub fn survey(works: Works, plot: Span) -> House {
-  require 0 <= plot.from < plot.to <= column_count
+  require plot.is_in_valley()
   claim result.plot == plot
   claim if rulebook.is_built(works, plot) {
     every wish: Wish { wish.is_met_by(result) == rulebook.meets(works, plot, wish) }
@@ -103,7 +107,7 @@ fn colors_of(stacks: [List<Block>]) -> List<Color> {
 }
 
 fn storeys_of(works: Works, plot: Span) -> Int {
-  require 0 <= plot.from < plot.to <= column_count
+  require plot.is_in_valley()
   claim every column in plot.from..plot.to { works.walls[column].size <= result }
   claim any column in plot.from..plot.to { works.walls[column].size == result }
 
@@ -129,7 +133,7 @@ pub proof fn low_ground_has_no_cellar(works: Works, plot: Span) {
 }
 
 fn sights_from(works: Works, plot: Span, roof: Int) -> List<Sight> {
-  require 0 <= plot.from < plot.to <= column_count
+  require plot.is_in_valley()
   claim if is_roof(works, plot, roof) {
     every sight: Sight { result.has(sight) == rulebook.has_view(works, plot, sight) }
   }
@@ -139,7 +143,7 @@ fn sights_from(works: Works, plot: Span, roof: Int) -> List<Sight> {
 
 // People look out from the top storey, so a view is blocked by anything as high as the `roof`.
 fn can_see(works: Works, plot: Span, roof: Int, sight: Sight) -> Bool {
-  require 0 <= plot.from < plot.to <= column_count
+  require plot.is_in_valley()
   claim if is_roof(works, plot, roof) { result == rulebook.has_view(works, plot, sight) }
 
   match sight {
@@ -152,7 +156,7 @@ fn can_see(works: Works, plot: Span, roof: Int, sight: Sight) -> Bool {
 
 // The columns that block a house's view of the mountains or the sea. Other sights have none.
 pub fn in_the_way(works: Works, plot: Span, sight: Sight) -> List<Int> {
-  require 0 <= plot.from < plot.to <= column_count
+  require plot.is_in_valley()
   claim if rulebook.is_built(works, plot) {
     every column: Int {
       result.has(column) == rulebook.blocks_view(works, plot, sight, column)
@@ -180,7 +184,7 @@ pub fn in_the_way(works: Works, plot: Span, sight: Sight) -> List<Int> {
 }
 
 fn overlooks(works: Works, plot: Span, roof: Int, hollow: Span) -> Bool {
-  require 0 <= plot.from < plot.to <= column_count, 0 <= hollow.from < hollow.to <= column_count
+  require plot.is_in_valley(), hollow.is_in_valley()
   claim if is_roof(works, plot, roof) and rulebook.is_in_valley(hollow) {
     result == rulebook.looks_onto(works, plot, hollow)
   }
@@ -194,7 +198,7 @@ fn is_lower(works: Works, span: Span, roof: Int) -> Bool {
   claim result == every column in span.from..span.to { rulebook.skyline(works, column) < roof }
 
   for column in span.from..span.to {
-    if works.valley.surface(column) + works.walls[column].size >= roof { return false }
+    if works.top_of(column) >= roof { return false }
   }
 
   true

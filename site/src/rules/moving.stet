@@ -1,7 +1,7 @@
 // Where an empty house goes when it's moved along the valley.
 must only panic explicitly
 
-import ./houses { lowest_house }
+import ./houses { vacant_footing }
 import ./rulebook { can_stand, has_footing, leads }
 import ./span { Span }
 import ./valley { column_count }
@@ -12,7 +12,7 @@ pub type Way = west | east
 // How many columns east the house on this plot goes, to the nearest place where it can stand.
 // That's negative for the west. `taken` has the plots of the families' homes.
 pub fn nearest_shift(works: Works, taken: [Span], plot: Span, way: Way) -> Int {
-  require 0 <= plot.from < plot.to <= column_count
+  require plot.is_in_valley()
   claim succeeds == any shift: Int { leads(way, shift) and can_stand(works, taken, plot, shift) }
   claim if succeeds { rulebook.is_nearest(works, taken, plot, way, result) }
 
@@ -40,43 +40,27 @@ pub fn nearest_shift(works: Works, taken: [Span], plot: Span, way: Way) -> Int {
     }
 
     shift = if way == :west { -distance } else { distance }
-    if not is_level_grass(works, plot, shift) { continue }
-    if is_clear(works, taken, plot, shift) { return shift }
+    site = Span { from: plot.from + shift, to: plot.to + shift }
+    if not works.is_level_grass(site) { continue }
+    if is_clear(works, taken, plot, site) { return shift }
     has_seen_grass = true
   }
 
   fail if has_seen_grass { Refusal.walls_in_the_way(way) } else { Refusal.no_level_grass(way) }
 }
 
-fn is_level_grass(works: Works, plot: Span, shift: Int) -> Bool {
-  require 0 <= plot.from < plot.to <= column_count, -plot.from <= shift <= column_count - plot.to
-  claim result == has_footing(works, plot, shift)
-
-  for column in plot.from + shift..plot.to + shift {
-    is_level = works.valley.surface(column) == works.valley.surface(plot.from + shift)
-    if not is_level or not works.has_turf(column) { return false }
-  }
-
-  true
-}
-
-// Whether the house would neither land on another wall, nor become one house with it.
-fn is_clear(works: Works, taken: [Span], plot: Span, shift: Int) -> Bool {
-  require 0 <= plot.from < plot.to <= column_count, -plot.from <= shift <= column_count - plot.to
+// Whether on this site the house would neither land on another wall, nor become one house with it.
+fn is_clear(works: Works, taken: [Span], plot: Span, site: Span) -> Bool {
+  require plot.is_in_valley(), site.is_in_valley(), site.width() == plot.width()
+  spec shift = site.from - plot.from
   claim if has_footing(works, plot, shift) { result == can_stand(works, taken, plot, shift) }
 
-  site = Span { from: plot.from + shift, to: plot.to + shift }
   for column in site.from..site.to {
     if not plot.has(column) and not works.walls[column].is_empty() { return false }
   }
 
   level = works.valley.surface(site.from)
-  [site.from - 1, site.to].all(side => plot.has(side) or not would_join(works, taken, side, level))
-}
-
-fn would_join(works: Works, taken: [Span], column: Int, level: Int) -> Bool {
-  stack = works.walls.get(column) else return false
-  stack.size >= lowest_house
-    and works.valley.surface(column) == level
-    and not taken.any(home => home.has(column))
+  [site.from - 1, site.to].all(
+    side => plot.has(side) or vacant_footing(works, taken, side) != level
+  )
 }

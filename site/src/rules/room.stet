@@ -45,12 +45,7 @@ fn can_build_on(works: Works, taken: [Span], plot: Span) -> Bool {
   require 0 <= plot.from <= column_count - narrowest_house, plot.to == plot.from + narrowest_house
   claim result == is_site(works, taken, plot)
 
-  for column in plot.from..plot.to {
-    if not works.has_turf(column) or taken.any(home => home.has(column)) { return false }
-    if works.valley.surface(column) != works.valley.surface(plot.from) { return false }
-  }
-
-  true
+  not taken.any(home => home.overlaps(plot)) and works.is_level_grass(plot)
 }
 
 spec fn holds_an_end(site: Span, plots: [Span]) -> Bool {

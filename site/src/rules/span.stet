@@ -1,10 +1,19 @@
 // Houses, ponds, lanes and cellars are all runs of columns that have something in common.
+import ./rulebook
+import ./valley { column_count }
 
 // The columns from `from` up to, but not including, `to`.
 pub data Span { from: Int, to: Int }
 
 pub fn Span.width(self) -> Int { @to - @from }
 pub fn Span.has(self, column: Int) -> Bool { @from <= column < @to }
+
+// Whether this is one or more of the valley's columns.
+pub fn Span.is_in_valley(self) -> Bool {
+  claim result == rulebook.is_in_valley(self)
+
+  0 <= @from < @to <= column_count
+}
 
 pub fn Span.overlaps(self, other: Span) -> Bool {
   claim result == any column in @from..@to { other.from <= column < other.to }

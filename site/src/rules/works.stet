@@ -108,6 +108,21 @@ pub fn Works.load(self, kiln: Firing) -> Int { count_in(@raw, kiln) + count_in(@
 
 pub fn Works.has_turf(self, column: Int) -> Bool { @ground.has(@valley.turf(column)) }
 
+// Whether these columns all have their grass, and all on one level.
+pub fn Works.is_level_grass(self, plot: Span) -> Bool {
+  claim if rulebook.is_in_valley(plot) { result == rulebook.has_footing(self, plot, 0) }
+
+  level = @valley.surface(plot.from)
+  for column in plot.from..plot.to {
+    if @valley.surface(column) != level or not @has_turf(column) { return false }
+  }
+
+  true
+}
+
+// The level just above a column's wall, or above where its grass grew if it has none.
+pub fn Works.top_of(self, column: Column) -> Int { @valley.surface(column) + @walls[column].size }
+
 pub fn Works.wall_spot(self, column: Int, height: Int) -> Spot {
   require 0 <= height <= tallest_wall
 
@@ -219,7 +234,7 @@ pub fn Works.take_down(edit self, column: Column, height: Int) {
 
 // Moves the stacks on a plot `shift` columns east, onto grass that has no other blocks on it.
 pub fn Works.carry(edit self, plot: Span, shift: Int) {
-  require 0 <= plot.from < plot.to <= column_count
+  require plot.is_in_valley()
   require -plot.from <= shift <= column_count - plot.to, shift != 0
   proved require every column in plot.from + shift..plot.to + shift {
     @has_turf(column) and (plot.has(column) or @walls[column].is_empty())
