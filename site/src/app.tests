@@ -1,7 +1,23 @@
 import test_tabs { css, wait }
-import ./helpers { drag, is_in_sight, open_game, pixel_of, point, remark, tally }
+import ./helpers { click, drag, guide, is_in_sight, open_game, pixel_of, point, remark, tally }
 
 with test_tabs
+
+test "README.md's example houses the first family, click by click" {
+  set_time_limit(120s)
+  tab = open_game()
+  for column in 4..8 { click(tab, column, 6) }
+  expect guide(tab) == "That's enough for a small house. Fire it, and end the day."
+  tab.click("Fire, and end the day")
+  wait(3s)
+  expect tab.texts(css(".kiln-open .fired")) == ["4 red"]
+  for (column, level) in [(25, 5), (25, 6), (24, 5), (24, 6)] { click(tab, column, level) }
+  expect guide(tab) == "They like it! End the day, and they'll move in."
+  tab.click("End the day")
+  wait(3s)
+  expect tab.is_visible("The Ashbys moved into No. 25.")
+  expect tab.texts(css(".score")) == ["2 of 19 wishes"]
+}
 
 test "the game can be played by keys alone" {
   tab = open_game()
