@@ -102,7 +102,8 @@ fn stop_seeking() {
 }
 
 // A card that's taken away doesn't report that it has lost the pointer or the focus. It may even go
-// before its tip has come.
+// before its tip has come. `sought` isn't forgotten here, so if the card comes back, that wish has
+// no tip for the mouse until the pointer has left a wish again.
 task forget_lost_cards {
   restart on cards.families_shown, villages.valley, @tipped
 
