@@ -112,9 +112,11 @@ pub fn Works.has_turf(self, column: Int) -> Bool { @ground.has(@valley.turf(colu
 pub fn Works.is_level_grass(self, plot: Span) -> Bool {
   claim if rulebook.is_in_valley(plot) { result == rulebook.has_footing(self, plot, 0) }
 
-  level = @valley.surface(plot.from)
+  // The guide asks this of the whole valley at every move, so it finds each turf just once.
+  first = @valley.turf(plot.from)
   for column in plot.from..plot.to {
-    if @valley.surface(column) != level or not @has_turf(column) { return false }
+    turf = if column == plot.from { first } else { @valley.turf(column) }
+    if turf.level != first.level or not @ground.has(turf) { return false }
   }
 
   true
